@@ -1,0 +1,14 @@
+// The quantities that the whole program shares.
+
+pub type Meters = Decimal(3)
+
+// A height above the district's datum. The range covers any lake on Earth.
+pub type Level = Meters where -1_000 <= it <= 10_000
+
+// The name of a station or a gate. It can stand as one word in a datagram.
+pub type Name = Text where is_name(it), "must be 1 to 64 letters, digits, hyphens or underscores"
+
+fn is_name(text: Str) -> Bool {
+  1 <= text.size <= 64
+    and text.bytes.all(byte => byte is 'a'..='z' | 'A'..='Z' | '0'..='9' | '-' | '_')
+}
