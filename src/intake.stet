@@ -17,11 +17,12 @@ pub fn run(socket: net.Socket) {
       continue
     }
 
-    verdict = state_machine.execute(Engine, :receive(received)) catch _ {
+    answer = state_machine.execute(Engine, :receive(received, Clock.now())) catch _ {
       logging.error("a report couldn't be saved", [("station", "{received.station}")])
       continue
     }
 
+    verdict = answer else panic("a report gets a verdict")
     logging.info("report", [("station", "{received.station}"), ("verdict", "{verdict}")])
   }
 }

@@ -5,6 +5,9 @@ pub type Meters = Decimal(3)
 // A height above the district's datum. The range covers any lake on Earth.
 pub type Level = Meters where -1_000 <= it <= 10_000
 
+// A length of time in the site file, of up to a day.
+pub type Seconds = Int where 1 <= it <= 86_400
+
 // The name of a station or a gate. It can stand as one word in a datagram.
 pub type Name = Text where is_name(it), "must be 1 to 64 letters, digits, hyphens or underscores"
 
