@@ -6,9 +6,10 @@ import settings
 import system
 import tasks
 import server/state_machine
+import ./archive
+import ./engine { Engine }
 import ./intake
 import ./site { Site }
-import ./state { Engine, State }
 
 data Options is cli.Cli {
   site: cli.File,         // the JSON file that describes the dam
@@ -17,11 +18,18 @@ data Options is cli.Cli {
 }
 
 fn serve(options: Options, site: Site) {
-  _ = state_machine.execute(Engine, :start(site))
+  trail_folder: Path = "{options.data.path()}/trail"
   _serving = serving.begin()
   socket = net.listen_udp(options.stations.host, options.stations.port)
+  engine.execute(:start(site))
   Console.line("ready")
-  tasks.cancel_when(() => intake.run(socket), () => { _ = Signal.wait_for_term() })
+  tasks.cancel_when(
+    () => {
+      _ = tasks.all(() => intake.run(socket), () => archive.run(trail_folder))
+    },
+    () => { _ = Signal.wait_for_term() },
+  )
+  archive.catch_up(trail_folder)
 }
 
 fn main() {
@@ -29,13 +37,6 @@ fn main() {
   options = cli.read<Options>("reservoir")
   site = settings.json_file<Site>(options.site.path())
   with Engine = state_machine.new() {
-    state_machine.run(
-      Engine,
-      "{options.data.path()}/state",
-      State.new,
-      execute: (state, command) => state.execute(command),
-      look_up: (_, _) => true,
-      serve: () => serve(options, site),
-    )
+    engine.run("{options.data.path()}/state", () => serve(options, site))
   }
 }

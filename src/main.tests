@@ -1,5 +1,10 @@
 // These tests run the real main on a simulated network, disk and clock.
-import server/scenarios { checkpoint, power_loss, run_command, start, udp_connect_to, write_bytes }
+import json
+import server/scenarios {
+  checkpoint, move_clock, power_loss, read_file, run_command, send_sigterm, set_disk_fault, start,
+  udp_connect_to, wait, write_bytes,
+}
+import ./trail { Entry }
 
 with scenarios
 
@@ -25,6 +30,53 @@ test "a station's sequence number is remembered through a power cut" {
     start([])
     expect send("REPORT north 1 2027-03-01T09:00:00Z 102.5").contains("repeated")
     expect send("hello").contains("not a report")
+  })
+}
+
+fn trail_lines(day: Str = "2027-03-01") -> List<Text> {
+  (read_file("data/trail/{day}.jsonl") else "").lines().map(line => Text(line))
+}
+
+test "each datagram is in the trail, even if the power fails before it's filed" {
+  with_server(() => {
+    _ = send("REPORT north 2 2027-03-01T09:00:00Z 102.5")
+    _ = send("REPORT north 1 2027-03-01T09:00:00Z 102.4")
+    _ = send("hello\n")
+    expect trail_lines().is_empty()
+    power_loss()
+    start([])
+    wait(2s)
+
+    entries = trail_lines().map(line => json.decode<Entry>(line))
+    expect entries.map(entry => entry.number) == [1, 2, 3, 4, 5]
+    expect trail_lines()[1].ends_with(
+      `"report":{"station":"north","sequence":2,"measured_at":"2027-03-01T09:00:00.000Z","level":102.500},"verdict":"accepted"}`
+    )
+    expect entries[2].event.value is :report(judged) and judged.verdict is :out_of_order
+    expect entries[3].event.value is :malformed(discarded) and discarded.begins == "hello\n"
+  })
+}
+
+test "each day has its own file, and a shutdown leaves nothing unfiled" {
+  with_server(() => {
+    move_clock(24h)
+    _ = send("REPORT north 1 2027-03-02T09:00:00Z 102.5")
+    send_sigterm()
+    expect trail_lines("2027-03-01").size == 1 and trail_lines("2027-03-02").size == 1
+  })
+}
+
+test "a report that can't be saved is logged, and the server recovers" {
+  with_server(() => {
+    set_disk_fault(:full)
+    _ = send("REPORT north 1 2027-03-01T09:00:00Z 102.5")
+    since = checkpoint()
+    wait(10s)
+    expect send("REPORT north 2 2027-03-01T09:00:00Z 102.5").contains("may not have been saved")
+    set_disk_fault(:ok)
+    wait(10s)
+    expect send("REPORT north 3 2027-03-01T09:00:00Z 102.5").contains("accepted")
+    expect since.exit_codes().is_empty()
   })
 }
 

@@ -1,0 +1,78 @@
+// The one way to the saved state. A call returns once what it did, or saw, is on disk.
+import error
+import logging
+import server/state_machine
+import ./state { Action, Command, Query, State, View }
+import ./trail { Entry }
+
+pub shared port Engine = state_machine.Machine<State, Command, Query, Entry?, error.Error, View>
+
+// Loads the state from `folder`, and keeps it for as long as `serve` runs.
+pub fn run(folder: Path, serve: concurrent fn() fails error.Error) {
+  state_machine.run(
+    Engine,
+    folder,
+    State.new,
+    config: state_machine.Config<Command> { may_grow: Command.may_grow },
+    execute: (state, command) => state.execute(command),
+    look_up: (state, query) => state.look_up(query),
+    serve: serve,
+  )
+}
+
+pub fn execute(action: Action) {
+  if state_machine.execute(Engine, Command { at: Clock.now(), action }) is some(entry) {
+    log(entry)
+  }
+}
+
+// Runs the actions with one wait for the disk. One that can't be saved is logged and dropped, as if
+// its datagram had been lost on the way.
+pub fn execute_all(actions: [Action]) {
+  at = Clock.now()
+  for i, reply in state_machine.call_all(Engine, actions.map(action => :execute(Command {
+    at,
+    action,
+  }))) {
+    match reply {
+      :answered(answer) => if answer is some(entry) { log(entry) }
+      :refused(failure) | :failed(failure) => log_unsaved(actions[i], failure)
+      :looked_up(_) => panic("there was no query")
+    }
+  }
+}
+
+// The oldest entries that the archive may still lack.
+pub fn unfiled_entries() -> List<Entry> {
+  :unfiled(entries) = state_machine.look_up(Engine, :unfiled)
+  entries
+}
+
+fn log(entry: Entry) {
+  with Log = logging.ExtraFields { numbers: [("entry", entry.number)] } {
+    match entry.event.value {
+      :start(_) => logging.info("started")
+      :report(judged) => {
+        fields: List<(LogLine, LogLine)> = [
+          ("station", "{judged.report.station}"),
+          ("sequence", "{judged.report.sequence}"),
+        ]
+        if judged.verdict is :accepted {
+          logging.info("report accepted", fields)
+        } else {
+          logging.warn("report rejected", fields + [("reason", "{judged.verdict.name}")])
+        }
+      }
+      :malformed(discarded) => logging.warn("not a report", [("sender", "{discarded.sender}")])
+    }
+  }
+}
+
+fn log_unsaved(action: Action, failure: error.Error) {
+  var fields: List<(LogLine, LogLine)> = [("reason", "{failure}")]
+  if action is :receive(_, report) {
+    fields += [("station", "{report.station}"), ("sequence", "{report.sequence}")]
+  }
+
+  logging.error("a datagram may not have been saved", fields)
+}

@@ -1,0 +1,40 @@
+// The record for regulators. An entry is saved together with the change that it describes, so
+// neither can exist without the other. It then waits here until archive.stet has filed it.
+import bytes { Bytes }
+import format
+import json { Json }
+import ./gauges { Verdict }
+import ./report { Report }
+import ./site { Site }
+
+pub data Started { site: Site }
+pub data Judged { sender: Text, report: Report, verdict: Verdict }
+
+// A datagram that isn't a report, with its first bytes.
+pub data Discarded { sender: Text, begins: Text }
+
+pub type Event = start(Started) | report(Judged) | malformed(Discarded)
+
+pub Event is Json { tag = :member("event") }
+pub Event is Bytes
+
+pub data Entry { number: Int, at: Moment, event: format.Flat<Event> }
+
+pub Entry is Json, Bytes
+
+pub type Trail { pub readonly unfiled: List<Entry> = [], last_number: Int = 0 }
+
+pub Trail is Bytes
+
+pub fn Trail.new() -> Trail { Trail {} }
+
+pub fn Trail.add(edit self, at: Moment, event: Event) -> Entry {
+  @last_number += 1
+  entry = Entry { number: @last_number, at, event: format.Flat(event) }
+  @unfiled.push(entry)
+  entry
+}
+
+pub fn Trail.mark_filed(edit self, through: Int) {
+  @unfiled.retain(entry => entry.number > through)
+}
