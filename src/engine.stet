@@ -64,6 +64,8 @@ fn log(entry: Entry) {
         }
       }
       :malformed(discarded) => logging.warn("not a report", [("sender", "{discarded.sender}")])
+      :unsigned(discarded) => logging.warn("bad signature", [("sender", "{discarded.sender}")])
+      :flood(flood) => logging.warn("more bad signatures", [("count", "{flood.count}")])
     }
   }
 }

@@ -1,26 +1,75 @@
 // Takes the stations' datagrams off the socket, and has each one judged and recorded.
+import error
+import keys { Key }
+import logging
 import net
+import tasks
 import ./engine
 import ./report
+import ./signing
 import ./state { Action }
-import ./trail { Discarded }
+import ./trail { Discarded, Flood }
 
 const max_datagram_size = 65_535
 const max_batch_size = 1000
 const excerpt_size = 200
 
+// Further ones are only counted. Otherwise a stranger could fill the disk, which stops the gates.
+const max_unsigned_per_minute = 60
+
 data Datagram { sender: Text, bytes: List<u8> }
 
 // Runs until it's canceled.
-pub fn run(socket: net.Socket) {
-  while next_batch(socket) is some(batch) { engine.execute_all(batch.map(action_for)) }
+pub fn run(socket: net.Socket, key: Key) {
+  while not tasks.is_canceled() {
+    unsigned_count = receive_until(Clock.monotonic() + 1m, socket, key)
+    if unsigned_count > max_unsigned_per_minute {
+      engine.execute_all([
+        :record(:flood(Flood { count: unsigned_count - max_unsigned_per_minute })),
+      ])
+    }
+  }
+}
+
+// Returns how many datagrams were unsigned.
+fn receive_until(end: MonotonicTime, socket: net.Socket, key: Key) -> Int {
+  var unsigned_count = 0
+  while Clock.monotonic() < end and not tasks.is_canceled() {
+    var actions = List<Action>()
+    for datagram in next_batch(socket, end - Clock.monotonic()) {
+      message = signing.verified(key, datagram.bytes) catch e {
+        logging.error("a signature couldn't be checked", [
+          ("sender", "{datagram.sender}"),
+          ("reason", "{e}"),
+        ])
+        continue
+      }
+
+      if message is some(signed) {
+        actions.push(action_for(datagram.sender, signed))
+      } else {
+        unsigned_count += 1
+        if unsigned_count <= max_unsigned_per_minute {
+          actions.push(:record(:unsigned(discarded(datagram.sender, datagram.bytes))))
+        }
+      }
+    }
+
+    if not actions.is_empty() { engine.execute_all(actions) }
+  }
+
+  unsigned_count
 }
 
 // Waits for a datagram, and adds those that are queued behind it, so that they share a disk sync.
-fn next_batch(socket: net.Socket) -> List<Datagram>? {
-  var bytes = List<u8>()
-  :ok(_, first_sender) = Udp.receive(socket, edit bytes, max_datagram_size) else return none
-  var batch: List<Datagram> = [Datagram.new(first_sender, bytes)]
+fn next_batch(socket: net.Socket, timeout: Duration) -> List<Datagram> {
+  var bytes = List<u8>(), batch = List<Datagram>()
+  match tasks.limit_waits(timeout, () => Udp.receive(socket, edit bytes, max_datagram_size)) {
+    :ok(_, sender) => batch.push(Datagram.new(sender, bytes))
+    :timed_out | :canceled | :refused => return batch
+    :closed | :malformed => fail error.other("the stations' socket failed")
+  }
+
   while batch.size < max_batch_size {
     bytes.clear()
     :ok(_, sender) = Udp.receive_now(socket, edit bytes, max_datagram_size) else break
@@ -35,8 +84,11 @@ fn Datagram.new(sender: net.Peer, bytes: [u8]) -> Datagram {
   Datagram { sender: "{address}", bytes: copy bytes }
 }
 
-fn action_for(datagram: Datagram) -> Action {
-  if report.parse(datagram.bytes) is some(parsed) { return :receive(datagram.sender, parsed) }
-  begins = datagram.bytes.first_items(excerpt_size).utf8_lossy()
-  :discard(Discarded { sender: datagram.sender, begins })
+fn discarded(sender: Str, bytes: [u8]) -> Discarded {
+  Discarded { sender, begins: bytes.first_items(excerpt_size).utf8_lossy() }
+}
+
+fn action_for(sender: Str, message: [u8]) -> Action {
+  parsed = report.parse(message) else return :record(:malformed(discarded(sender, message)))
+  :receive(sender, parsed)
 }

@@ -1,5 +1,6 @@
 // Sets a dam's gates from the lake levels that gauge stations report. README.md has the protocols.
 import cli
+import keys
 import net
 import serving
 import settings
@@ -9,6 +10,7 @@ import server/state_machine
 import ./archive
 import ./engine { Engine }
 import ./intake
+import ./signing
 import ./site { Site }
 
 data Options is cli.Cli {
@@ -17,7 +19,7 @@ data Options is cli.Cli {
   stations: net.Address,  // where gauge stations send their reports, over UDP
 }
 
-fn serve(options: Options, site: Site) {
+fn serve(options: Options, site: Site, station_key: keys.Key) {
   trail_folder: Path = "{options.data.path()}/trail"
   _serving = serving.begin()
   socket = net.listen_udp(options.stations.host, options.stations.port)
@@ -25,7 +27,7 @@ fn serve(options: Options, site: Site) {
   Console.line("ready")
   tasks.cancel_when(
     () => {
-      _ = tasks.all(() => intake.run(socket), () => archive.run(trail_folder))
+      _ = tasks.all(() => intake.run(socket, station_key), () => archive.run(trail_folder))
     },
     () => { _ = Signal.wait_for_term() },
   )
@@ -36,7 +38,8 @@ fn main() {
   system.private_file_modes()
   options = cli.read<Options>("reservoir")
   site = settings.json_file<Site>(options.site.path())
+  station_key = signing.load_key("STATION_KEY")
   with Engine = state_machine.new() {
-    engine.run("{options.data.path()}/state", () => serve(options, site))
+    engine.run("{options.data.path()}/state", () => serve(options, site, station_key))
   }
 }

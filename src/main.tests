@@ -1,5 +1,7 @@
 // These tests run the real main on a simulated network, disk and clock.
+import codec
 import json
+import sha256
 import server/scenarios {
   checkpoint, move_clock, power_loss, read_file, run_command, send_sigterm, set_disk_fault, start,
   udp_connect_to, wait, write_bytes,
@@ -11,17 +13,31 @@ with scenarios
 const site_json: Str = embed "../example/site.json"
 const arguments = ["--site", "site.json", "--data", "data", "--stations", "127.0.0.1:8090"]
 
+const station_key = "the stations' secret key"
+const environment = ["STATION_KEY={station_key}"]
+
+fn signed(message: Str, key: Str) -> Text {
+  "{message} {codec.hex(sha256.hmac_bytes(key, message))}"
+}
+
 fn with_server(scene: fn()) {
-  scenarios.run(main, settings: arguments, files: [("site.json", site_json)], scene)
+  scenarios.run(
+    main,
+    settings: environment[..] + arguments[..],
+    files: [("site.json", site_json)],
+    scene,
+  )
 }
 
 // Sends a datagram, and returns what the server logged about it.
-fn send(datagram: Str) -> Text {
+fn send_raw(datagram: Str) -> Text {
   since = checkpoint()
   udp_connect_to("station", 8090)
   _ = write_bytes("station", datagram, 100ms)
   since.log_lines().join("\n")
 }
+
+fn send(message: Str) -> Text { send_raw(signed(message, station_key)) }
 
 test "a station's sequence number is remembered through a power cut" {
   with_server(() => {
@@ -77,6 +93,43 @@ test "a report that can't be saved is logged, and the server recovers" {
     wait(10s)
     expect send("REPORT north 3 2027-03-01T09:00:00Z 102.5").contains("accepted")
     expect since.exit_codes().is_empty()
+  })
+}
+
+test "a forged report doesn't count, and doesn't use up the station's numbers" {
+  with_server(() => {
+    forged = "REPORT north 999 2027-03-01T09:00:00Z 109"
+    tampered =
+      signed("REPORT north 999 2027-03-01T09:00:00Z 100", station_key).replace(" 100", " 109")
+    for datagram in [
+      forged[..],
+      "{forged} "[..],
+      signed(forged, "some other secret key")[..],
+      tampered[..],
+    ] {
+      expect send_raw(datagram).contains("bad signature")
+    }
+
+    expect send("REPORT north 1 2027-03-01T09:00:00Z 102.5").contains("accepted")
+  })
+}
+
+test "a stranger can't fill the trail, or crowd out a station" {
+  with_server(() => {
+    udp_connect_to("stranger", 8090)
+    for _ in 0..70 { _ = write_bytes("stranger", "junk", 1ms) }
+    expect send("REPORT north 1 2027-03-01T09:00:00Z 102.5").contains("accepted")
+    wait(62s)
+    expect trail_lines().count(line => line.contains(`"event":"unsigned"`)) == 60
+    expect trail_lines().last() is some(line) and line.ends_with(`"count":10}`)
+    expect send_raw("junk").contains("bad signature")
+  })
+}
+
+test "the server doesn't start without its key" {
+  scenarios.run(main, autostart: false, files: [("site.json", site_json)], () => {
+    outcome = run_command(arguments.join(" "))
+    expect outcome.exit_code == 2 and outcome.stderr.contains("STATION_KEY")
   })
 }
 

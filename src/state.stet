@@ -4,7 +4,7 @@ import bytes { Bytes }
 import ./gauges { Gauges }
 import ./report { Report }
 import ./site { Site }
-import ./trail { Discarded, Entry, Event, Judged, Started, Trail }
+import ./trail { Entry, Event, Judged, Started, Trail }
 
 const max_entries_per_look = 10_000
 
@@ -13,7 +13,7 @@ pub type State { site: Site? = none, gauges: Gauges = Gauges.new(), trail: Trail
 pub type Action =
   | start(Site)
   | receive(sender: Text, report: Report)
-  | discard(Discarded)
+  | record(Event)  // Only adds to the trail.
   | mark_filed(through: Int)
 
 pub data Command { at: Moment, action: Action }
@@ -27,7 +27,7 @@ pub Command is Bytes
 pub fn State.new() -> State { State {} }
 
 // When memory is short, only what anyone can send without limit is refused.
-pub fn Command.may_grow(self) -> Bool { @action is :receive(_, _) | :discard(_) }
+pub fn Command.may_grow(self) -> Bool { @action is :receive(_, _) | :record(_) }
 
 // Returns the entry that the command added to the trail, if any.
 pub fn State.execute(edit self, command: Command) -> Entry? {
@@ -45,7 +45,7 @@ fn State.apply(edit self, action: Action, now: Moment) -> Event? {
       site = @site else panic("the first command is `start`")
       :report(Judged { sender, report, verdict: @gauges.receive(site.gauges, report, now) })
     }
-    :discard(discarded) => :malformed(discarded)
+    :record(event) => event
     :mark_filed(through) => {
       @trail.mark_filed(through)
       none

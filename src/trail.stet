@@ -13,7 +13,15 @@ pub data Judged { sender: Text, report: Report, verdict: Verdict }
 // A datagram that isn't a report, with its first bytes.
 pub data Discarded { sender: Text, begins: Text }
 
-pub type Event = start(Started) | report(Judged) | malformed(Discarded)
+// How many unsigned datagrams were only counted, in a minute that had too many to record.
+pub data Flood { count: Int }
+
+pub type Event =
+  | start(Started)
+  | report(Judged)
+  | malformed(Discarded)  // It had the stations' signature.
+  | unsigned(Discarded)
+  | flood(Flood)
 
 pub Event is Json { tag = :member("event") }
 pub Event is Bytes

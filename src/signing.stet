@@ -1,0 +1,17 @@
+// Anyone can forge a datagram's sender, so each one ends with a space and the HMAC-SHA-256 of what
+// comes before, in hex.
+import codec
+import keys { Key }
+import server/config
+
+// Reads a key from the environment. The program doesn't start if one is under 16 bytes.
+pub fn load_key(name: Literal) -> Key {
+  Keys.get_signing_key(name) else fail config.invalid(name, "isn't set")
+}
+
+// Returns the message without its signature, or none if that's missing or wrong.
+pub fn verified(key: Key, datagram: [u8]) -> [u8]? fails keys.CheckError {
+  (message, signature) = datagram.trim_end().cut_last(' ')
+  _ = try keys.verify(key, message, try codec.from_hex(try signature))
+  message
+}
