@@ -5,5 +5,11 @@
     "highest_level": 110,
     "max_age_seconds": 600,
     "max_clock_skew_seconds": 30
-  }
+  },
+  "rule_curve": [
+    {"month": 3, "day": 1, "level": 100},
+    {"month": 6, "day": 1, "level": 104},
+    {"month": 9, "day": 1, "level": 104},
+    {"month": 11, "day": 15, "level": 100}
+  ]
 }
