@@ -4,7 +4,9 @@
     "lowest_level": 90,
     "highest_level": 110,
     "max_age_seconds": 600,
-    "max_clock_skew_seconds": 30
+    "max_clock_skew_seconds": 30,
+    "quorum": 2,
+    "tolerance": 0.1
   },
   "rule_curve": [
     {"month": 3, "day": 1, "level": 100},

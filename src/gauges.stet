@@ -2,7 +2,7 @@
 import bytes { Bytes }
 import json { Json }
 import ./report { Report }
-import ./units { Level, Name, Seconds }
+import ./units { Level, Meters, Name, Seconds }
 
 pub data Rules {
   stations: List<Name>,
@@ -10,9 +10,13 @@ pub data Rules {
   highest_level: Level,
   max_age_seconds: Seconds,
   max_clock_skew_seconds: Seconds,  // How far ahead of ours a station's clock may be.
+  quorum: Int,                      // How many stations have to agree on a level.
+  tolerance: Meters,                // How far from it they may be.
 }
   where lowest_level < highest_level, "lowest_level must be below highest_level",
-    Set.of(stations).size == stations.size, "a station is listed twice"
+    Set.of(stations).size == stations.size, "a station is listed twice",
+    1 <= quorum <= stations.size, "quorum must be from 1 to the number of stations",
+    tolerance >= 0, "tolerance can't be negative"
 
 pub Rules is Json, Bytes
 
@@ -35,7 +39,8 @@ pub type Verdict =
 
 pub Verdict is Bytes
 
-pub data Reading { level: Level, measured_at: Moment }
+// An accepted report.
+pub data Reading { station: Name, sequence: u64, measured_at: Moment, level: Level }
 
 // The first two fields cover rejected reports too, so that none of those gets a second chance.
 data Station { highest_sequence: u64, newest: Moment? = none, accepted: Reading? = none }
@@ -47,7 +52,7 @@ pub Gauges is Bytes
 pub fn Gauges.new() -> Gauges { Gauges {} }
 
 // The station's latest accepted reading.
-pub fn Gauges.reading(self, station: Str) -> Reading? { (try @stations.get(station)).accepted }
+fn Gauges.reading(self, station: Str) -> Reading? { (try @stations.get(station)).accepted }
 
 pub fn Gauges.receive(edit self, rules: Rules, report: Report, now: Moment) -> Verdict {
   if @stations.get(report.station) is some(known) {
@@ -68,6 +73,27 @@ pub fn Gauges.receive(edit self, rules: Rules, report: Report, now: Moment) -> V
   level = report.level else return :bad_level
   if level < rules.lowest_level or level > rules.highest_level { return :bad_level }
 
-  station.accepted = Reading { level, measured_at: report.measured_at }
+  station.accepted = Reading {
+    station: report.station,
+    sequence: report.sequence,
+    measured_at: report.measured_at,
+    level,
+  }
+
   :accepted
+}
+
+// The latest reading of each listed station, unless it's too old, or the clock has been set back.
+pub fn Gauges.fresh_readings(self, rules: Rules, now: Moment) -> List<Reading> {
+  rules.stations.filter_map(station => @reading(station)).filter(reading => {
+    not rules.is_stale(reading.measured_at, now) and not rules.is_future(reading.measured_at, now)
+  })
+}
+
+// The median of the readings, or the lower of the middle two, if enough of them agree with it.
+pub fn trusted_level(rules: Rules, readings: [Reading]) -> Level? {
+  if readings.is_empty() { return none }
+  median = readings.map(reading => reading.level).sorted()[(readings.size - 1) / 2]
+  agreeing = readings.count(reading => (reading.level - median).abs() <= rules.tolerance)
+  if agreeing >= rules.quorum and agreeing > readings.size / 2 { median } else { none }
 }

@@ -6,6 +6,8 @@ const rules = Rules {
   highest_level: 110,
   max_age_seconds: 600,
   max_clock_skew_seconds: 30,
+  quorum: 2,
+  tolerance: 0.1,
 }
 
 fn Gauges.send(edit self, station: Str, sequence: u64, age: Duration, level: Level?) -> Verdict {
@@ -17,7 +19,8 @@ test "a number that was already sent, or a lower one, changes nothing" {
   expect gauges.send("north", 5, 10s, 100) == :accepted
   expect gauges.send("north", 5, 0s, 101) == :repeated
   expect gauges.send("north", 4, 0s, 101) == :out_of_order
-  expect gauges.reading("north") == Reading { level: 100, measured_at: noon - 10s }
+  expect gauges.reading("north")
+    == Reading { station: "north", sequence: 5, measured_at: noon - 10s, level: 100 }
 }
 
 test "a higher number doesn't excuse an older measurement" {
@@ -62,4 +65,37 @@ test "a station that isn't listed doesn't count, but its numbers are remembered"
   expect gauges.send("pond", 1, 0s, 100) == :unknown_station
   expect gauges.send("pond", 1, 0s, 100) == :repeated
   expect gauges.reading("pond") is none
+}
+
+// The level that's trusted at noon, after each station has reported one of these.
+fn level_from(levels: [Level]) -> Level? {
+  var gauges = Gauges.new()
+  for i, level in levels {
+    expect gauges.send(rules.stations[i], 1, 0s, level) == :accepted
+  }
+
+  trusted_level(rules, gauges.fresh_readings(rules, noon))
+}
+
+test "the level is the median, so a wild gauge is outvoted" {
+  expect level_from([100.02, 109, 100.01]) == 100.02
+  expect level_from([100.02, 91, 100.01]) == 100.01
+  expect level_from([100.1, 100]) == 100
+}
+
+test "there's no level without a quorum and a majority that agree" {
+  expect level_from([]) is none
+  expect level_from([100]) is none
+  expect level_from([100, 100.101]) is none
+  expect level_from([100, 100, 105, 105]) is none
+}
+
+test "a reading stops counting when it's old, or when its station is taken off the list" {
+  var gauges = Gauges.new()
+  _ = gauges.send("north", 1, 100s, 100)
+  _ = gauges.send("south", 1, 0s, 100)
+  expect gauges.fresh_readings(rules, noon + 500s).size == 2
+  expect gauges.fresh_readings(rules, noon + 501s).map(reading => reading.station) == ["south"]
+  expect gauges.fresh_readings(rules, noon - 1h).is_empty()
+  expect gauges.fresh_readings(Rules { ..rules, stations: ["north", "east"] }, noon).size == 1
 }

@@ -139,6 +139,7 @@ test "a site file that makes no sense is refused, with the reason" {
     (`"south"`, `"south bay"`, "letters, digits"),
     (`"lowest_level": 90`, `"lowest_level": 120`, "must be below highest_level"),
     (`"max_age_seconds"`, `"max_age"`, "max_age"),
+    (`"quorum": 2`, `"quorum": 4`, "quorum must be"),
     (`"month": 9`, `"month": 6`, "must be in date order"),
     (`"day": 15`, `"day": 31`, "no such day"),
     (`"level": 104`, `"level": 1040`, "must lie between"),
