@@ -13,5 +13,14 @@
     {"month": 6, "day": 1, "level": 104},
     {"month": 9, "day": 1, "level": 104},
     {"month": 11, "day": 15, "level": 100}
-  ]
+  ],
+  "release": {
+    "gates": [{"name": "outlet", "capacity": 12}, {"name": "spillway", "capacity": 200}],
+    "minimum_flow": 5,
+    "normal_flow": 10,
+    "maximum_flow": 150,
+    "flow_per_meter": 40,
+    "ramp_per_hour": 360,
+    "interval_seconds": 10
+  }
 }

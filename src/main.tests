@@ -143,6 +143,10 @@ test "a site file that makes no sense is refused, with the reason" {
     (`"month": 9`, `"month": 6`, "must be in date order"),
     (`"day": 15`, `"day": 31`, "no such day"),
     (`"level": 104`, `"level": 1040`, "must lie between"),
+    (`"minimum_flow": 5`, `"minimum_flow": 11`, "normal_flow must be"),
+    (`"capacity": 200`, `"capacity": 100`, "the gates can't pass"),
+    (`"spillway"`, `"outlet"`, "a gate is listed twice"),
+    (`"ramp_per_hour": 360`, `"ramp_per_hour": 0.3`, "could never move"),
   )
   scenarios.run(
     main,

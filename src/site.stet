@@ -3,8 +3,9 @@ import bytes { Bytes }
 import json { Json }
 import ./curve { Curve }
 import ./gauges
+import ./release
 
-pub data Site { gauges: gauges.Rules, rule_curve: Curve }
+pub data Site { gauges: gauges.Rules, rule_curve: Curve, release: release.Rules }
   where rule_curve.all(point => gauges.lowest_level <= point.level <= gauges.highest_level),
     "the rule curve must lie between lowest_level and highest_level"
 

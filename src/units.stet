@@ -5,6 +5,11 @@ pub type Meters = Decimal(3)
 // A height above the district's datum. The range covers any lake on Earth.
 pub type Level = Meters where -1_000 <= it <= 10_000
 
+pub type CubicMetersPerSecond = Decimal(3)
+
+// The range covers any dam on Earth.
+pub type Flow = CubicMetersPerSecond where 0 <= it <= 1_000_000
+
 // A length of time in the site file, of up to a day.
 pub type Seconds = Int where 1 <= it <= 86_400
 

@@ -1,0 +1,64 @@
+// How much water to let out, how fast that may change, and which gates pass it.
+import bytes { Bytes }
+import json { Json }
+import ./units { CubicMetersPerSecond, Flow, Level, Name, Seconds }
+
+pub data Gate { name: Name, capacity: Flow }
+
+pub data Rules {
+  gates: List<Gate>,
+  minimum_flow: Flow,  // The minimum environmental flow.
+  normal_flow: Flow,   // The outflow when the lake is on its target.
+  maximum_flow: Flow,
+  flow_per_meter: Flow,  // How much is added for each meter above the target, or taken off below.
+  ramp_per_hour: Flow,  // The most that the outflow may change in an hour.
+  interval_seconds: Seconds,  // How long the gates rest between decisions.
+}
+  where minimum_flow <= normal_flow <= maximum_flow,
+    "normal_flow must be from minimum_flow to maximum_flow",
+    1 <= gates.size <= 100, "there must be 1 to 100 gates",
+    Set.of(gates.map(gate => gate.name)).size == gates.size, "a gate is listed twice",
+    maximum_flow <= gates.sum(gate => gate.capacity), "the gates can't pass maximum_flow",
+    ramp_per_hour.units * interval_seconds >= 3600,
+    "the ramp allows less than 0.001 in an interval, so the gates could never move"
+
+pub Rules is Json, Bytes
+
+pub data Setting { gate: Name, flow: Flow }
+
+pub fn Rules.interval(self) -> Duration { Duration.from_seconds(@interval_seconds) }
+
+pub fn Rules.capacity(self) -> CubicMetersPerSecond { @gates.sum(gate => gate.capacity) }
+
+// The nearest flow that's from the minimum to the maximum.
+pub fn Rules.within_limits(self, flow: CubicMetersPerSecond) -> Flow {
+  flow.clamp(@minimum_flow, @maximum_flow)
+}
+
+// The outflow that would steer the lake to its target.
+pub fn Rules.wanted_flow(self, level: Level, target: Level) -> Flow {
+  extra = CubicMetersPerSecond.units(@flow_per_meter.units * (level - target).units / 1000)
+  @within_limits(@normal_flow + extra)
+}
+
+// Moves from `current` toward `wanted`, as far as the ramp allows once the gates have rested for
+// that long. Rest beyond one interval isn't saved up, or a quiet week would permit a surge.
+pub fn Rules.ramp(self, current: Flow, wanted: Flow, rested: Duration) -> Flow {
+  counted = min(max(rested, 0s), @interval())
+  step = CubicMetersPerSecond.units(@ramp_per_hour.units * counted.ms() / 3_600_000)
+  wanted.clamp(current - step, current + step)
+}
+
+// Shares an outflow among the gates. Each is filled before the next one opens.
+pub fn Rules.settings_for(self, outflow: Flow) -> List<Setting> {
+  require outflow <= @capacity()
+
+  var settings = List<Setting>(), left = outflow
+  for gate in @gates {
+    flow = min(left, gate.capacity)
+    settings.push(Setting { gate: gate.name, flow })
+    left -= flow
+  }
+
+  settings
+}

@@ -1,0 +1,34 @@
+const rules = Rules {
+  gates: [Gate { name: "outlet", capacity: 12 }, Gate { name: "spillway", capacity: 200 }],
+  minimum_flow: 5,
+  normal_flow: 10,
+  maximum_flow: 150,
+  flow_per_meter: 40,
+  ramp_per_hour: 60,
+  interval_seconds: 60,
+}
+
+test "a high lake gets more outflow and a low one less, within the limits" {
+  expect rules.wanted_flow(100, 100) == 10
+  expect rules.wanted_flow(100.5, 100) == 30
+  expect rules.wanted_flow(99.9, 100) == 6
+  expect rules.wanted_flow(-1_000, 10_000) == 5
+  expect rules.wanted_flow(10_000, -1_000) == 150
+}
+
+test "the ramp limits a change in either direction, and rounds it down" {
+  expect rules.ramp(10, 30, 60s) == 11
+  expect rules.ramp(10, 5, 60s) == 9
+  expect rules.ramp(10, 10.4, 60s) == 10.4
+  expect rules.ramp(10, 30, 1s) == 10.016
+  expect rules.ramp(10, 5, 1s) == 9.984
+  expect rules.ramp(10, 30, -1s) == 10
+}
+
+test "a long rest doesn't permit a larger step" { expect rules.ramp(10, 150, 24h * 7) == 11 }
+
+test "the gates open in the order that they're listed" {
+  expect rules.settings_for(7).map(setting => setting.flow) == [7, 0]
+  expect rules.settings_for(30).map(setting => setting.flow) == [12, 18]
+  expect rules.settings_for(212).map(setting => setting.flow) == [12, 200]
+}
