@@ -1,0 +1,127 @@
+// Decides the gate orders. It's the only module that can make one, and it never waits.
+import bytes { Bytes }
+import json { Json }
+import time
+import ./curve
+import ./gauges { Gauges, Reading, Verdict }
+import ./release { Setting }
+import ./report { Report }
+import ./site { Site }
+import ./units { Flow, Level }
+
+pub type Order {
+  pub readonly number: Int,
+  pub readonly at: Moment,
+  pub readonly outflow: Flow,
+  pub readonly settings: List<Setting>,
+}
+
+pub type Reason = first_start | above_target | below_target | on_target | no_trusted_level
+
+// Why the outflow is what it is. It's short of `wanted` while the ramp limit holds it back.
+pub data Decision {
+  at: Moment,
+  reason: Reason,
+  wanted: Flow,
+  target: Level,
+  level: Level? = none,
+  readings: List<Reading> = [],
+}
+
+// What the gates have said about the latest order.
+pub type GateReply = awaited | confirmed | silent
+
+pub type Controller {
+  pub readonly site: Site,
+  pub readonly gauges: Gauges = Gauges.new(),
+  pub readonly order: Order,
+  pub readonly reply: GateReply = :awaited,
+  pub readonly decision: Decision,
+}
+
+pub Order is Json, Bytes
+pub Decision is Json, Bytes
+pub GateReply is Json, Bytes
+pub Controller is Bytes
+
+// Why the controller won't start.
+pub table Refusal     | message: Literal {
+  no_initial_outflow  | "nothing is saved yet, so give the gates' present outflow as --initial-outflow"
+  bad_initial_outflow | "--initial-outflow must be from minimum_flow to maximum_flow"
+  open_gate_missing   | "the site file leaves out a gate that's open"
+  too_little_capacity | "the site file's gates can't pass the outflow that was last ordered"
+}
+
+// The first order is for what the gates are already passing, since there's nothing to ramp from.
+pub fn Controller.new(site: Site, outflow: Flow, now: Moment) -> Controller {
+  if site.release.within_limits(outflow) != outflow { fail Refusal.bad_initial_outflow }
+  target = curve.target(site.rule_curve, time.date(now))
+  Controller {
+    site,
+    order: Order { number: 1, at: now, outflow, settings: site.release.settings_for(outflow) },
+    decision: Decision { at: now, reason: :first_start, wanted: outflow, target },
+  }
+}
+
+// Takes up the site file after a restart, unless the next order couldn't follow on from the last.
+pub fn Controller.resume(edit self, site: Site) {
+  is_open_gate_missing = @order.settings.any(setting => {
+    setting.flow > 0 and not site.release.gates.any(gate => gate.name == setting.gate)
+  })
+
+  if is_open_gate_missing { fail Refusal.open_gate_missing }
+  if @order.outflow > site.release.capacity() { fail Refusal.too_little_capacity }
+  @site = site
+}
+
+pub fn Controller.receive(edit self, report: Report, now: Moment) -> Verdict {
+  @gauges.receive(@site.gauges, report, now)
+}
+
+// Returns whether that's news.
+pub fn Controller.note_reply(edit self, order_number: Int, reply: GateReply) -> Bool {
+  if order_number != @order.number or reply == @reply { return false }
+  @reply = reply
+  true
+}
+
+// Returns whether it made a new order. `rested` is the time since the gates confirmed the last one.
+// Until they have, there's no other, or gates that had missed several would take them in one step.
+pub fn Controller.decide(edit self, now: Moment, rested: Duration) -> Bool {
+  if @reply is not :confirmed { return false }
+  @decision = @assess(now)
+  outflow = @site.release.ramp(@order.outflow, @decision.wanted, rested)
+  settings = @site.release.settings_for(outflow)
+  if settings == @order.settings { return false }
+
+  @order = Order { number: @order.number + 1, at: now, outflow, settings }
+  @reply = :awaited
+  true
+}
+
+fn Controller.assess(self, now: Moment) -> Decision {
+  target = curve.target(@site.rule_curve, time.date(now))
+  readings = @gauges.fresh_readings(@site.gauges, now)
+  level = gauges.trusted_level(@site.gauges, readings) else {
+    // The gates hold, unless a new site file has moved the limits past them.
+    wanted = @site.release.within_limits(@order.outflow)
+    return Decision { at: now, reason: :no_trusted_level, wanted, target, readings }
+  }
+
+  reason: Reason = if level > target {
+    :above_target
+  } else if level < target {
+    :below_target
+  } else {
+    :on_target
+  }
+
+  Decision {
+    at: now,
+    reason,
+    wanted: @site.release.wanted_flow(level, target),
+    target,
+    level,
+    readings,
+  }
+}

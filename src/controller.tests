@@ -1,0 +1,91 @@
+import json
+import ./release { Gate }
+
+// Its target on this day is 100 m, and its ramp allows 1 m³/s in each interval of 10 s.
+const site_json: Str = embed "../example/site.json"
+const noon = Moment.from_seconds(1_800_000_000)
+
+fn example_site() -> Site { json.decode<Site>(site_json) }
+
+fn Controller.hear(edit self, sequence: u64, level: Level) {
+  for station in @site.gauges.stations.sorted() {
+    _ = @receive(Report { station, sequence, measured_at: noon, level }, noon)
+  }
+}
+
+// Has the gates confirm and rest, and returns the outflow after the next decision.
+fn Controller.step(edit self, now: Moment = noon) -> Flow {
+  _ = @note_reply(@order.number, :confirmed)
+  _ = @decide(now, 10s)
+  @order.outflow
+}
+
+test "the outflow ramps to what the level calls for, and then there are no more orders" {
+  var controller = Controller.new(example_site(), 11, noon)
+  controller.hear(1, 100.1)
+  for expected in [12, 13, 14, 14] { expect controller.step() == Flow(expected) }
+
+  expect controller.order.number == 4 and controller.decision.reason == :above_target
+  expect controller.order.settings.map(setting => setting.flow) == [12, 2]
+}
+
+test "a low lake takes the outflow down to the minimum, and no further" {
+  var controller = Controller.new(example_site(), 6.5, noon)
+  controller.hear(1, 90)
+  expect controller.step() == 5.5 and controller.step() == 5 and controller.step() == 5
+  expect controller.decision.reason == :below_target
+}
+
+test "the gates hold once the readings are too old" {
+  var controller = Controller.new(example_site(), 20, noon)
+  controller.hear(1, 105)
+  expect controller.step(noon + 600s) == 21 and controller.step(noon + 601s) == 21
+  expect controller.decision.reason == :no_trusted_level
+}
+
+test "there's no new order until the gates have confirmed the last" {
+  var controller = Controller.new(example_site(), 20, noon)
+  controller.hear(1, 105)
+  expect controller.step() == 21
+  expect not controller.note_reply(1, :confirmed)
+  expect not controller.decide(noon, 10s)
+  expect controller.note_reply(2, :silent) and not controller.note_reply(2, :silent)
+  expect not controller.decide(noon, 10s)
+}
+
+test "the first outflow has to be within the limits" {
+  expect Controller.new(example_site(), each(4.999, 150.001), noon) fails :bad_initial_outflow
+}
+
+test "a raised minimum is reached by the ramp, even with no level" {
+  var site = example_site()
+  var controller = Controller.new(site, 5, noon)
+  site.release.minimum_flow = 6.5
+  controller.resume(site)
+  expect controller.step() == 6 and controller.step() == 6.5 and controller.step() == 6.5
+}
+
+fn site_with(gates: List<Gate>) -> Site {
+  site = example_site()
+  Site { ..site, release: release.Rules { ..site.release, gates, maximum_flow: 12 } }
+}
+
+test "a gate can be dropped only after a capacity of 0 has closed it" {
+  var controller = Controller.new(example_site(), 12, noon)
+  spillway = Gate { name: "spillway", capacity: 200 }
+  expect controller.resume(site_with([spillway])) fails :open_gate_missing
+
+  controller.resume(site_with([Gate { name: "outlet", capacity: 0 }, spillway]))
+  expect controller.step() == 12
+  expect controller.order.settings.map(setting => setting.flow) == [0, 12]
+  controller.resume(site_with([spillway]))
+}
+
+test "the gates can't shrink below the outflow" {
+  var controller = Controller.new(example_site(), 13, noon)
+  gates: List<Gate> = [
+    Gate { name: "outlet", capacity: 12 },
+    Gate { name: "spillway", capacity: 0 },
+  ]
+  expect controller.resume(site_with(gates)) fails :too_little_capacity
+}
