@@ -4,3 +4,4 @@ limits src/main.stet
   may listen on $--stations
   may edit $--data
   may read $BACKUP_SENT, $--site
+  may connect to $--gates

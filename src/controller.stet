@@ -45,7 +45,7 @@ pub GateReply is Json, Bytes
 pub Controller is Bytes
 
 // Why the controller won't start.
-pub table Refusal     | message: Literal {
+pub table Refusal     | message: LogLine {
   no_initial_outflow  | "nothing is saved yet, so give the gates' present outflow as --initial-outflow"
   bad_initial_outflow | "--initial-outflow must be from minimum_flow to maximum_flow"
   open_gate_missing   | "the site file leaves out a gate that's open"

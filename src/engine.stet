@@ -2,10 +2,12 @@
 import error
 import logging
 import server/state_machine
+import ./controller { Order }
 import ./state { Action, Command, Query, State, View }
 import ./trail { Entry }
 
-pub shared port Engine = state_machine.Machine<State, Command, Query, Entry?, error.Error, View>
+pub shared port Engine =
+  state_machine.Machine<State, Command, Query, List<Entry>, error.Error, View>
 
 // Loads the state from `folder`, and keeps it for as long as `serve` runs.
 pub fn run(folder: Path, serve: concurrent fn() fails error.Error) {
@@ -21,9 +23,7 @@ pub fn run(folder: Path, serve: concurrent fn() fails error.Error) {
 }
 
 pub fn execute(action: Action) {
-  if state_machine.execute(Engine, Command { at: Clock.now(), action }) is some(entry) {
-    log(entry)
-  }
+  for entry in state_machine.execute(Engine, Command { at: Clock.now(), action }) { log(entry) }
 }
 
 // Runs the actions with one wait for the disk. One that can't be saved is logged and dropped, as if
@@ -35,16 +35,21 @@ pub fn execute_all(actions: [Action]) {
     action,
   }))) {
     match reply {
-      :answered(answer) => if answer is some(entry) { log(entry) }
+      :answered(entries) => for entry in entries { log(entry) }
       :refused(failure) | :failed(failure) => log_unsaved(actions[i], failure)
       :looked_up(_) => panic("there was no query")
     }
   }
 }
 
+pub fn latest_order() -> Order {
+  :order(order) = state_machine.look_up(Engine, :order) else panic("a view matches its query")
+  order
+}
+
 // The oldest entries that the archive may still lack.
 pub fn unfiled_entries() -> List<Entry> {
-  :unfiled(entries) = state_machine.look_up(Engine, :unfiled)
+  :unfiled(entries) = state_machine.look_up(Engine, :unfiled) else panic("a view matches its query")
   entries
 }
 
@@ -62,6 +67,19 @@ fn log(entry: Entry) {
         } else {
           logging.warn("report rejected", fields + [("reason", "{judged.verdict.name}")])
         }
+      }
+      :order(ordered) => logging.info("gate order", [
+        ("order", "{ordered.order.number}"),
+        ("outflow", "{ordered.order.outflow}"),
+        ("reason", "{ordered.decision.reason.name}"),
+        ("stations", "{ordered.decision.readings.map(reading => reading.station).join(",")}"),
+      ])
+      :gates(replied) => {
+        level: logging.Level = if replied.reply is :confirmed { :info } else { :error }
+        logging.log(level, "gates", [
+          ("order", "{replied.order_number}"),
+          ("reply", "{replied.reply.name}"),
+        ])
       }
       :malformed(discarded) => logging.warn("not a report", [("sender", "{discarded.sender}")])
       :unsigned(discarded) => logging.warn("bad signature", [("sender", "{discarded.sender}")])

@@ -9,25 +9,33 @@ import tasks
 import server/state_machine
 import ./archive
 import ./engine { Engine }
+import ./gate_link { GateLink }
 import ./intake
 import ./signing
 import ./site { Site }
+import ./units { Flow }
 
 data Options is cli.Cli {
-  site: cli.File,         // the JSON file that describes the dam
-  data: cli.File,         // the folder for what has to survive a restart
-  stations: net.Address,  // where gauge stations send their reports, over UDP
+  site: cli.File,          // the JSON file that describes the dam
+  data: cli.File,          // the folder for what has to survive a restart
+  stations: net.Address,   // where gauge stations send their reports, over UDP
+  gates: settings.Peer,    // where the gates take their orders, over UDP
+  initial_outflow: Flow?,  // what the gates are passing at the very first start, in m3/s
 }
 
-fn serve(options: Options, site: Site, station_key: keys.Key) {
+fn serve(options: Options, site: Site, station_key: keys.Key, gates: GateLink) {
   trail_folder: Path = "{options.data.path()}/trail"
   _serving = serving.begin()
   socket = net.listen_udp(options.stations.host, options.stations.port)
-  engine.execute(:start(site))
+  engine.execute(:start(site, options.initial_outflow))
   Console.line("ready")
   tasks.cancel_when(
     () => {
-      _ = tasks.all(() => intake.run(socket, station_key), () => archive.run(trail_folder))
+      _ = tasks.all(
+        () => intake.run(socket, station_key),
+        () => gates.run(site.release.interval()),
+        () => archive.run(trail_folder),
+      )
     },
     () => { _ = Signal.wait_for_term() },
   )
@@ -39,7 +47,8 @@ fn main() {
   options = cli.read<Options>("reservoir")
   site = settings.json_file<Site>(options.site.path())
   station_key = signing.load_key("STATION_KEY")
+  gates = GateLink { address: options.gates, key: signing.load_key("GATE_KEY") }
   with Engine = state_machine.new() {
-    engine.run("{options.data.path()}/state", () => serve(options, site, station_key))
+    engine.run("{options.data.path()}/state", () => serve(options, site, station_key, gates))
   }
 }

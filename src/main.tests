@@ -2,19 +2,20 @@
 import codec
 import json
 import sha256
+import time
 import server/scenarios {
   checkpoint, move_clock, power_loss, read_file, run_command, send_sigterm, set_disk_fault, start,
-  udp_connect_to, wait, write_bytes,
+  udp_connect_to, udp_listen_at, wait, write_bytes,
 }
 import ./trail { Entry }
 
 with scenarios
 
 const site_json: Str = embed "../example/site.json"
-const arguments = ["--site", "site.json", "--data", "data", "--stations", "127.0.0.1:8090"]
-
 const station_key = "the stations' secret key"
-const environment = ["STATION_KEY={station_key}"]
+const gate_key = "the gates' secret key"
+const environment = ["STATION_KEY={station_key}", "GATE_KEY={gate_key}"]
+const arguments = "--site site.json --data data --stations 127.0.0.1:8090 --gates 127.0.0.1:9000"
 
 fn signed(message: Str, key: Str) -> Text {
   "{message} {codec.hex(sha256.hmac_bytes(key, message))}"
@@ -23,7 +24,7 @@ fn signed(message: Str, key: Str) -> Text {
 fn with_server(scene: fn()) {
   scenarios.run(
     main,
-    settings: environment[..] + arguments[..],
+    settings: environment[..] + arguments.words().list() + ["--initial-outflow", "10"],
     files: [("site.json", site_json)],
     scene,
   )
@@ -64,12 +65,12 @@ test "each datagram is in the trail, even if the power fails before it's filed" 
     wait(2s)
 
     entries = trail_lines().map(line => json.decode<Entry>(line))
-    expect entries.map(entry => entry.number) == [1, 2, 3, 4, 5]
-    expect trail_lines()[1].ends_with(
+    expect entries.map(entry => entry.number) == [1, 2, 3, 4, 5, 6]
+    expect trail_lines()[2].ends_with(
       `"report":{"station":"north","sequence":2,"measured_at":"2027-03-01T09:00:00.000Z","level":102.500},"verdict":"accepted"}`
     )
-    expect entries[2].event.value is :report(judged) and judged.verdict is :out_of_order
-    expect entries[3].event.value is :malformed(discarded) and discarded.begins == "hello\n"
+    expect entries[3].event.value is :report(judged) and judged.verdict is :out_of_order
+    expect entries[4].event.value is :malformed(discarded) and discarded.begins == "hello\n"
   })
 }
 
@@ -78,7 +79,7 @@ test "each day has its own file, and a shutdown leaves nothing unfiled" {
     move_clock(24h)
     _ = send("REPORT north 1 2027-03-02T09:00:00Z 102.5")
     send_sigterm()
-    expect trail_lines("2027-03-01").size == 1 and trail_lines("2027-03-02").size == 1
+    expect trail_lines("2027-03-01").size == 2 and trail_lines("2027-03-02").size == 1
   })
 }
 
@@ -126,9 +127,70 @@ test "a stranger can't fill the trail, or crowd out a station" {
   })
 }
 
-test "the server doesn't start without its key" {
+fn report_level(sequence: Int, level: Str) {
+  now = time.format(Moment.from_ms(checkpoint().at))
+  for station in ["north", "south"] {
+    expect send("REPORT {station} {sequence} {now} {level}").contains("accepted")
+  }
+}
+
+// Answers the last order, unless `reply` is empty, and returns the next datagram for the gates.
+fn gates_reply(reply: Str) -> Text { write_bytes("gates", reply, 12s).bytes().utf8_lossy() }
+
+fn order(terms: Str) -> Text { signed("ORDER {terms}", gate_key) }
+fn confirmation(terms: Str) -> Text { signed("CONFIRM {terms}", gate_key) }
+
+test "an order is repeated until it's confirmed, and only then comes the next" {
+  with_server(() => {
+    report_level(1, "101")
+    udp_listen_at("gates", 9000)
+    first = "1 outlet=10.000 spillway=0.000"
+    expect gates_reply("") == order(first)
+    for _ in 0..5 {
+      expect gates_reply(signed("CONFIRM {first}", station_key)) == order(first)
+      expect gates_reply(confirmation("1 outlet=9.000 spillway=0.000")) == order(first)
+      expect gates_reply(order(first)) == order(first)
+    }
+
+    since = checkpoint()
+    expect gates_reply(confirmation(first)) == order("2 outlet=11.000 spillway=0.000")
+    expect checkpoint().at - since.at >= 10_000
+    expect since.was_logged(`order=2 outflow=11.000 reason="above_target" stations="north,south"`)
+    expect trail_lines().count(line => line.contains(`"reply":"silent"`)) == 1
+  })
+}
+
+test "after a power cut the last order is sent again, and the ramp goes on from it" {
+  with_server(() => {
+    report_level(1, "101")
+    udp_listen_at("gates", 9000)
+    _ = gates_reply("")
+    second = "2 outlet=11.000 spillway=0.000"
+    expect gates_reply(confirmation("1 outlet=10.000 spillway=0.000")) == order(second)
+    power_loss()
+    wait(5m)
+    start([])
+    expect gates_reply("") == order(second)
+    expect gates_reply(confirmation(second)) == order("3 outlet=12.000 spillway=0.000")
+  })
+}
+
+test "the first start has to be told the outflow" {
+  scenarios.run(
+    main,
+    autostart: false,
+    settings: environment,
+    files: [("site.json", site_json)],
+    () => {
+      outcome = run_command(arguments)
+      expect outcome.exit_code == 2 and outcome.stderr.contains("--initial-outflow")
+    },
+  )
+}
+
+test "the server doesn't start without its keys" {
   scenarios.run(main, autostart: false, files: [("site.json", site_json)], () => {
-    outcome = run_command(arguments.join(" "))
+    outcome = run_command(arguments)
     expect outcome.exit_code == 2 and outcome.stderr.contains("STATION_KEY")
   })
 }
@@ -153,7 +215,7 @@ test "a site file that makes no sense is refused, with the reason" {
     autostart: false,
     files: [("site.json", site_json.replace(good, bad))],
     () => {
-      outcome = run_command(arguments.join(" "))
+      outcome = run_command(arguments)
       expect outcome.exit_code == 2 and outcome.stderr.contains(reason)
     },
   )

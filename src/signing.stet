@@ -1,6 +1,7 @@
 // Anyone can forge a datagram's sender, so each one ends with a space and the HMAC-SHA-256 of what
 // comes before, in hex.
 import codec
+import error
 import keys { Key }
 import server/config
 
@@ -14,4 +15,9 @@ pub fn verified(key: Key, datagram: [u8]) -> [u8]? fails keys.CheckError {
   (message, signature) = datagram.trim_end().cut_last(' ')
   _ = try keys.verify(key, message, try codec.from_hex(try signature))
   message
+}
+
+pub fn signed(key: Key, message: Str) -> Text {
+  :ok(signature) = Keys.sign(key, message) else fail error.other("a message couldn't be signed")
+  "{message} {codec.hex(signature)}"
 }

@@ -3,12 +3,18 @@
 import bytes { Bytes }
 import format
 import json { Json }
+import time
+import ./controller { Decision, GateReply, Order }
 import ./gauges { Verdict }
 import ./report { Report }
 import ./site { Site }
 
 pub data Started { site: Site }
 pub data Judged { sender: Text, report: Report, verdict: Verdict }
+pub data Replied { order_number: Int, reply: GateReply }
+
+// `rested_ms` is the time since the gates confirmed the order before, by the steady clock.
+pub data Ordered { order: Order, decision: Decision, rested_ms: time.Milliseconds? }
 
 // A datagram that isn't a report, with its first bytes.
 pub data Discarded { sender: Text, begins: Text }
@@ -19,6 +25,8 @@ pub data Flood { count: Int }
 pub type Event =
   | start(Started)
   | report(Judged)
+  | order(Ordered)
+  | gates(Replied)
   | malformed(Discarded)  // It had the stations' signature.
   | unsigned(Discarded)
   | flood(Flood)

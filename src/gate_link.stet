@@ -1,0 +1,68 @@
+// Sends each order to the gates, and paces the decisions. Only saved orders are sent.
+import keys { Key }
+import logging
+import net
+import settings
+import tasks
+import ./controller { Order }
+import ./engine
+import ./signing
+
+const max_attempts = 5
+const retry_delay = 1s
+const max_datagram_size = 65_535
+
+pub type GateLink { pub address: settings.Peer, pub key: Key }
+
+// Runs until it's canceled.
+pub fn GateLink.run(self, interval: Duration) {
+  while not tasks.is_canceled() {
+    @take_turn(interval) catch e {
+      if tasks.is_canceled() { return }
+      logging.error("the gates are holding after a failure", [("reason", "{e}")])
+      _ = tasks.sleep(retry_delay)
+    }
+  }
+}
+
+// The order is sent even if it was confirmed before, since the gates may have lost power too. Their
+// rest is timed on the steady clock, so neither a restart nor a change of date can shorten it.
+fn GateLink.take_turn(self, interval: Duration) {
+  order = engine.latest_order()
+  if not @deliver(order) { return engine.execute(:note_reply(order.number, :silent)) }
+
+  confirmed_at = Clock.monotonic()
+  engine.execute(:note_reply(order.number, :confirmed))
+  if tasks.sleep(interval) is :woke {
+    engine.execute(:decide(rested: Clock.monotonic() - confirmed_at))
+  }
+}
+
+// Returns whether the gates confirmed it.
+fn GateLink.deliver(self, order: Order) -> Bool {
+  :ok(socket) = Udp.connect(@address.host, @address.port) else {
+    _ = tasks.sleep(retry_delay)
+    return false
+  }
+
+  terms = "{order.number} {order.settings.map(each => "{each.gate}={each.flow}").join(" ")}"
+  datagram = signing.signed(@key, "ORDER {terms}")
+  for _ in 0..max_attempts {
+    _ = Udp.write(socket, datagram)  // A write that fails is as good as lost, and is tried again.
+    if tasks.limit_waits(retry_delay, () => @wait_for(socket, "CONFIRM {terms}")) { return true }
+  }
+
+  false
+}
+
+// Skips everything else, such as a late confirmation of an earlier order.
+fn GateLink.wait_for(self, socket: net.Socket, expected: [u8]) -> Bool {
+  loop {
+    var datagram = List<u8>()
+    match Udp.receive(socket, edit datagram, max_datagram_size) {
+      :ok(_, _) => if signing.verified(@key, datagram) == expected { return true }
+      :refused => {}  // Nothing listens there yet. Waiting on keeps the attempts apart.
+      :timed_out | :canceled | :closed | :malformed => return false
+    }
+  }
+}
