@@ -88,8 +88,9 @@ pub fn Controller.note_reply(edit self, order_number: Int, reply: GateReply) -> 
 // Returns whether it made a new order. `rested` is the time since the gates confirmed the last one.
 // Until they have, there's no other, or gates that had missed several would take them in one step.
 pub fn Controller.decide(edit self, now: Moment, rested: Duration) -> Bool {
-  if @reply is not :confirmed { return false }
   @decision = @assess(now)
+  if @reply is not :confirmed { return false }
+
   outflow = @site.release.ramp(@order.outflow, @decision.wanted, rested)
   settings = @site.release.settings_for(outflow)
   if settings == @order.settings { return false }

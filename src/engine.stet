@@ -4,6 +4,7 @@ import logging
 import server/state_machine
 import ./controller { Order }
 import ./state { Action, Command, Query, State, View }
+import ./status { Status }
 import ./trail { Entry }
 
 pub shared port Engine =
@@ -45,6 +46,11 @@ pub fn execute_all(actions: [Action]) {
 pub fn latest_order() -> Order {
   :order(order) = state_machine.look_up(Engine, :order) else panic("a view matches its query")
   order
+}
+
+pub fn status() -> Status {
+  :status(current) = state_machine.look_up(Engine, :status) else panic("a view matches its query")
+  current
 }
 
 // The oldest entries that the archive may still lack.

@@ -29,7 +29,10 @@ pub fn GateLink.run(self, interval: Duration) {
 // rest is timed on the steady clock, so neither a restart nor a change of date can shorten it.
 fn GateLink.take_turn(self, interval: Duration) {
   order = engine.latest_order()
-  if not @deliver(order) { return engine.execute(:note_reply(order.number, :silent)) }
+  if not @deliver(order) {
+    engine.execute(:note_reply(order.number, :silent))
+    return engine.execute(:decide(rested: 0s))  // This only keeps the screens' level up to date.
+  }
 
   confirmed_at = Clock.monotonic()
   engine.execute(:note_reply(order.number, :confirmed))

@@ -11,6 +11,7 @@ import ./archive
 import ./engine { Engine }
 import ./gate_link { GateLink }
 import ./intake
+import ./screens
 import ./signing
 import ./site { Site }
 import ./units { Flow }
@@ -20,15 +21,17 @@ data Options is cli.Cli {
   data: cli.File,          // the folder for what has to survive a restart
   stations: net.Address,   // where gauge stations send their reports, over UDP
   gates: settings.Peer,    // where the gates take their orders, over UDP
+  screens: net.Address,    // where the operators' screens connect, over TCP
   initial_outflow: Flow?,  // what the gates are passing at the very first start, in m3/s
 }
 
 fn serve(options: Options, site: Site, station_key: keys.Key, gates: GateLink) {
-  trail_folder: Path = "{options.data.path()}/trail"
   _serving = serving.begin()
+  trail_folder: Path = "{options.data.path()}/trail"
   socket = net.listen_udp(options.stations.host, options.stations.port)
   engine.execute(:start(site, options.initial_outflow))
-  Console.line("ready")
+
+  // The screens' listener is what waits for SIGTERM, so the rest stops when it does.
   tasks.cancel_when(
     () => {
       _ = tasks.all(
@@ -37,11 +40,13 @@ fn serve(options: Options, site: Site, station_key: keys.Key, gates: GateLink) {
         () => archive.run(trail_folder),
       )
     },
-    () => { _ = Signal.wait_for_term() },
+    () => if not screens.run(options.screens) { tasks.quit(1) },
   )
   archive.catch_up(trail_folder)
 }
 
+// The exit code is 2 for a bad setting, 3 if the data is in use, 4 if it's damaged, and 1 for any
+// other failure.
 fn main() {
   system.private_file_modes()
   options = cli.read<Options>("reservoir")

@@ -7,6 +7,7 @@ import server/scenarios {
   checkpoint, move_clock, power_loss, read_file, run_command, send_sigterm, set_disk_fault, start,
   udp_connect_to, udp_listen_at, wait, write_bytes,
 }
+import ./status { Status }
 import ./trail { Entry }
 
 with scenarios
@@ -15,7 +16,9 @@ const site_json: Str = embed "../example/site.json"
 const station_key = "the stations' secret key"
 const gate_key = "the gates' secret key"
 const environment = ["STATION_KEY={station_key}", "GATE_KEY={gate_key}"]
-const arguments = "--site site.json --data data --stations 127.0.0.1:8090 --gates 127.0.0.1:9000"
+
+const arguments = "--site site.json --data data --screens 127.0.0.1:8090"
+  + " --stations 127.0.0.1:8091 --gates 127.0.0.1:9000"
 
 fn signed(message: Str, key: Str) -> Text {
   "{message} {codec.hex(sha256.hmac_bytes(key, message))}"
@@ -33,7 +36,7 @@ fn with_server(scene: fn()) {
 // Sends a datagram, and returns what the server logged about it.
 fn send_raw(datagram: Str) -> Text {
   since = checkpoint()
-  udp_connect_to("station", 8090)
+  udp_connect_to("station", 8091)
   _ = write_bytes("station", datagram, 100ms)
   since.log_lines().join("\n")
 }
@@ -117,7 +120,7 @@ test "a forged report doesn't count, and doesn't use up the station's numbers" {
 
 test "a stranger can't fill the trail, or crowd out a station" {
   with_server(() => {
-    udp_connect_to("stranger", 8090)
+    udp_connect_to("stranger", 8091)
     for _ in 0..70 { _ = write_bytes("stranger", "junk", 1ms) }
     expect send("REPORT north 1 2027-03-01T09:00:00Z 102.5").contains("accepted")
     wait(62s)
@@ -172,6 +175,40 @@ test "after a power cut the last order is sent again, and the ramp goes on from 
     start([])
     expect gates_reply("") == order(second)
     expect gates_reply(confirmation(second)) == order("3 outlet=12.000 spillway=0.000")
+  })
+}
+
+fn screen(name: Str) -> Status {
+  json.decode<Status>(write_bytes(name, "STATUS\n", 1s).bytes())
+}
+
+test "the screens show the release, its reason, and whether the gates are answering" {
+  with_server(() => {
+    expect screen("a").summary.contains("given at the first start")
+    report_level(1, "101")
+    udp_listen_at("gates", 9000)
+    _ = gates_reply("")
+    _ = gates_reply(confirmation("1 outlet=10.000 spillway=0.000"))
+
+    status = screen("a")
+    expect status.order.outflow == 11 and status.gates == :awaited and status.decision.level == 101
+    expect status.decision.readings.map(reading => reading.station) == ["north", "south"]
+    report_level(2, "102")
+    wait(6s)
+    expect screen("b").summary.starts_with("The gates aren't answering the order for 11.000 m3/s.")
+    expect screen("b").decision.level == 102
+
+    reply = write_bytes("a", "OPEN spillway\nSTATUS\n", 1s)
+    expect reply.bytes() == "\{\"error\":\"send STATUS\"}\n" and reply.is_closed()
+  })
+}
+
+test "a shutdown doesn't wait for a screen, or for the gates" {
+  with_server(() => {
+    _ = screen("a")
+    since = checkpoint()
+    send_sigterm()
+    expect since.exit_codes() == [0] and checkpoint().at - since.at < 1000
   })
 }
 

@@ -6,6 +6,7 @@ import server/config
 import ./controller { Controller, GateReply, Order, Refusal }
 import ./report { Report }
 import ./site { Site }
+import ./status { Status }
 import ./trail { Entry, Event, Judged, Ordered, Replied, Started, Trail }
 import ./units { Flow }
 
@@ -24,8 +25,8 @@ pub type Action =
 
 pub data Command { at: Moment, action: Action }
 
-pub type Query = order | unfiled
-pub type View = order(Order) | unfiled(List<Entry>)
+pub type Query = order | status | unfiled
+pub type View = order(Order) | status(Status) | unfiled(List<Entry>)
 
 pub State is Bytes
 pub Command is Bytes
@@ -83,6 +84,7 @@ fn State.order_event(self, rested_ms: time.Milliseconds?) -> Event {
 pub fn State.look_up(self, query: Query) -> View {
   match query {
     :order => :order(@running().order)
+    :status => :status(Status.of(@running()))
     :unfiled => :unfiled(copy @trail.unfiled.first_items(max_entries_per_look))
   }
 }
