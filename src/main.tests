@@ -1,37 +1,17 @@
 // These tests run the real main on a simulated network, disk and clock.
-import codec
 import json
-import sha256
 import time
 import server/scenarios {
-  checkpoint, move_clock, power_loss, read_file, run_command, send_sigterm, set_disk_fault, start,
+  checkpoint, move_clock, power_loss, run_command, send_sigterm, set_disk_fault, start,
   udp_connect_to, udp_listen_at, wait, write_bytes,
+}
+import ./harness {
+  arguments, environment, gate_key, signed, site_json, station_key, trail_lines, with_server,
 }
 import ./status { Status }
 import ./trail { Entry }
 
 with scenarios
-
-const site_json: Str = embed "../example/site.json"
-const station_key = "the stations' secret key"
-const gate_key = "the gates' secret key"
-const environment = ["STATION_KEY={station_key}", "GATE_KEY={gate_key}"]
-
-const arguments = "--site site.json --data data --screens 127.0.0.1:8090"
-  + " --stations 127.0.0.1:8091 --gates 127.0.0.1:9000"
-
-fn signed(message: Str, key: Str) -> Text {
-  "{message} {codec.hex(sha256.hmac_bytes(key, message))}"
-}
-
-fn with_server(scene: fn()) {
-  scenarios.run(
-    main,
-    settings: environment[..] + arguments.words().list() + ["--initial-outflow", "10"],
-    files: [("site.json", site_json)],
-    scene,
-  )
-}
 
 // Sends a datagram, and returns what the server logged about it.
 fn send_raw(datagram: Str) -> Text {
@@ -51,10 +31,6 @@ test "a station's sequence number is remembered through a power cut" {
     expect send("REPORT north 1 2027-03-01T09:00:00Z 102.5").contains("repeated")
     expect send("hello").contains("not a report")
   })
-}
-
-fn trail_lines(day: Str = "2027-03-01") -> List<Text> {
-  (read_file("data/trail/{day}.jsonl") else "").lines().map(line => Text(line))
 }
 
 test "each datagram is in the trail, even if the power fails before it's filed" {

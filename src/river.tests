@@ -1,0 +1,197 @@
+// The rules as the river sees them. Fake gates obey the real server, and their history is checked
+// at every step, while stations send late, repeated and out-of-order reports.
+import json
+import net
+import sim
+import test_peers
+import time
+import server/scenarios {
+  checkpoint, move_clock, power_loss, start, udp_connect_to, wait, write_bytes,
+}
+import ./harness { gate_key, signed, station_key, trail_lines, with_server }
+import ./trail { Entry }
+import ./units { CubicMetersPerSecond }
+
+// These are the example site's, in liters a second.
+const minimum_flow = 5000
+const ramp_per_second = 100
+
+data Move { number: Int, outflow: Int, at: MonotonicTime }
+
+type History { moves: List<Move> = [] }
+
+shared port Gates = History { obey, all_moves }
+
+fn History.obey(edit self, move: Move) {
+  if @moves.last() is some(last) {
+    // An order that's sent again is unchanged, and none is skipped.
+    expect move.number <= last.number + 1
+    if move.number <= last.number {
+      expect move.outflow == @moves[move.number - 1].outflow
+      return
+    }
+  }
+
+  @moves.push(move)
+}
+
+fn History.all_moves(self) -> List<Move> { @moves }
+
+with scenarios, Gates = History {}
+
+fn run_gates() {
+  :ok(socket) = Udp.listen("127.0.0.1", 9000) else panic("the port is free")
+  loop {
+    var datagram = List<u8>()
+    :ok(_, sender) = Udp.receive(socket, edit datagram, 1000) else return
+    (message, _) = datagram.cut_last(' ')
+    text = message.utf8_lossy()
+    expect datagram == signed(text, gate_key).bytes
+
+    words = text.words().list()
+    outflow = words[2..].sum(word => {
+      (CubicMetersPerSecond.read(word.cut('=').1 else "") else panic("a flow")).units
+    })
+
+    Gates.obey(Move {
+      number: words[1].to_int() else panic("a number"),
+      outflow,
+      at: Clock.monotonic(),
+    })
+
+    _ = Udp.reply(socket, sender, signed(text.replace("ORDER", "CONFIRM"), gate_key))
+  }
+}
+
+fn is_river_safe() -> Bool {
+  moves = Gates.all_moves()
+  moves.all(move => move.outflow >= minimum_flow) and every i in 1..moves.size {
+    (moves[i].outflow - moves[i - 1].outflow).abs() * 1000
+      <= ramp_per_second * (moves[i].at - moves[i - 1].at).ms()
+  }
+}
+
+fn outflows() -> List<Int> { Gates.all_moves().map(move => move.outflow) }
+
+// Each of two stations measures `level`, and its report arrives once after each delay.
+data Measurement { sequence: Int, second: Int, level: Text, delays: List<Int> = [0] }
+
+// Seconds count from this call, which lasts until the last report has arrived.
+fn play(script: [Measurement]) {
+  began = checkpoint().at
+  var network = test_peers.new_schedule<Text>(1)
+  for each in script {
+    measured_at = time.format(Moment.from_ms(began + each.second * 1000))
+    for station in ["north", "south"] {
+      datagram = signed("REPORT {station} {each.sequence} {measured_at} {each.level}", station_key)
+      for delay in each.delays { network.push(each.second + delay, datagram) }
+    }
+  }
+
+  udp_connect_to("stations", 8091)
+  var now = 0
+  while network.pop_soonest() is some((second, datagram)) {
+    wait(1s * (second - now))
+    now = second
+    _ = write_bytes("stations", datagram, 1ms)
+  }
+}
+
+// A power cut may damage any line that wasn't synced, and all of those are then filed again. So
+// this sorts the whole lines, and expects no gap, and no number with two meanings.
+fn filed_entries() -> List<Entry> {
+  var entries = List<Entry>()
+  whole = trail_lines().filter_map(line => json.try_decode<Entry>(line))
+  for entry in whole.sorted_by(entry => entry.number) {
+    if entry.number <= entries.size {
+      expect entry == entries[entry.number - 1]
+    } else {
+      expect entry.number == entries.size + 1
+      entries.push(entry)
+    }
+  }
+
+  entries
+}
+
+test "late, repeated and out-of-order reports of a flood don't move the gates" {
+  with_server(beside: run_gates, () => always(is_river_safe, () => {
+    play([
+      Measurement { sequence: 1, second: 0, level: "105", delays: [5, 25] },
+      Measurement { sequence: 2, second: 2, level: "100", delays: [0, 0, 12] },
+      Measurement { sequence: 2, second: 15, level: "105" },
+      Measurement { sequence: 3, second: 1, level: "105", delays: [30] },
+    ])
+    wait(30s)
+    expect outflows() == [10_000]
+    expect filed_entries().count(entry => entry.event.value is :report(_)) == 14
+
+    play([Measurement { sequence: 4, second: 0, level: "100.05" }])
+    wait(40s)
+    expect outflows() == [10_000, 11_000, 12_000]
+  }))
+}
+
+test "a change of date and quick restarts don't hurry the ramp" {
+  with_server(beside: run_gates, () => always(is_river_safe, () => {
+    play([Measurement { sequence: 1, second: 0, level: "90" }])
+    for jump in [2m, -2m, 1m, 1m] {
+      wait(12s)
+      move_clock(jump)
+      power_loss()
+      start([])
+    }
+
+    wait(1m)
+    expect outflows() == [10_000, 9000, 8000, 7000, 6000, 5000]
+  }))
+}
+
+test "whatever fails, the river is safe and the trail has all that happened" {
+  with_server(beside: run_gates, () => always(is_river_safe, () => {
+    since = checkpoint()
+    simulate(() => {
+      play([
+        Measurement { sequence: 1, second: 0, level: "105", delays: [0, 13] },
+        Measurement { sequence: 2, second: 12, level: "95", delays: [0, 2] },
+      ])
+      wait(8s)
+    })
+
+    // The controller still works, and a report that counted once never counts again.
+    play([
+      Measurement { sequence: 2, second: 0, level: "95" },
+      Measurement { sequence: 3, second: 0, level: "105" },
+    ])
+    wait(30s)
+    power_loss()
+    start([])
+    wait(2s)
+
+    entries = filed_entries()
+    for move in Gates.all_moves() {
+      expect entries.any(
+        entry => entry.event.value is :order(ordered)
+          and ordered.order.number == move.number
+          and ordered.order.outflow.units == move.outflow
+      )
+    }
+
+    accepted = entries.filter_map(entry => match entry.event.value {
+      :report(judged) if judged.verdict is :accepted =>
+        (judged.report.station, judged.report.sequence)
+      else => none
+    })
+
+    expect Set.of(accepted).size == accepted.size
+    logged = since.log_lines().filter(line => line.contains("report accepted"))
+    expect 2 <= logged.size <= accepted.size
+    for line in logged {
+      expect accepted.any(
+        ((station, sequence)) => line.contains("\"{station}\" sequence={sequence}")
+      )
+    }
+
+    expect outflows().last_items(2) is [before, after] and after == before + 1000
+  }))
+}
