@@ -15,6 +15,7 @@ pub type Order {
   pub readonly outflow: Flow,
   pub readonly settings: List<Setting>,
 }
+  claim @settings.sum(setting => setting.flow) == @outflow
 
 pub type Reason = first_start | above_target | below_target | on_target | no_trusted_level
 
@@ -38,6 +39,22 @@ pub type Controller {
   pub readonly reply: GateReply = :awaited,
   pub readonly decision: Decision,
 }
+  claim @order.outflow <= @site.release.gates.sum(gate => gate.capacity)
+
+  // Neither a report nor a restart changes the order.
+  claim every method except [decide] { @order == old @order }
+
+  // A restart doesn't make it forget what the stations have sent.
+  claim every method except [receive] { identical(@gauges, old @gauges) }
+
+  // An outflow that's within the limits stays there, until the site file is changed.
+  claim every method except [resume] {
+    if old @is_within_limits() { @is_within_limits() }
+  }
+
+spec fn Controller.is_within_limits(self) -> Bool {
+  @site.release.minimum_flow <= @order.outflow <= @site.release.maximum_flow
+}
 
 pub Order is Json, Bytes
 pub Decision is Json, Bytes
@@ -54,6 +71,11 @@ pub table Refusal     | message: LogLine {
 
 // The first order is for what the gates are already passing, since there's nothing to ramp from.
 pub fn Controller.new(site: Site, outflow: Flow, now: Moment) -> Controller {
+  claim succeeds == (site.release.minimum_flow <= outflow <= site.release.maximum_flow)
+  claim if succeeds {
+    result.order.outflow == outflow and result.is_within_limits()
+  }
+
   if site.release.within_limits(outflow) != outflow { fail Refusal.bad_initial_outflow }
   target = curve.target(site.rule_curve, time.date(now))
   Controller {
@@ -88,6 +110,25 @@ pub fn Controller.note_reply(edit self, order_number: Int, reply: GateReply) -> 
 // Returns whether it made a new order. `rested` is the time since the gates confirmed the last one.
 // Until they have, there's no other, or gates that had missed several would take them in one step.
 pub fn Controller.decide(edit self, now: Moment, rested: Duration) -> Bool {
+  spec rules = old @site.release
+  spec before = old @order
+
+  // **No surge.** However long the gates have rested, an order is at most one interval's step.
+  claim rules.allows_change(before.outflow, @order.outflow, rested)
+  claim rules.allows_change(before.outflow, @order.outflow, rules.interval())
+  claim if result { old @reply is :confirmed and @reply is :awaited } else { @order == before }
+
+  // **The river never runs short.** If a raised minimum has left it short, it rises.
+  claim @order.outflow >= min(before.outflow, rules.minimum_flow)
+  claim if before.outflow < rules.minimum_flow
+      and old @reply is :confirmed
+      and rested >= rules.interval() {
+    @order.outflow > before.outflow
+  }
+
+  // Without a trusted level, the outflow holds.
+  claim if @decision.level is none and old @is_within_limits() { @order.outflow == before.outflow }
+
   @decision = @assess(now)
   if @reply is not :confirmed { return false }
 

@@ -28,6 +28,9 @@ fn is_in_date_order(points: [Point]) -> Bool {
 // The target follows a straight line from each point to the next, and from the last to the first
 // across the new year.
 pub fn target(curve: Curve, date: time.Date) -> Level {
+  // The target never leaves the range of the curve's points.
+  claim curve.any(point => point.level <= result) and curve.any(point => point.level >= result)
+
   today = position(date.month, date.day)
   passed = curve.count(point => point.position() <= today)
   from = curve[(passed - 1).floor_mod(curve.size)]

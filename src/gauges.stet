@@ -46,6 +46,14 @@ pub data Reading { station: Name, sequence: u64, measured_at: Moment, level: Lev
 data Station { highest_sequence: u64, newest: Moment? = none, accepted: Reading? = none }
 
 pub type Gauges { stations: Map<Text, Station> = Map() }
+  // Nothing that a station has sent is forgotten.
+  claim every method {
+    every name, was in old @stations {
+      @stations.get(name) is some(station)
+        and station.highest_sequence >= was.highest_sequence
+        and if was.newest is some(newest) { station.newest is some(later) and later >= newest }
+    }
+  }
 
 pub Gauges is Bytes
 
@@ -54,7 +62,43 @@ pub fn Gauges.new() -> Gauges { Gauges {} }
 // The station's latest accepted reading.
 fn Gauges.reading(self, station: Str) -> Reading? { (try @stations.get(station)).accepted }
 
+spec fn Gauges.has_passed_number(self, report: Report) -> Bool {
+  @stations.get(report.station) is some(known) and report.sequence <= known.highest_sequence
+}
+
+spec fn Gauges.has_passed_time(self, report: Report) -> Bool {
+  @stations.get(report.station)?.newest is some(newest) and report.measured_at < newest
+}
+
 pub fn Gauges.receive(edit self, rules: Rules, report: Report, now: Moment) -> Verdict {
+  // **Old news is rejected,** and so is a report that breaks the site's rules, but no other.
+  claim (result is :accepted)
+    == (not old @has_passed_number(report)
+      and not old @has_passed_time(report)
+      and rules.stations.has(report.station)
+      and -rules.max_clock_skew_seconds * 1_000_000
+        <= (now - report.measured_at).micros()
+        <= rules.max_age_seconds * 1_000_000
+      and report.level is some(level)
+      and rules.lowest_level <= level <= rules.highest_level)
+
+  // Even a rejected report uses up its number, and its time too unless that's in the future.
+  claim @has_passed_number(report)
+  claim if not old @has_passed_number(report) and result is not :from_the_future {
+    @stations.get(report.station)?.newest is some(newest) and newest >= report.measured_at
+  }
+
+  // Only an accepted report changes a reading, and only its own station's.
+  claim every name: Text {
+    if result is :accepted and name == report.station {
+      @reading(name) is some(reading)
+        and reading.level == report.level
+        and reading.measured_at == report.measured_at
+    } else {
+      @reading(name) == old @reading(name)
+    }
+  }
+
   if @stations.get(report.station) is some(known) {
     if report.sequence == known.highest_sequence { return :repeated }
     if report.sequence < known.highest_sequence { return :out_of_order }
@@ -85,6 +129,11 @@ pub fn Gauges.receive(edit self, rules: Rules, report: Report, now: Moment) -> V
 
 // The latest reading of each listed station, unless it's too old, or the clock has been set back.
 pub fn Gauges.fresh_readings(self, rules: Rules, now: Moment) -> List<Reading> {
+  claim every reading in result {
+    rules.stations.any(station => @reading(station) == reading)
+      and (now - reading.measured_at).micros() <= rules.max_age_seconds * 1_000_000
+  }
+
   rules.stations.filter_map(station => @reading(station)).filter(reading => {
     not rules.is_stale(reading.measured_at, now) and not rules.is_future(reading.measured_at, now)
   })
@@ -92,8 +141,30 @@ pub fn Gauges.fresh_readings(self, rules: Rules, now: Moment) -> List<Reading> {
 
 // The median of the readings, or the lower of the middle two, if enough of them agree with it.
 pub fn trusted_level(rules: Rules, readings: [Reading]) -> Level? {
+  claim if result is some(level) {
+    spec agreeing = readings.count(reading => (reading.level - level).abs() <= rules.tolerance)
+    agreeing >= rules.quorum and 2 * agreeing > readings.size
+  }
+
   if readings.is_empty() { return none }
   median = readings.map(reading => reading.level).sorted()[(readings.size - 1) / 2]
   agreeing = readings.count(reading => (reading.level - median).abs() <= rules.tolerance)
   if agreeing >= rules.quorum and agreeing > readings.size / 2 { median } else { none }
+}
+
+// While at least half of the readings are from `low` to `high`, the rest can't take the level more
+// than the tolerance outside that range, whatever they say.
+pub proof fn bad_gauges_cannot_steer(rules: Rules, readings: [Reading], low: Level, high: Level) {
+  require 2 * readings.count(reading => low <= reading.level <= high) >= readings.size
+  claim if trusted_level(rules, readings) is some(level) {
+    low.units - rules.tolerance.units <= level.units <= high.units + rules.tolerance.units
+  }
+
+  if trusted_level(rules, readings) is some(level) {
+    counts_overlap(
+      readings,
+      reading => low <= reading.level <= high,
+      reading => (reading.level - level).abs() <= rules.tolerance,
+    )
+  }
 }

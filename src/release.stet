@@ -37,13 +37,29 @@ pub fn Rules.within_limits(self, flow: CubicMetersPerSecond) -> Flow {
 
 // The outflow that would steer the lake to its target.
 pub fn Rules.wanted_flow(self, level: Level, target: Level) -> Flow {
+  claim @minimum_flow <= result <= @maximum_flow
+
+  // A high lake is never held back, and a low one is never drained faster.
+  claim if level >= target { result >= @normal_flow }
+  claim if level <= target { result <= @normal_flow }
+
   extra = CubicMetersPerSecond.units(@flow_per_meter.units * (level - target).units / 1000)
   @within_limits(@normal_flow + extra)
+}
+
+// Whether a change of outflow is within the ramp-rate limit times `time`, with no rounding.
+pub spec fn Rules.allows_change(self, from: Flow, to: Flow, time: Duration) -> Bool {
+  from == to
+    or (to.units - from.units).abs() * 3_600_000_000 <= @ramp_per_hour.units * time.micros()
 }
 
 // Moves from `current` toward `wanted`, as far as the ramp allows once the gates have rested for
 // that long. Rest beyond one interval isn't saved up, or a quiet week would permit a surge.
 pub fn Rules.ramp(self, current: Flow, wanted: Flow, rested: Duration) -> Flow {
+  claim @allows_change(current, result, rested) and @allows_change(current, result, @interval())
+  claim min(current, wanted) <= result <= max(current, wanted)
+  claim if rested >= @interval() and wanted != current { result != current }
+
   counted = min(max(rested, 0s), @interval())
   step = CubicMetersPerSecond.units(@ramp_per_hour.units * counted.ms() / 3_600_000)
   wanted.clamp(current - step, current + step)
@@ -52,9 +68,16 @@ pub fn Rules.ramp(self, current: Flow, wanted: Flow, rested: Duration) -> Flow {
 // Shares an outflow among the gates. Each is filled before the next one opens.
 pub fn Rules.settings_for(self, outflow: Flow) -> List<Setting> {
   require outflow <= @capacity()
+  claim result.sum(setting => setting.flow) == outflow
+  claim result.size == @gates.size and every i, gate in @gates {
+    result[i].gate == gate.name and result[i].flow <= gate.capacity
+  }
 
   var settings = List<Setting>(), left = outflow
-  for gate in @gates {
+  for done, gate in @gates {
+    invariant settings.sum(setting => setting.flow) + left == outflow
+    invariant left <= @gates[done..].sum(rest => rest.capacity)
+
     flow = min(left, gate.capacity)
     settings.push(Setting { gate: gate.name, flow })
     left -= flow
