@@ -160,6 +160,7 @@ pub proof fn bad_gauges_cannot_steer(rules: Rules, readings: [Reading], low: Lev
     low.units - rules.tolerance.units <= level.units <= high.units + rules.tolerance.units
   }
 
+  // More than half agree with the level, so one of those is in the range.
   if trusted_level(rules, readings) is some(level) {
     counts_overlap(
       readings,
