@@ -1,0 +1,125 @@
+#!/usr/bin/env python3
+"""Runs the built server on real sockets, with the largest site, a flood of datagrams and a kill."""
+import glob, hmac, json, os, socket, subprocess, threading, time
+from datetime import datetime, timezone
+
+PORT = int(os.environ["PORT"])
+KEYS = {"STATION_KEY": "the stations' secret key", "GATE_KEY": "the gates' secret key"}
+STATIONS = [f"{i:064}" for i in range(1000)]
+SITE = {
+    "gauges": {
+        "stations": STATIONS, "lowest_level": -1000, "highest_level": 10000,
+        "max_age_seconds": 600, "max_clock_skew_seconds": 30, "quorum": 3, "tolerance": 0.1,
+    },
+    "rule_curve": [{"month": 1, "day": 1, "level": -1000}],
+    "release": {
+        "gates": [{"name": f"{i:064}", "capacity": 10000} for i in range(100)],
+        "minimum_flow": 5, "normal_flow": 10, "maximum_flow": 1000000, "flow_per_meter": 1000000,
+        "ramp_per_hour": 3600, "interval_seconds": 1,
+    },
+}
+COMMAND = [
+    os.environ["PROGRAM"], "--site", "site.json", "--data", "data", "--initial-outflow", "10",
+    "--screens", f"127.0.0.1:{PORT}", "--stations", f"127.0.0.1:{PORT}",
+    "--gates", f"127.0.0.1:{PORT + 1}",
+]
+
+
+def signed(message, key):
+    return f"{message} {hmac.new(KEYS[key].encode(), message.encode(), 'sha256').hexdigest()}".encode()
+
+
+def start():
+    server = subprocess.Popen(COMMAND, env=KEYS, stdout=subprocess.PIPE, stderr=open("log", "a"))
+    assert server.stdout.readline() == b"ready\n", open("log").read()
+    return server
+
+
+def status():
+    with socket.create_connection(("127.0.0.1", PORT), 30) as screen:
+        screen.sendall(b"STATUS\n")
+        return json.loads(screen.makefile().readline())
+
+
+def wait_until(condition):
+    deadline = time.monotonic() + 40
+    while not condition():
+        assert time.monotonic() < deadline, "timed out"
+        time.sleep(0.05)
+
+
+def play_gates(link, moves):
+    while True:
+        datagram, sender = link.recvfrom(65535)
+        message = datagram.decode().rsplit(" ", 1)[0]
+        if datagram == signed(message, "GATE_KEY"):
+            _, number, *settings = message.split()
+            outflow = sum(float(setting.split("=")[1]) for setting in settings)
+            moves.setdefault(int(number), (outflow, time.monotonic()))
+            link.sendto(signed(message.replace("ORDER", "CONFIRM"), "GATE_KEY"), sender)
+
+
+def flood(is_done):
+    """Has every station report again and again, beside a stranger's largest datagrams."""
+    link = socket.socket(type=socket.SOCK_DGRAM)
+    for sequence in range(500):
+        now = datetime.now(timezone.utc).isoformat()
+        link.sendto(b"\xff" * 65507, ("127.0.0.1", PORT))
+        for station in STATIONS:
+            report = signed(f"REPORT {station} {sequence} {now} 10000", "STATION_KEY")
+            link.sendto(report, ("127.0.0.1", PORT))
+        if is_done():
+            return
+        time.sleep(0.08)
+    raise AssertionError("the flood held up the gates")
+
+
+def filed_entries():
+    entries = {}
+    for path in glob.glob("data/trail/*.jsonl"):
+        for line in open(path):
+            if line.endswith("}\n") and line.count("{") == line.count("}"):  # A kill may cut one.
+                entry = json.loads(line)
+                assert entries.setdefault(entry["number"], entry) == entry
+    return entries
+
+
+with open("site.json", "w") as file:
+    json.dump(SITE, file)
+
+short_key = subprocess.run(COMMAND, env={**KEYS, "GATE_KEY": "short"}, capture_output=True, timeout=30)
+assert short_key.returncode == 2 and b"GATE_KEY" in short_key.stderr, short_key
+
+gates = socket.socket(type=socket.SOCK_DGRAM)
+gates.bind(("127.0.0.1", PORT + 1))
+moves = {}
+threading.Thread(target=play_gates, args=(gates, moves), daemon=True).start()
+
+server = start()
+try:
+    flood(lambda: len(moves) >= 4)
+    assert status()["decision"]["level"] == 10000
+    second = subprocess.run(COMMAND, env=KEYS, capture_output=True, timeout=30)
+    assert second.returncode == 3, second
+
+    server.kill()
+    server.wait()
+    moves_before_kill = len(moves)
+    server = start()
+    wait_until(lambda: len(moves) >= moves_before_kill + 2)
+    server.terminate()
+    assert server.wait(30) == 0
+finally:
+    server.kill()
+
+# Each order is one step of 1 m3/s, at least a second after the one before.
+for number in range(2, len(moves) + 1):
+    (before, then), (after, now) = moves[number - 1], moves[number]
+    assert after == before + 1 and now - then >= 1, moves
+
+entries = filed_entries()
+assert sorted(entries) == list(range(1, len(entries) + 1))
+assert set(moves) <= {each["order"]["number"] for each in entries.values() if "order" in each}
+accepted = sum(each.get("verdict") == "accepted" for each in entries.values())
+assert accepted >= open("log").read().count("report accepted") > 0
+print(f"{accepted} reports accepted, {len(moves)} orders")
