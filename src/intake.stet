@@ -19,46 +19,45 @@ const max_unsigned_per_minute = 60
 
 data Datagram { sender: Text, bytes: List<u8> }
 
-// Runs until it's canceled.
+// Runs until it's canceled, and then still records what it has taken off the socket.
 pub fn run(socket: net.Socket, key: Key) {
   while not tasks.is_canceled() {
-    unsigned_count = receive_until(Clock.monotonic() + 1m, socket, key)
-    if unsigned_count > max_unsigned_per_minute {
-      engine.execute_all([
-        :record(:flood(Flood { count: unsigned_count - max_unsigned_per_minute })),
-      ])
+    minute_end = Clock.monotonic() + 1m
+    var unsigned_count = 0
+    while Clock.monotonic() < minute_end and not tasks.is_canceled() {
+      batch = next_batch(socket, minute_end - Clock.monotonic())
+      as_cleanup(() => record_batch(batch, key, edit unsigned_count))
+    }
+
+    count = unsigned_count - max_unsigned_per_minute
+    if count > 0 {
+      as_cleanup(() => engine.execute_all([:record(:flood(Flood { count }))]))
     }
   }
 }
 
-// Returns how many datagrams were unsigned.
-fn receive_until(end: MonotonicTime, socket: net.Socket, key: Key) -> Int {
-  var unsigned_count = 0
-  while Clock.monotonic() < end and not tasks.is_canceled() {
-    var actions = List<Action>()
-    for datagram in next_batch(socket, end - Clock.monotonic()) {
-      message = signing.verified(key, datagram.bytes) catch e {
-        logging.error("a signature couldn't be checked", [
-          ("sender", "{datagram.sender}"),
-          ("reason", "{e}"),
-        ])
-        continue
-      }
-
-      if message is some(signed) {
-        actions.push(action_for(datagram.sender, signed))
-      } else {
-        unsigned_count += 1
-        if unsigned_count <= max_unsigned_per_minute {
-          actions.push(:record(:unsigned(discarded(datagram.sender, datagram.bytes))))
-        }
-      }
+fn record_batch(batch: [Datagram], key: Key, edit unsigned_count: Int) {
+  var actions = List<Action>()
+  for datagram in batch {
+    message = signing.verified(key, datagram.bytes) catch e {
+      logging.error("a signature couldn't be checked", [
+        ("sender", "{datagram.sender}"),
+        ("reason", "{e}"),
+      ])
+      continue
     }
 
-    if not actions.is_empty() { engine.execute_all(actions) }
+    if message is some(signed) {
+      actions.push(action_for(datagram.sender, signed))
+    } else {
+      unsigned_count += 1
+      if unsigned_count <= max_unsigned_per_minute {
+        actions.push(:record(:unsigned(discarded(datagram.sender, datagram.bytes))))
+      }
+    }
   }
 
-  unsigned_count
+  if not actions.is_empty() { engine.execute_all(actions) }
 }
 
 // Waits for a datagram, and adds those that are queued behind it, so that they share a disk sync.

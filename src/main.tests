@@ -106,6 +106,16 @@ test "a stranger can't fill the trail, or crowd out a station" {
   })
 }
 
+test "a shutdown doesn't lose the count of a flood" {
+  with_server(() => {
+    udp_connect_to("stranger", 8091)
+    for _ in 0..63 { _ = write_bytes("stranger", "junk", 1ms) }
+
+    send_sigterm()
+    expect trail_lines().last() is some(line) and line.ends_with(`"count":3}`)
+  })
+}
+
 fn report_level(sequence: Int, level: Str) {
   now = time.format(Moment.from_ms(checkpoint().at))
   for station in ["north", "south"] {
