@@ -4,11 +4,27 @@
 - **What should the gates do when no level can be trusted?** They hold. In a flood that also silences the gauges, the district may prefer that they open.
 - **What if the minimum flow is raised above the present outflow?** The ramp limit and the minimum can't both hold then. The ramp limit wins, and the outflow climbs to the new minimum as fast as that allows.
 - **How does a station whose counter was reset get back in?** By the spec its low numbers can never count, so it needs a new name.
+- **Is a report that's dated in the future its station's "newest"?** No. It uses up its sequence number but not its time, or one wrong date would silence the station until then.
+- **Must every datagram be traceable?** Every signed one is. Of the unsigned, 60 a minute are recorded and the rest are counted, so that a stranger can't fill the disk. Someone who captures a signed report can still fill it with repeats, so keep the stations' port on the district's own network.
+- **Should each station have its own key?** They share one, so whoever takes it from one station can speak for all of them.
 
 ## Rules that must always hold
 1. **No surge downstream.** Between two gate orders, the total outflow never changes by more than the ramp-rate limit times the time between them.
 2. **The river never runs short.** Outflow never falls below the minimum environmental flow.
 3. **Old news never moves the gates.** That's a report with a sequence number that its station has already sent, or one older than its newest.
-4. **One bad gauge, or a stranger, can't steer the dam.**
+4. **One bad gauge, or a stranger, can't steer the dam.** For a gauge, that takes a quorum of at least two.
 5. **A power cut changes nothing.** The controller resumes from the gate settings that it last ordered, and still knows what each station has sent.
 6. **Regulators can trace everything.** Every report that's accepted or rejected, and every gate order, is on record with its reason.
+
+## Other rules
+- The interval counts from when the gates confirm an order, and begins again after a restart. Nothing new is ordered while they're silent, which the screens show after five seconds.
+- Days, for the rule curve and the trail's files, are in UTC. The curve counts them as in a leap year, so a date has the same target every year.
+- With an even number of readings, the median is the lower of the middle two.
+- A report that's rejected still uses up its sequence number, even from a station that isn't listed. One with the same time as its station's newest can be accepted.
+- A level with more than three decimal places is a `bad_level`. It isn't rounded.
+- Once anything is saved, `--initial-outflow` is ignored.
+- The server won't start if the site file leaves out a gate that's open, or if its gates can't pass the last order. To retire a gate, lower `maximum_flow` if need be, then give the gate a capacity of 0 until it has closed.
+- If the data is lost or restored from a backup, order numbers go back, so the gates ignore them until their own count is reset.
+- While the disk is full or failing, the gates hold, reports are only logged, and the server can't be started.
+- A site has at most 100 gates, so that an order fits in a datagram.
+- A screen is disconnected after a minute's silence, or any line but `STATUS`.
