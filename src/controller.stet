@@ -49,7 +49,7 @@ pub type Controller {
 
   // An outflow that's within the limits stays there, until the site file is changed.
   claim every method except [resume] {
-    if old @is_within_limits() { @is_within_limits() }
+    @site == old @site and if old @is_within_limits() { @is_within_limits() }
   }
 
 spec fn Controller.is_within_limits(self) -> Bool {
@@ -87,6 +87,8 @@ pub fn Controller.new(site: Site, outflow: Flow, now: Moment) -> Controller {
 
 // Takes up the site file after a restart, unless the next order couldn't follow on from the last.
 pub fn Controller.resume(edit self, site: Site) {
+  claim @site == if succeeds { site } else { old @site }
+
   is_open_gate_missing = @order.settings.any(setting => {
     setting.flow > 0 and not site.release.gates.any(gate => gate.name == setting.gate)
   })
@@ -126,7 +128,9 @@ pub fn Controller.decide(edit self, now: Moment, rested: Duration) -> Bool {
     @order.outflow > before.outflow
   }
 
-  // Without a trusted level, the outflow holds.
+  // The level comes from the fresh readings alone, and without one the outflow holds.
+  claim @decision.level
+    == gauges.trusted_level(@site.gauges, @gauges.fresh_readings(@site.gauges, now))
   claim if @decision.level is none and old @is_within_limits() { @order.outflow == before.outflow }
 
   @decision = @assess(now)
