@@ -148,6 +148,7 @@ test "a change of date and quick restarts don't hurry the ramp" {
 }
 
 test "whatever fails, the river is safe and the trail has all that happened" {
+  set_time_limit(120s)
   with_server(beside: run_gates, () => always(is_river_safe, () => {
     since = checkpoint()
     simulate(() => {
