@@ -21,7 +21,8 @@
 - Days, for the rule curve and the trail's files, are in UTC. The curve counts them as in a leap year, so a date has the same target every year.
 - With an even number of readings, the median is the lower of the middle two.
 - A report that's rejected still uses up its sequence number, even from a station that isn't listed. One with the same time as its station's newest can be accepted.
-- A level with more than three decimal places is a `bad_level`. It isn't rounded.
+- A signed datagram that begins with `REPORT`, a name and a number is a report, however garbled the rest is. If its time is missing or can't be read, it's a `bad_time`.
+- A level that's missing, is followed by more words or has more than three decimal places is a `bad_level`. It isn't rounded.
 - Once anything is saved, `--initial-outflow` is ignored.
 - The server won't start if the site file leaves out a gate that's open, or if its gates can't pass the last order. To retire a gate, lower `maximum_flow` if need be, then give the gate a capacity of 0 until it has closed.
 - If the data is lost or restored from a backup, order numbers go back, so the gates ignore them until their own count is reset.

@@ -36,6 +36,7 @@ pub type Verdict =
   | unknown_station
   | stale
   | bad_level
+  | bad_time  // Its time is missing or can't be read.
 
 pub Verdict is Bytes
 
@@ -67,7 +68,9 @@ spec fn Gauges.has_passed_number(self, report: Report) -> Bool {
 }
 
 spec fn Gauges.has_passed_time(self, report: Report) -> Bool {
-  @stations.get(report.station)?.newest is some(newest) and report.measured_at < newest
+  @stations.get(report.station)?.newest is some(newest)
+    and report.measured_at is some(measured_at)
+    and measured_at < newest
 }
 
 pub fn Gauges.receive(edit self, rules: Rules, report: Report, now: Moment) -> Verdict {
@@ -76,16 +79,19 @@ pub fn Gauges.receive(edit self, rules: Rules, report: Report, now: Moment) -> V
     == (not old @has_passed_number(report)
       and not old @has_passed_time(report)
       and rules.stations.has(report.station)
+      and report.measured_at is some(measured_at)
       and -rules.max_clock_skew_seconds * 1_000_000
-        <= (now - report.measured_at).micros()
+        <= (now - measured_at).micros()
         <= rules.max_age_seconds * 1_000_000
       and report.level is some(level)
       and rules.lowest_level <= level <= rules.highest_level)
 
   // Even a rejected report uses up its number, and its time too unless that's in the future.
   claim @has_passed_number(report)
-  claim if not old @has_passed_number(report) and result is not :from_the_future {
-    @stations.get(report.station)?.newest is some(newest) and newest >= report.measured_at
+  claim if not old @has_passed_number(report)
+      and result is not :from_the_future
+      and report.measured_at is some(measured_at) {
+    @stations.get(report.station)?.newest is some(newest) and newest >= measured_at
   }
 
   // Only an accepted report changes a reading, and only its own station's.
@@ -106,21 +112,22 @@ pub fn Gauges.receive(edit self, rules: Rules, report: Report, now: Moment) -> V
 
   edit station = @stations.get_or_insert(report.station, Station { highest_sequence: 0 })
   station.highest_sequence = report.sequence
-  if station.newest is some(newest) and report.measured_at < newest { return :out_of_order }
+  measured_at = report.measured_at else return :bad_time
+  if station.newest is some(newest) and measured_at < newest { return :out_of_order }
 
   // Such a time doesn't become the newest, or one wrong date would silence the station until then.
-  if rules.is_future(report.measured_at, now) { return :from_the_future }
-  station.newest = report.measured_at
+  if rules.is_future(measured_at, now) { return :from_the_future }
+  station.newest = measured_at
 
   if not rules.stations.has(report.station) { return :unknown_station }
-  if rules.is_stale(report.measured_at, now) { return :stale }
+  if rules.is_stale(measured_at, now) { return :stale }
   level = report.level else return :bad_level
   if level < rules.lowest_level or level > rules.highest_level { return :bad_level }
 
   station.accepted = Reading {
     station: report.station,
     sequence: report.sequence,
-    measured_at: report.measured_at,
+    measured_at,
     level,
   }
 

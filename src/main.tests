@@ -33,6 +33,24 @@ test "a station's sequence number is remembered through a power cut" {
   })
 }
 
+test "a garbled report uses up its number" {
+  (rest, verdict) = each(
+    ("2027-03-01T09:00:00Z", "bad_level"),
+    ("2027-03-01T09:00:00Z ERR", "bad_level"),
+    ("2027-03-01T09:00:00Z 100 extra", "bad_level"),
+    ("yesterday 100", "bad_time"),
+    ("", "bad_time"),
+  )
+  with_server(() => {
+    expect send("REPORT north 9 {rest}").contains(verdict)
+    expect send("REPORT north 9 2027-03-01T09:00:00Z 100").contains("repeated")
+    expect send("REPORT north 10 2027-03-01T09:00:00Z 100").contains("accepted")
+    wait(2s)
+    expect json.decode<Entry>(trail_lines()[2]).event.value is :report(judged)
+      and judged.verdict.name == verdict
+  })
+}
+
 test "each datagram is in the trail, even if the power fails before it's filed" {
   with_server(() => {
     _ = send("REPORT north 2 2027-03-01T09:00:00Z 102.5")
