@@ -5,6 +5,7 @@
 - **What if the minimum flow is raised above the present outflow?** The ramp limit and the minimum can't both hold then. The ramp limit wins, and the outflow climbs to the new minimum as fast as that allows.
 - **How does a station whose counter was reset get back in?** By the spec its low numbers can never count, so it needs a new name.
 - **Is a report that's dated in the future its station's "newest"?** No. It uses up its sequence number but not its time, or one wrong date would silence the station until then.
+- **Is a report whose number has passed its station's "newest", if it has a later time?** No. It changes nothing, or a replay could have a good report rejected.
 - **Must every datagram be traceable?** Every signed one is. Of the unsigned, 60 a minute are recorded and the rest are counted, so that a stranger can't fill the disk. Someone who captures a signed report can still fill it with repeats, so keep the stations' port on the district's own network.
 - **Should each station have its own key?** They share one, so whoever takes it from one station can speak for all of them.
 

@@ -47,14 +47,16 @@ pub data Reading { station: Name, sequence: u64, measured_at: Moment, level: Lev
 data Station { highest_sequence: u64, newest: Moment? = none, accepted: Reading? = none }
 
 pub type Gauges { stations: Map<Text, Station> = Map() }
-  // Nothing that a station has sent is forgotten.
-  claim every method {
-    every name, was in old @stations {
-      @stations.get(name) is some(station)
-        and station.highest_sequence >= was.highest_sequence
-        and if was.newest is some(newest) { station.newest is some(later) and later >= newest }
-    }
+  claim every method { @remembers(old self) }
+
+// Nothing that a station had sent by `earlier` is forgotten.
+pub spec fn Gauges.remembers(self, earlier: Gauges) -> Bool {
+  every name, was in earlier.stations {
+    @stations.get(name) is some(station)
+      and station.highest_sequence >= was.highest_sequence
+      and if was.newest is some(newest) { station.newest is some(later) and later >= newest }
   }
+}
 
 pub Gauges is Bytes
 
@@ -63,7 +65,7 @@ pub fn Gauges.new() -> Gauges { Gauges {} }
 // The station's latest accepted reading.
 fn Gauges.reading(self, station: Str) -> Reading? { (try @stations.get(station)).accepted }
 
-spec fn Gauges.has_passed_number(self, report: Report) -> Bool {
+pub spec fn Gauges.has_passed_number(self, report: Report) -> Bool {
   @stations.get(report.station) is some(known) and report.sequence <= known.highest_sequence
 }
 
@@ -71,6 +73,47 @@ spec fn Gauges.has_passed_time(self, report: Report) -> Bool {
   @stations.get(report.station)?.newest is some(newest)
     and report.measured_at is some(measured_at)
     and measured_at < newest
+}
+
+pub spec fn Gauges.is_old_news(self, report: Report) -> Bool {
+  @has_passed_number(report) or @has_passed_time(report)
+}
+
+pub spec fn Gauges.has_same_readings(self, other: Gauges) -> Bool {
+  every name: Text { @reading(name) == other.reading(name) }
+}
+
+// Whether the verdict is true of the report. More than one of the rejections may be.
+pub spec fn Gauges.is_true_verdict(
+  self,
+  rules: Rules,
+  report: Report,
+  now: Moment,
+  verdict: Verdict,
+) -> Bool {
+  is_repeat = @stations.get(report.station)?.highest_sequence == report.sequence
+  is_early = report.measured_at is some(at)
+    and (at - now).micros() > rules.max_clock_skew_seconds * 1_000_000
+  is_late =
+    report.measured_at is some(at) and (now - at).micros() > rules.max_age_seconds * 1_000_000
+  has_good_level =
+    report.level is some(level) and rules.lowest_level <= level <= rules.highest_level
+
+  match verdict {
+    :accepted => not @is_old_news(report)
+      and rules.stations.has(report.station)
+      and report.measured_at is not none
+      and not is_early
+      and not is_late
+      and has_good_level
+    :repeated => is_repeat
+    :out_of_order => @is_old_news(report) and not is_repeat
+    :from_the_future => is_early
+    :unknown_station => not rules.stations.has(report.station)
+    :stale => is_late
+    :bad_level => not has_good_level
+    :bad_time => report.measured_at is none
+  }
 }
 
 pub fn Gauges.receive(edit self, rules: Rules, report: Report, now: Moment) -> Verdict {
@@ -85,6 +128,23 @@ pub fn Gauges.receive(edit self, rules: Rules, report: Report, now: Moment) -> V
         <= rules.max_age_seconds * 1_000_000
       and report.level is some(level)
       and rules.lowest_level <= level <= rules.highest_level)
+  claim (old self).is_true_verdict(rules, report, now, result)
+
+  // A report whose number has passed changes nothing at all, and none affects another station.
+  claim if old @has_passed_number(report) { identical(self, old self) }
+  claim every name: Text {
+    name == report.station or @stations.get(name) == (old @stations).get(name)
+  }
+
+  // A station is never shut out by a number that it didn't send, or a time that hasn't come.
+  claim if not old @has_passed_number(report) {
+    @stations.get(report.station)?.highest_sequence == report.sequence
+  }
+
+  claim @stations.get(report.station)?.newest == (old @stations).get(report.station)?.newest
+    or (@stations.get(report.station)?.newest is some(newest)
+      and newest == report.measured_at
+      and (newest - now).micros() <= rules.max_clock_skew_seconds * 1_000_000)
 
   // Even a rejected report uses up its number, and its time too unless that's in the future.
   claim @has_passed_number(report)
@@ -98,6 +158,7 @@ pub fn Gauges.receive(edit self, rules: Rules, report: Report, now: Moment) -> V
   claim every name: Text {
     if result is :accepted and name == report.station {
       @reading(name) is some(reading)
+        and reading.sequence == report.sequence
         and reading.level == report.level
         and reading.measured_at == report.measured_at
     } else {

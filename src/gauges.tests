@@ -38,6 +38,13 @@ test "a rejected report uses up its number and its time" {
   expect gauges.reading("north") is none
 }
 
+test "a number that has passed doesn't use up its time, or a replay could silence the station" {
+  var gauges = Gauges.new()
+  expect gauges.send("north", 5, 20s, 100) == :accepted
+  expect gauges.send("north", each(4, 5), 0s, 101) is :out_of_order | :repeated
+  expect gauges.send("north", 6, 10s, 100) == :accepted
+}
+
 test "each station has its own numbers" {
   var gauges = Gauges.new()
   expect gauges.send("north", 5, 0s, 100) == :accepted
