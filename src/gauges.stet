@@ -47,6 +47,9 @@ pub data Reading { station: Name, sequence: u64, measured_at: Moment, level: Lev
 data Station { highest_sequence: u64, newest: Moment? = none, accepted: Reading? = none }
 
 pub type Gauges { stations: Map<Text, Station> = Map() }
+  claim every name, station in @stations {
+    if station.accepted is some(reading) { reading.station == name }
+  }
   claim every method { @remembers(old self) }
 
 // Nothing that a station had sent by `earlier` is forgotten.
@@ -195,11 +198,24 @@ pub fn Gauges.receive(edit self, rules: Rules, report: Report, now: Moment) -> V
   :accepted
 }
 
+spec fn is_fresh(rules: Rules, reading: Reading, now: Moment) -> Bool {
+  -rules.max_clock_skew_seconds * 1_000_000
+    <= (now - reading.measured_at).micros()
+    <= rules.max_age_seconds * 1_000_000
+}
+
 // The latest reading of each listed station, unless it's too old, or the clock has been set back.
 pub fn Gauges.fresh_readings(self, rules: Rules, now: Moment) -> List<Reading> {
   claim every reading in result {
-    rules.stations.any(station => @reading(station) == reading)
-      and (now - reading.measured_at).micros() <= rules.max_age_seconds * 1_000_000
+    rules.stations.has(reading.station)
+      and @reading(reading.station) == reading
+      and is_fresh(rules, reading, now)
+  }
+
+  // No station is counted twice, and none that's fresh is left out.
+  claim result.all_distinct(reading => reading.station)
+  claim every station in rules.stations {
+    if @reading(station) is some(reading) and is_fresh(rules, reading, now) { result.has(reading) }
   }
 
   rules.stations.filter_map(station => @reading(station)).filter(reading => {
@@ -207,7 +223,27 @@ pub fn Gauges.fresh_readings(self, rules: Rules, now: Moment) -> List<Reading> {
   })
 }
 
-// The median of the readings, or the lower of the middle two, if enough of them agree with it.
+// The middle level, or the lower of the middle two.
+fn median_level(readings: [Reading]) -> Level {
+  require not readings.is_empty()
+  claim 2 * readings.count(reading => reading.level < result) < readings.size
+  claim 2 * readings.count(reading => reading.level > result) <= readings.size
+
+  levels = readings.map(reading => reading.level).sorted()
+  middle = (readings.size - 1) / 2
+  median = levels[middle]
+
+  // Only levels before the middle can be lower, and only those after it can be higher.
+  prove levels[middle..].count(level => level < median) == 0
+  prove levels[..=middle].count(level => level > median) == 0
+  prove levels.count(level => level < median) <= middle
+  prove levels.count(level => level > median) < levels.size - middle
+  prove levels.count(level => level < median) == readings.count(reading => reading.level < median)
+  prove levels.count(level => level > median) == readings.count(reading => reading.level > median)
+  median
+}
+
+// The median of the readings, if enough of them agree with it.
 pub fn trusted_level(rules: Rules, readings: [Reading]) -> Level? {
   claim if result is some(level) {
     spec agreeing = readings.count(reading => (reading.level - level).abs() <= rules.tolerance)
@@ -215,7 +251,7 @@ pub fn trusted_level(rules: Rules, readings: [Reading]) -> Level? {
   }
 
   if readings.is_empty() { return none }
-  median = readings.map(reading => reading.level).sorted()[(readings.size - 1) / 2]
+  median = median_level(readings)
   agreeing = readings.count(reading => (reading.level - median).abs() <= rules.tolerance)
   if agreeing >= rules.quorum and agreeing > readings.size / 2 { median } else { none }
 }
@@ -233,6 +269,56 @@ pub proof fn bad_gauges_cannot_steer(rules: Rules, readings: [Reading], low: Lev
     counts_overlap(
       readings,
       reading => low <= reading.level <= high,
+      reading => (reading.level - level).abs() <= rules.tolerance,
+    )
+  }
+}
+
+// If a quorum and a majority of the readings are within the tolerance of each other, there's a
+// level, and it's among theirs. So the rest can't make the gates hold either.
+pub proof fn agreeing_gauges_are_trusted(
+  rules: Rules,
+  readings: [Reading],
+  low: Level,
+  high: Level,
+) {
+  require high.units - low.units <= rules.tolerance.units
+  require readings.count(reading => low <= reading.level <= high) >= rules.quorum
+  require 2 * readings.count(reading => low <= reading.level <= high) > readings.size
+  claim trusted_level(rules, readings) is some(level) and low <= level <= high
+}
+
+// With a quorum of two or more, one station can't take the level more than the tolerance beyond the
+// others' readings, whatever it has sent, and however few of the others are fresh.
+pub proof fn one_station_cannot_steer(
+  gauges: Gauges,
+  rules: Rules,
+  now: Moment,
+  bad: Text,
+  low: Level,
+  high: Level,
+) {
+  require rules.quorum >= 2
+  require every station in rules.stations {
+    if station != bad
+        and gauges.reading(station) is some(reading)
+        and is_fresh(rules, reading, now) {
+      low <= reading.level <= high
+    }
+  }
+
+  claim if gauges.fresh_readings(rules, now) returns readings
+      and trusted_level(rules, readings) is some(level) {
+    low.units - rules.tolerance.units <= level.units <= high.units + rules.tolerance.units
+  }
+
+  // At least two stations agree with the level, so one of them isn't the bad one.
+  if gauges.fresh_readings(rules, now) returns readings
+      and trusted_level(rules, readings) is some(level) {
+    prove readings.count(reading => reading.station == bad) <= 1
+    counts_overlap(
+      readings,
+      reading => reading.station != bad,
       reading => (reading.level - level).abs() <= rules.tolerance,
     )
   }
