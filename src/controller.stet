@@ -29,6 +29,17 @@ pub data Decision {
   readings: List<Reading> = [],
 }
 
+// Whether the reason is what the level and the target show.
+spec fn Decision.has_true_reason(self) -> Bool {
+  match @reason {
+    :first_start => false
+    :above_target => @level is some(level) and level > @target
+    :below_target => @level is some(level) and level < @target
+    :on_target => @level == @target
+    :no_trusted_level => @level is none
+  }
+}
+
 // What the gates have said about the latest order.
 pub type GateReply = awaited | confirmed | silent
 
@@ -46,6 +57,9 @@ pub type Controller {
 
   // A restart doesn't make it forget what the stations have sent.
   claim every method except [receive] { identical(@gauges, old @gauges) }
+
+  // Only the gates' own reply can mark an order as confirmed.
+  claim every method except [note_reply] { @reply == old @reply or @reply is :awaited }
 
   // An outflow that's within the limits stays there, until the site file is changed.
   claim every method except [resume] {
@@ -76,6 +90,14 @@ pub fn Controller.new(site: Site, outflow: Flow, now: Moment) -> Controller {
     result.order.outflow == outflow and result.is_within_limits()
   }
 
+  claim if succeeds {
+    result.site == site
+      and result.order.number == 1
+      and site.release.fits_gates(result.order.settings)
+      and result.reply is :awaited
+      and result.decision.reason is :first_start
+  }
+
   if site.release.within_limits(outflow) != outflow { fail Refusal.bad_initial_outflow }
   target = curve.target(site.rule_curve, time.date(now))
   Controller {
@@ -88,6 +110,11 @@ pub fn Controller.new(site: Site, outflow: Flow, now: Moment) -> Controller {
 // Takes up the site file after a restart, unless the next order couldn't follow on from the last.
 pub fn Controller.resume(edit self, site: Site) {
   claim @site == if succeeds { site } else { old @site }
+  claim if fails { identical(self, old self) }
+  claim succeeds
+    == (@order.outflow <= site.release.capacity() and every setting in @order.settings {
+      setting.flow == 0 or site.release.gates.any(gate => gate.name == setting.gate)
+    })
 
   is_open_gate_missing = @order.settings.any(setting => {
     setting.flow > 0 and not site.release.gates.any(gate => gate.name == setting.gate)
@@ -104,6 +131,10 @@ pub fn Controller.receive(edit self, report: Report, now: Moment) -> Verdict {
 
 // Returns whether that's news.
 pub fn Controller.note_reply(edit self, order_number: Int, reply: GateReply) -> Bool {
+  // A reply about any other order, such as a late confirmation, counts for nothing.
+  claim @reply == if order_number == @order.number { reply } else { old @reply }
+  claim result == (@reply != old @reply)
+
   if order_number != @order.number or reply == @reply { return false }
   @reply = reply
   true
@@ -132,6 +163,28 @@ pub fn Controller.decide(edit self, now: Moment, rested: Duration) -> Bool {
   claim @decision.level
     == gauges.trusted_level(@site.gauges, @gauges.fresh_readings(@site.gauges, now))
   claim if @decision.level is none and old @is_within_limits() { @order.outflow == before.outflow }
+
+  // The decision is for today's target, and gives its true reason and the readings behind it.
+  claim @decision.at == now and @decision.has_true_reason()
+  claim @decision.target == curve.target(@site.rule_curve, time.date(now))
+  claim @decision.readings == @gauges.fresh_readings(@site.gauges, now)
+  claim if @decision.level is some(level) {
+    @decision.wanted == rules.wanted_flow(level, @decision.target)
+  }
+
+  // The outflow moves toward what's wanted and never past it. After a full rest it gets there, or
+  // goes as far as the ramp allows.
+  claim min(before.outflow, @decision.wanted)
+    <= @order.outflow
+    <= max(before.outflow, @decision.wanted)
+  claim if old @reply is :confirmed and rested >= rules.interval() {
+    @order.outflow == @decision.wanted or rules.is_full_step(before.outflow, @order.outflow)
+  }
+
+  // The gates go by an order's number, so a new one has the next, and they can carry it out.
+  claim if result {
+    @order.number == before.number + 1 and @order.at == now and rules.fits_gates(@order.settings)
+  }
 
   @decision = @assess(now)
   if @reply is not :confirmed { return false }

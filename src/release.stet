@@ -43,6 +43,11 @@ pub fn Rules.wanted_flow(self, level: Level, target: Level) -> Flow {
   claim if level >= target { result >= @normal_flow }
   claim if level <= target { result <= @normal_flow }
 
+  // Between the limits, it's within 0.001 of the control law's exact value.
+  spec exact = @normal_flow.units * 1000 + @flow_per_meter.units * (level.units - target.units)
+  claim result == @minimum_flow or result.units * 1000 < exact + 1000
+  claim result == @maximum_flow or result.units * 1000 > exact - 1000
+
   extra = CubicMetersPerSecond.units(@flow_per_meter.units * (level - target).units / 1000)
   @within_limits(@normal_flow + extra)
 }
@@ -53,25 +58,36 @@ pub spec fn Rules.allows_change(self, from: Flow, to: Flow, time: Duration) -> B
     or (to.units - from.units).abs() * 3_600_000_000 <= @ramp_per_hour.units * time.micros()
 }
 
+// Whether one interval's share of the ramp leaves no room for a change that's 0.001 larger.
+pub spec fn Rules.is_full_step(self, from: Flow, to: Flow) -> Bool {
+  ((to.units - from.units).abs() + 1) * 3600 > @ramp_per_hour.units * @interval_seconds
+}
+
 // Moves from `current` toward `wanted`, as far as the ramp allows once the gates have rested for
 // that long. Rest beyond one interval isn't saved up, or a quiet week would permit a surge.
 pub fn Rules.ramp(self, current: Flow, wanted: Flow, rested: Duration) -> Flow {
   claim @allows_change(current, result, rested) and @allows_change(current, result, @interval())
   claim min(current, wanted) <= result <= max(current, wanted)
   claim if rested >= @interval() and wanted != current { result != current }
+  claim if rested >= @interval() { result == wanted or @is_full_step(current, result) }
 
   counted = min(max(rested, 0s), @interval())
   step = CubicMetersPerSecond.units(@ramp_per_hour.units * counted.ms() / 3_600_000)
   wanted.clamp(current - step, current + step)
 }
 
+// Whether there's one setting for each gate, and none is beyond its gate's capacity.
+pub spec fn Rules.fits_gates(self, settings: [Setting]) -> Bool {
+  settings.size == @gates.size and every i, gate in @gates {
+    settings[i].gate == gate.name and settings[i].flow <= gate.capacity
+  }
+}
+
 // Shares an outflow among the gates. Each is filled before the next one opens.
 pub fn Rules.settings_for(self, outflow: Flow) -> List<Setting> {
   require outflow <= @capacity()
   claim result.sum(setting => setting.flow) == outflow
-  claim result.size == @gates.size and every i, gate in @gates {
-    result[i].gate == gate.name and result[i].flow <= gate.capacity
-  }
+  claim @fits_gates(result)
 
   var settings = List<Setting>(), left = outflow
   for done, gate in @gates {
