@@ -66,7 +66,7 @@ pub type Controller {
     @site == old @site and if old @is_within_limits() { @is_within_limits() }
   }
 
-spec fn Controller.is_within_limits(self) -> Bool {
+pub spec fn Controller.is_within_limits(self) -> Bool {
   @site.release.minimum_flow <= @order.outflow <= @site.release.maximum_flow
 }
 
@@ -126,6 +126,11 @@ pub fn Controller.resume(edit self, site: Site) {
 }
 
 pub fn Controller.receive(edit self, report: Report, now: Moment) -> Verdict {
+  claim (old @gauges).is_true_verdict(@site.gauges, report, now, result)
+  claim @gauges.remembers(old @gauges) and @gauges.has_passed_number(report)
+  claim if result is not :accepted { @gauges.has_same_readings(old @gauges) }
+  claim identical(self, Controller { ..old self, gauges: @gauges })
+
   @gauges.receive(@site.gauges, report, now)
 }
 
@@ -196,6 +201,37 @@ pub fn Controller.decide(edit self, now: Moment, rested: Duration) -> Bool {
   @order = Order { number: @order.number + 1, at: now, outflow, settings }
   @reply = :awaited
   true
+}
+
+// The controller as `decide` would leave it. It's for claims, which can't call a method that edits.
+pub fn Controller.after_deciding(self, now: Moment, rested: Duration) -> Controller {
+  var next = copy self
+  _ = next.decide(now, rested)
+  next
+}
+
+// **Old news never moves the gates.** The next decision and order are the same with the report as
+// without it. Nothing calls this, and it's only here to be proved.
+pub fn old_news_is_ignored(
+  untold: Controller,
+  report: Report,
+  heard_at: Moment,
+  now: Moment,
+  rested: Duration,
+) -> Bool {
+  claim if untold.gauges.is_old_news(report) { result }
+
+  var told = copy untold
+  _ = told.receive(report, heard_at)
+  proof if untold.gauges.is_old_news(report) {
+    gauges.same_readings_are_as_fresh(told.gauges, untold.gauges, told.site.gauges, now)
+  }
+
+  (a, b) = (told.after_deciding(now, rested), untold.after_deciding(now, rested))
+  prove if untold.gauges.is_old_news(report) { a.decision.readings == b.decision.readings }
+  prove if untold.gauges.is_old_news(report) { a.decision.level == b.decision.level }
+  prove if untold.gauges.is_old_news(report) { a.decision == b.decision }
+  a.order == b.order and a.decision == b.decision
 }
 
 fn Controller.assess(self, now: Moment) -> Decision {

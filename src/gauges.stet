@@ -66,7 +66,7 @@ pub Gauges is Bytes
 pub fn Gauges.new() -> Gauges { Gauges {} }
 
 // The station's latest accepted reading.
-fn Gauges.reading(self, station: Str) -> Reading? { (try @stations.get(station)).accepted }
+pub fn Gauges.reading(self, station: Str) -> Reading? { (try @stations.get(station)).accepted }
 
 pub spec fn Gauges.has_passed_number(self, report: Report) -> Bool {
   @stations.get(report.station) is some(known) and report.sequence <= known.highest_sequence
@@ -221,6 +221,17 @@ pub fn Gauges.fresh_readings(self, rules: Rules, now: Moment) -> List<Reading> {
   rules.stations.filter_map(station => @reading(station)).filter(reading => {
     not rules.is_stale(reading.measured_at, now) and not rules.is_future(reading.measured_at, now)
   })
+}
+
+pub proof fn same_readings_are_as_fresh(a: Gauges, b: Gauges, rules: Rules, now: Moment) {
+  require a.has_same_readings(b)
+  claim a.fresh_readings(rules, now) == b.fresh_readings(rules, now)
+
+  prove every station in rules.stations { identical(a.reading(station), b.reading(station)) }
+  prove identical(
+    rules.stations.filter_map(station => a.reading(station)),
+    rules.stations.filter_map(station => b.reading(station)),
+  )
 }
 
 // The middle level, or the lower of the middle two.

@@ -14,6 +14,12 @@ const max_entries_per_look = 10_000
 
 // There's no controller until the first `start`.
 pub type State { controller: Controller? = none, trail: Trail = Trail.new() }
+  // No command, not even a second `start`, makes it forget what the stations have sent.
+  claim every pub method {
+    if old @controller is some(before) {
+      @controller is some(after) and after.gauges.remembers(before.gauges)
+    }
+  }
 
 pub type Action =
   | start(site: Site, initial_outflow: Flow?)
@@ -36,8 +42,61 @@ pub fn State.new() -> State { State {} }
 // When memory is short, only what anyone can send without limit is refused.
 pub fn Command.may_grow(self) -> Bool { @action is :receive(_, _) | :record(_) }
 
+// What any command may do once there's a controller, including a command that's added later.
+spec fn is_safe_change(before: Controller, action: Action, after: Controller) -> Bool {
+  rules = before.site.release
+  (from, to) = (before.order.outflow, after.order.outflow)
+
+  // **A power cut changes nothing,** since only `decide` makes an order, and only a report changes
+  // the gauges. **No surge,** and **the river never runs short.**
+  is_order_safe = after.order == before.order
+    or (action is :decide(rested)
+      and before.reply is :confirmed
+      and after.reply is :awaited
+      and after.order.number == before.order.number + 1
+      and rules.allows_change(from, to, rested)
+      and rules.allows_change(from, to, rules.interval())
+      and to >= min(from, rules.minimum_flow)
+      and rules.fits_gates(after.order.settings))
+
+  is_order_safe
+    and (identical(after.gauges, before.gauges) or action is :receive(_, _))
+    and (after.site == before.site or action is :start(_, _))
+    and (after.reply is not :confirmed
+      or before.reply is :confirmed
+      or action == :note_reply(before.order.number, :confirmed))
+}
+
 // Returns the entries that the command added to the trail.
 pub fn State.execute(edit self, command: Command) -> List<Entry> {
+  claim if fails { command.action is :start(_, _) and identical(self, old self) }
+  claim if old @controller is some(before) {
+    @controller is some(after) and is_safe_change(before, command.action, after)
+  }
+
+  // All that's proved of the controller's decisions holds of the command.
+  claim if command.action is :decide(rested) and old @controller is some(before) {
+    @controller is some(after) and identical(after, before.after_deciding(command.at, rested))
+  }
+
+  // A first start orders what the gates are already passing.
+  claim if succeeds
+      and old @controller is none
+      and command.action is :start(site, initial_outflow) {
+    @controller is some(first)
+      and first.site == site
+      and first.order.outflow == initial_outflow
+      and first.is_within_limits()
+  }
+
+  // **Old news never moves the gates.** It changes no reading, and any report's number is used up.
+  claim if command.action is :receive(_, report)
+      and old @controller is some(before)
+      and @controller is some(after) {
+    after.gauges.has_passed_number(report)
+      and if before.gauges.is_old_news(report) { after.gauges.has_same_readings(before.gauges) }
+  }
+
   events = @apply(command.action, command.at) catch refusal {
     fail config.exit_error(2, refusal.message)
   }
