@@ -67,6 +67,51 @@ spec fn is_safe_change(before: Controller, action: Action, after: Controller) ->
       or action == :note_reply(before.order.number, :confirmed))
 }
 
+// Whether the events say just what the action did, each once and with its true verdict or reason.
+spec fn is_true_record(
+  before: Controller?,
+  command: Command,
+  after: Controller?,
+  events: [Event],
+) -> Bool {
+  match command.action {
+    :start(site, _) => after?.site == site
+      and events.first() is some(:start(started))
+      and started.site == site
+      and if before is none {
+        events is [_, event] and is_order_record(event, after, none)
+      } else {
+        events.size == 1
+      }
+    :receive(sender, report) => events is [:report(judged)]
+      and judged.sender == sender
+      and judged.report == report
+      and before is some(was)
+      and was.gauges.is_true_verdict(was.site.gauges, report, command.at, judged.verdict)
+    :note_reply(order_number, reply) => if after?.reply == before?.reply {
+      events.size == 0
+    } else {
+      events is [:gates(replied)]
+        and replied.order_number == order_number
+        and replied.reply == reply
+    }
+    :decide(rested) => if after?.order == before?.order {
+      events.size == 0
+    } else {
+      events is [event] and is_order_record(event, after, rested)
+    }
+    :record(event) => events is [only] and only == event
+    :mark_filed(_) => events.size == 0
+  }
+}
+
+spec fn is_order_record(event: Event, after: Controller?, rested: time.Milliseconds?) -> Bool {
+  event is :order(ordered)
+    and ordered.order == after?.order
+    and ordered.decision == after?.decision
+    and ordered.rested_ms == rested
+}
+
 // Returns the entries that the command added to the trail.
 pub fn State.execute(edit self, command: Command) -> List<Entry> {
   claim if fails { command.action is :start(_, _) and identical(self, old self) }
@@ -95,6 +140,27 @@ pub fn State.execute(edit self, command: Command) -> List<Entry> {
       and @controller is some(after) {
     after.gauges.has_passed_number(report)
       and if before.gauges.is_old_news(report) { after.gauges.has_same_readings(before.gauges) }
+  }
+
+  // **Regulators can trace everything.** Each entry has the next number, and stays in the saved
+  // state until it's marked as filed.
+  claim if succeeds {
+    is_true_record(old @controller, command, @controller, result.map(entry => entry.event.value))
+  }
+
+  claim if succeeds {
+    @trail.last_number == old @trail.last_number + result.size and every i, entry in result {
+      entry.number == old @trail.last_number + 1 + i and entry.at == command.at
+    }
+  }
+
+  claim if succeeds {
+    @trail.unfiled
+      == if command.action is :mark_filed(through) {
+        (old @trail.unfiled).filter(entry => entry.number > through)
+      } else {
+        old @trail.unfiled + result
+      }
   }
 
   events = @apply(command.action, command.at) catch refusal {

@@ -38,13 +38,18 @@ pub data Entry { number: Int, at: Moment, event: format.Flat<Event> }
 
 pub Entry is Json, Bytes
 
-pub type Trail { pub readonly unfiled: List<Entry> = [], last_number: Int = 0 }
+pub type Trail { pub readonly unfiled: List<Entry> = [], pub readonly last_number: Int = 0 }
+  // The entries that wait are the latest ones, in order and with no gap.
+  claim every i, entry in @unfiled { entry.number == @last_number - @unfiled.size + 1 + i }
 
 pub Trail is Bytes
 
 pub fn Trail.new() -> Trail { Trail {} }
 
 pub fn Trail.add(edit self, at: Moment, event: Event) -> Entry {
+  claim @last_number == old @last_number + 1 and @unfiled == old @unfiled + [result]
+  claim result.number == @last_number and result.at == at and result.event.value == event
+
   @last_number += 1
   entry = Entry { number: @last_number, at, event: format.Flat(event) }
   @unfiled.push(entry)
@@ -52,5 +57,12 @@ pub fn Trail.add(edit self, at: Moment, event: Event) -> Entry {
 }
 
 pub fn Trail.mark_filed(edit self, through: Int) {
+  // Since the numbers rise, what's kept is the end of the list.
+  spec filed = (through - @last_number + @unfiled.size).clamp(0, @unfiled.size)
+  proof filter_none(@unfiled[..filed], entry => entry.number > through)
+  proof filter_all(@unfiled[filed..], entry => entry.number > through)
+  proof filter_join(@unfiled[..filed], @unfiled[filed..], entry => entry.number > through)
+  prove identical(@unfiled.filter(entry => entry.number > through), @unfiled[filed..])
+
   @unfiled.retain(entry => entry.number > through)
 }
