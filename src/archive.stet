@@ -29,6 +29,10 @@ pub fn catch_up(folder: Path) {
 
 // Returns false if there was nothing to file.
 fn file_oldest(folder: Path) -> Bool {
+  // Entries are only marked as filed after the last write, and only if none failed.
+  claim before io.append_lines(_, _) { engine.execute never called }
+  claim before engine.execute(action) { action is :mark_filed(_) and io.append_lines never failed }
+
   entries = engine.unfiled_entries()
   last = entries.last() else return false
   io.make_folders(folder)

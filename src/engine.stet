@@ -3,9 +3,11 @@ import error
 import logging
 import server/state_machine
 import ./controller { Order }
+import ./site { Site }
 import ./state { Action, Command, Query, State, View }
 import ./status { Status }
 import ./trail { Entry }
+import ./units { Flow }
 
 pub shared port Engine =
   state_machine.Machine<State, Command, Query, List<Entry>, error.Error, View>
@@ -26,6 +28,8 @@ pub fn run(folder: Path, serve: concurrent fn() fails error.Error) {
 pub fn execute(action: Action) {
   for entry in state_machine.execute(Engine, Command { at: Clock.now(), action }) { log(entry) }
 }
+
+pub fn start(site: Site, initial_outflow: Flow?) { execute(:start(site, initial_outflow)) }
 
 // Runs the actions with one wait for the disk. One that can't be saved is logged and dropped, as if
 // its datagram had been lost on the way.

@@ -28,6 +28,27 @@ pub fn GateLink.run(self, interval: Duration) {
 // The order is sent even if it was confirmed before, since the gates may have lost power too. Their
 // rest is timed on the steady clock, so neither a restart nor a change of date can shorten it.
 fn GateLink.take_turn(self, interval: Duration) {
+  // Only the saved order is sent, and it's only marked as confirmed if the gates said so.
+  claim before GateLink.deliver(_, sent) {
+    last engine.latest_order returned saved and saved == sent
+  }
+
+  claim before engine.execute(action) {
+    if action is :note_reply(number, :confirmed) {
+      any GateLink.deliver(_, sent) returned true { sent.number == number }
+    }
+  }
+
+  // The rest that's reported is between two readings of the clock, both after the confirmation.
+  claim before Clock.monotonic() { GateLink.deliver returned true }
+  claim before engine.execute(action) {
+    if action is :decide(rested) and rested != 0s {
+      any Clock.monotonic() returned began {
+        any Clock.monotonic() returned ended { rested <= ended - began }
+      }
+    }
+  }
+
   order = engine.latest_order()
   if not @deliver(order) {
     engine.execute(:note_reply(order.number, :silent))
@@ -43,6 +64,8 @@ fn GateLink.take_turn(self, interval: Duration) {
 
 // Returns whether the gates confirmed it.
 fn GateLink.deliver(self, order: Order) -> Bool {
+  claim if succeeds and result { GateLink.wait_for returned true }
+
   :ok(socket) = Udp.connect(@address.host, @address.port) else {
     _ = tasks.sleep(retry_delay)
     return false
@@ -60,6 +83,10 @@ fn GateLink.deliver(self, order: Order) -> Bool {
 
 // Skips everything else, such as a late confirmation of an earlier order.
 fn GateLink.wait_for(self, socket: net.Socket, expected: [u8]) -> Bool {
+  claim if succeeds and result {
+    any signing.verified(key, _) returned message { identical(key, @key) and message == expected }
+  }
+
   loop {
     var datagram = List<u8>()
     match Udp.receive(socket, edit datagram, max_datagram_size) {

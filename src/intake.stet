@@ -21,6 +21,13 @@ data Datagram { sender: Text, bytes: List<u8> }
 
 // Runs until it's canceled, and then still records what it has taken off the socket.
 pub fn run(socket: net.Socket, key: Key) {
+  // No datagram can do more than be judged as a report, or be recorded as something that isn't one.
+  claim before engine.execute_all(actions) {
+    every action in actions {
+      action is :receive(_, _) | :record(:malformed(_) | :unsigned(_) | :flood(_))
+    }
+  }
+
   while not tasks.is_canceled() {
     minute_end = Clock.monotonic() + 1m
     var unsigned_count = 0
@@ -37,6 +44,17 @@ pub fn run(socket: net.Socket, key: Key) {
 }
 
 fn record_batch(batch: [Datagram], key: Key, edit unsigned_count: Int) {
+  // **A stranger can't steer the dam.** Only what was signed is judged as a report.
+  claim before engine.execute_all(actions) {
+    every action in actions {
+      if action is :receive(_, heard) {
+        any signing.verified(used, _) returned some(message) {
+          identical(used, key) and report.parse(message) == heard
+        }
+      }
+    }
+  }
+
   var actions = List<Action>()
   for datagram in batch {
     message = signing.verified(key, datagram.bytes) catch e {

@@ -16,6 +16,12 @@ import ./signing
 import ./site { Site }
 import ./units { Flow }
 
+// These are the only ways to send to the gates or to change the state, and each has its own claims.
+// So nothing but the gate link's turn can confirm an order or ask for a decision.
+claim never uses Udp.write except [GateLink.take_turn]
+claim never uses engine.execute except [engine.start, GateLink.take_turn, archive.file_oldest]
+claim never uses engine.execute_all except [intake.run]
+
 data Options is cli.Cli {
   site: cli.File,          // the JSON file that describes the dam
   data: cli.File,          // the folder for what has to survive a restart
@@ -29,7 +35,7 @@ fn serve(options: Options, site: Site, station_key: keys.Key, gates: GateLink) {
   _serving = serving.begin()
   trail_folder: Path = "{options.data.path()}/trail"
   socket = net.listen_udp(options.stations.host, options.stations.port)
-  engine.execute(:start(site, options.initial_outflow))
+  engine.start(site, options.initial_outflow)
 
   // The screens' listener is what waits for SIGTERM, so the rest stops when it does.
   tasks.cancel_when(

@@ -12,6 +12,12 @@ pub fn load_key(name: Literal) -> Key {
 
 // Returns the message without its signature, or none if that's missing or wrong.
 pub fn verified(key: Key, datagram: [u8]) -> [u8]? fails keys.CheckError {
+  claim if succeeds and result is some(signed) {
+    any keys.verify(used, checked, _) returned some(_) {
+      identical(used, key) and checked == signed
+    }
+  }
+
   (message, signature) = datagram.trim_end().cut_last(' ')
   _ = try keys.verify(key, message, try codec.from_hex(try signature))
   message
