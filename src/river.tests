@@ -1,77 +1,22 @@
 // The rules as the river sees them. Fake gates obey the real server, and their history is checked
 // at every step, while stations send late, repeated and out-of-order reports.
 import json
-import net
 import sim
 import test_peers
 import time
 import server/scenarios {
   checkpoint, move_clock, power_loss, start, udp_connect_to, wait, write_bytes,
 }
-import ./harness { gate_key, signed, station_key, trail_lines, with_server }
+import ./fake_gates { FakeGates, Fate, Gates, has_kept_to, run_gates }
+import ./harness { signed, station_key, trail_lines, with_server }
 import ./trail { Entry }
-import ./units { CubicMetersPerSecond }
 
-// These are the example site's, in liters a second.
-const minimum_flow = 5000
-const ramp_per_second = 100
+with scenarios, Gates = FakeGates.new()
 
-data Move { number: Int, outflow: Int, at: MonotonicTime }
+// These are the example site's limits.
+fn is_river_safe() -> Bool { has_kept_to(minimum_flow: 5000, ramp_per_hour: 360_000) }
 
-type History { moves: List<Move> = [] }
-
-shared port Gates = History { obey, all_moves }
-
-fn History.obey(edit self, move: Move) {
-  if @moves.last() is some(last) {
-    // An order that's sent again is unchanged, and none is skipped.
-    expect move.number <= last.number + 1
-    if move.number <= last.number {
-      expect move.outflow == @moves[move.number - 1].outflow
-      return
-    }
-  }
-
-  @moves.push(move)
-}
-
-fn History.all_moves(self) -> List<Move> { @moves }
-
-with scenarios, Gates = History {}
-
-fn run_gates() {
-  :ok(socket) = Udp.listen("127.0.0.1", 9000) else panic("the port is free")
-  loop {
-    var datagram = List<u8>()
-    :ok(_, sender) = Udp.receive(socket, edit datagram, 1000) else return
-    (message, _) = datagram.cut_last(' ')
-    text = message.utf8_lossy()
-    expect datagram == signed(text, gate_key).bytes
-
-    words = text.words().list()
-    outflow = words[2..].sum(word => {
-      (CubicMetersPerSecond.read(word.cut('=').1 else "") else panic("a flow")).units
-    })
-
-    Gates.obey(Move {
-      number: words[1].to_int() else panic("a number"),
-      outflow,
-      at: Clock.monotonic(),
-    })
-
-    _ = Udp.reply(socket, sender, signed(text.replace("ORDER", "CONFIRM"), gate_key))
-  }
-}
-
-fn is_river_safe() -> Bool {
-  moves = Gates.all_moves()
-  moves.all(move => move.outflow >= minimum_flow) and every i in 1..moves.size {
-    (moves[i].outflow - moves[i - 1].outflow).abs() * 1000
-      <= ramp_per_second * (moves[i].at - moves[i - 1].at).ms()
-  }
-}
-
-fn outflows() -> List<Int> { Gates.all_moves().map(move => move.outflow) }
+fn outflows() -> List<Int> { Gates.all_moves().map(move => move.outflow()) }
 
 // Each of two stations measures `level`, and its report arrives once after each delay.
 data Measurement { sequence: Int, second: Int, level: Text, delays: List<Int> = [0] }
@@ -147,6 +92,23 @@ test "a change of date and quick restarts don't hurry the ramp" {
   }))
 }
 
+test "slow gates, and confirmations that are lost, late or repeated, don't hurry the ramp" {
+  fates: List<Fate> = each(
+    [Fate { moves_for: 3000 }],
+    [Fate { moves_for: 12_000 }, Fate {}],
+    [Fate { arrives_after: 12_000 }, Fate {}],
+    [Fate { confirms_after: [0, 500, 10_500] }],
+    [Fate { confirms_after: [12_000] }, Fate { is_lost: true }, Fate { confirms_after: [4000] }],
+    [Fate { is_lost: true }, Fate { is_lost: true }, Fate { moves_for: 900 }],
+  )
+  with_server(beside: run_gates, () => always(is_river_safe, () => {
+    Gates.set_fates(fates)
+    play([Measurement { sequence: 1, second: 0, level: "100.1" }])
+    wait(2m)
+    expect outflows() == [10_000, 11_000, 12_000, 13_000, 14_000]
+  }))
+}
+
 test "whatever fails, the river is safe and the trail has all that happened" {
   set_time_limit(120s)
   with_server(beside: run_gates, () => always(is_river_safe, () => {
@@ -174,7 +136,7 @@ test "whatever fails, the river is safe and the trail has all that happened" {
       expect entries.any(
         entry => entry.event.value is :order(ordered)
           and ordered.order.number == move.number
-          and ordered.order.outflow.units == move.outflow
+          and ordered.order.outflow.units == move.outflow()
       )
     }
 

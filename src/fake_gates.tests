@@ -1,0 +1,120 @@
+// Gates that keep to README.md's protocol, however slowly, and remember each move that they made.
+import net
+import tasks
+import ./harness { gate_key, signed }
+import ./units { CubicMetersPerSecond }
+
+// Longer than the five seconds for which the controller waits on one socket.
+pub type DelayMs = Int where 0 <= it <= 12_000
+
+// What becomes of one datagram from the controller.
+pub data Fate {
+  is_lost: Bool = false,
+  arrives_after: DelayMs = 0,
+  moves_for: DelayMs = 0,  // How long the gates take, if it's a new order.
+  confirms_after: Confirmations = [0],
+}
+
+pub type Confirmations = List<DelayMs> where it.size <= 3
+
+// Flows are in liters a second.
+pub data Move { number: Int, flows: List<(Text, Int)>, began: MonotonicTime, ended: MonotonicTime }
+
+pub fn Move.outflow(self) -> Int { @flows.sum(((_, flow)) => flow) }
+
+pub type FakeGates { moves: List<Move> = [], fates: List<Fate> = [], received: Int = 0 }
+
+pub shared port Gates = FakeGates { set_fates, next_fate, obey, all_moves }
+
+pub fn FakeGates.new() -> FakeGates { FakeGates {} }
+
+// Datagrams meet these fates in turn, over and over. With none, each is obeyed and confirmed at
+// once.
+fn FakeGates.set_fates(edit self, fates: [Fate]) { @fates = copy fates }
+
+fn FakeGates.next_fate(edit self) -> Fate {
+  @received += 1
+  if @fates.is_empty() { Fate {} } else { @fates[(@received - 1) % @fates.size] }
+}
+
+// Returns when the gates are set, or none if they ignore the order because they've had a later one.
+fn FakeGates.obey(edit self, move: Move) -> MonotonicTime? {
+  // No order is skipped, and one that's sent again is unchanged.
+  expect move.number <= @moves.size + 1
+  if move.number > @moves.size { @moves.push(move) }
+  first = @moves[move.number - 1]
+  expect move.flows == first.flows
+  if move.number == @moves.size { max(first.ended, move.began) } else { none }
+}
+
+fn FakeGates.all_moves(self) -> List<Move> { @moves }
+
+// Whether the gates have kept to both limits, which are in liters a second. The ramp is timed from
+// the end of one move to the beginning of the next, which is the least that the river is given.
+pub fn has_kept_to(minimum_flow: Int, ramp_per_hour: Int) -> Bool {
+  moves = Gates.all_moves()
+  moves.all(move => move.outflow() >= minimum_flow) and every i in 1..moves.size {
+    (moves[i].outflow() - moves[i - 1].outflow()).abs() * 3_600_000
+      <= ramp_per_hour * (moves[i].began - moves[i - 1].ended).ms()
+  }
+}
+
+type Stage = arrive(Fate) | confirm
+data Pending { due: MonotonicTime, stage: Stage, order: Text, sender: net.Peer }
+
+pub fn run_gates() {
+  :ok(socket) = Udp.listen("127.0.0.1", 9000) else panic("the port is free")
+  var pending = List<Pending>()
+  while not tasks.is_canceled() {
+    soonest = pending.find_min_by(each => each.due)
+    timeout = soonest.map(at => pending[at].due - Clock.monotonic()) else 1m
+    if soonest is some(at) and timeout <= 0s {
+      pending.append(carry_out(socket, pending.remove(at)))
+      continue
+    }
+
+    var datagram = List<u8>()
+    if tasks.limit_waits(timeout, () => Udp.receive(socket, edit datagram, 1000))
+        is :ok(_, sender) {
+      order = datagram.cut_last(' ').0.utf8_lossy()
+      expect datagram == signed(order, gate_key).bytes
+      fate = Gates.next_fate()
+      due = Clock.monotonic() + 1ms * fate.arrives_after
+      if not fate.is_lost {
+        pending.push(Pending { due, stage: :arrive(fate), order, sender })
+      }
+    }
+  }
+}
+
+// Returns what follows from it.
+fn carry_out(socket: net.Socket, pending: Pending) -> List<Pending> {
+  :arrive(fate) = pending.stage else {
+    _ = Udp.reply(
+      socket,
+      pending.sender,
+      signed(pending.order.replace("ORDER", "CONFIRM"), gate_key),
+    )
+    return []
+  }
+
+  words = pending.order.words().list()
+  began = Clock.monotonic()
+  set_at = Gates.obey(Move {
+    number: words[1].to_int() else panic("a number"),
+    flows: words[2..].map(word => read_setting(word)),
+    began,
+    ended: began + 1ms * fate.moves_for,
+  }) else return []
+
+  fate.confirms_after.map(delay => Pending {
+    ..pending,
+    due: set_at + 1ms * delay,
+    stage: :confirm,
+  })
+}
+
+fn read_setting(word: Str) -> (Text, Int) {
+  (gate, flow) = word.cut('=')
+  (Text(gate), (CubicMetersPerSecond.read(flow else "") else panic("a flow")).units)
+}
