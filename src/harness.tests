@@ -1,8 +1,10 @@
-// Runs the real main, with the example site, on a simulated network, disk and clock.
+// Runs the real main, by default with the example site, on a simulated network, disk and clock.
 import codec
+import json
 import sha256
 import server/scenarios { read_file }
 import ./main
+import ./trail { Entry }
 
 pub const site_json: Str = embed "../example/site.json"
 pub const station_key = "the stations' secret key"
@@ -16,11 +18,16 @@ pub fn signed(message: Str, key: Str) -> Text {
   "{message} {codec.hex(sha256.hmac_bytes(key, message))}"
 }
 
-pub fn with_server(beside: concurrent fn() = scenarios.no_service, scene: fn()) {
+pub fn with_server(
+  site: Str = site_json,
+  initial_outflow: Str = "10",
+  beside: concurrent fn() = scenarios.no_service,
+  scene: fn(),
+) {
   scenarios.run(
     main.main,
-    settings: environment[..] + arguments.words().list() + ["--initial-outflow", "10"],
-    files: [("site.json", site_json)],
+    settings: environment[..] + arguments.words().list() + ["--initial-outflow", initial_outflow],
+    files: [("site.json", site)],
     beside: beside,
     scene,
   )
@@ -28,4 +35,21 @@ pub fn with_server(beside: concurrent fn() = scenarios.no_service, scene: fn()) 
 
 pub fn trail_lines(day: Str = "2027-03-01") -> List<Text> {
   (read_file("data/trail/{day}.jsonl") else "").lines().map(line => Text(line))
+}
+
+// A power cut may damage any line that wasn't synced, and all of those are then filed again. So
+// this sorts the whole lines, and expects no gap, and no number with two meanings.
+pub fn filed_entries() -> List<Entry> {
+  var entries = List<Entry>()
+  whole = trail_lines().filter_map(line => json.try_decode<Entry>(line))
+  for entry in whole.sorted_by(entry => entry.number) {
+    if entry.number <= entries.size {
+      expect entry == entries[entry.number - 1]
+    } else {
+      expect entry.number == entries.size + 1
+      entries.push(entry)
+    }
+  }
+
+  entries
 }

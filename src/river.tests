@@ -1,6 +1,5 @@
 // The rules as the river sees them. Fake gates obey the real server, and their history is checked
 // at every step, while stations send late, repeated and out-of-order reports.
-import json
 import sim
 import test_peers
 import time
@@ -8,8 +7,7 @@ import server/scenarios {
   checkpoint, move_clock, power_loss, start, udp_connect_to, wait, write_bytes,
 }
 import ./fake_gates { FakeGates, Fate, Gates, has_kept_to, run_gates }
-import ./harness { signed, station_key, trail_lines, with_server }
-import ./trail { Entry }
+import ./harness { filed_entries, signed, station_key, with_server }
 
 with scenarios, Gates = FakeGates.new()
 
@@ -40,23 +38,6 @@ fn play(script: [Measurement]) {
     now = second
     _ = write_bytes("stations", datagram, 1ms)
   }
-}
-
-// A power cut may damage any line that wasn't synced, and all of those are then filed again. So
-// this sorts the whole lines, and expects no gap, and no number with two meanings.
-fn filed_entries() -> List<Entry> {
-  var entries = List<Entry>()
-  whole = trail_lines().filter_map(line => json.try_decode<Entry>(line))
-  for entry in whole.sorted_by(entry => entry.number) {
-    if entry.number <= entries.size {
-      expect entry == entries[entry.number - 1]
-    } else {
-      expect entry.number == entries.size + 1
-      entries.push(entry)
-    }
-  }
-
-  entries
 }
 
 test "late, repeated and out-of-order reports of a flood don't move the gates" {

@@ -1,0 +1,209 @@
+// Runs the real server on a drawn site, with drawn traffic, gates and restarts. The ramp and the
+// minimum are checked at every step as the gates see them, and at the end the trail is audited.
+import json
+import sim
+import time
+import server/scenarios {
+  checkpoint, kill, move_clock, power_loss, send_sigterm, start, udp_connect_to, wait, write_bytes,
+}
+import ./audit { audit, one_step, wanted_at }
+import ./curve { Point }
+import ./fake_gates { FakeGates, Fate, Gates, has_kept_to, run_gates }
+import ./gauges
+import ./harness { filed_entries, signed, station_key, with_server }
+import ./release { Gate }
+import ./report { Report }
+import ./site { Site }
+import ./units { CubicMetersPerSecond, Flow, Level, Meters, Name }
+
+with scenarios, Gates = FakeGates.new()
+
+const stations: List<Name> = ["north", "south", "east", "west", "pond"]
+
+fn between(low: Int, high: Int) -> Int { low + Sim.below(high - low + 1) }
+fn liters(count: Int) -> Flow { CubicMetersPerSecond.units(count) }
+fn millimeters(count: Int) -> Level { Meters.units(count) }
+
+// Its target is always 100 m, and "pond" is never listed.
+fn draw_site() -> Site {
+  listed = between(1, 4)
+  minimum = sim.one_of([0, 1, 5000])
+  normal = minimum + between(0, 8000)
+  maximum = normal + between(0, 30_000)
+  var capacities = List.filled_by(between(0, 2), _ => sim.one_of([0, 700, 6000, 12_345]))
+  capacities.push(max(maximum - capacities.sum(), 0) + sim.one_of([0, 9000]))
+  Site {
+    gauges: gauges.Rules {
+      stations: copy stations[..listed],
+      lowest_level: 98,
+      highest_level: 102,
+      max_age_seconds: sim.one_of([600, 45, 20]),
+      max_clock_skew_seconds: sim.one_of([30, 1]),
+      quorum: between(1, listed),
+      tolerance: millimeters(sim.one_of([100, 0, 1000])),
+    },
+    rule_curve: [Point { month: 1, day: 1, level: 100 }],
+    release: release.Rules {
+      gates: List.filled_by(capacities.size, i => Gate {
+        name: "gate{i}",
+        capacity: liters(capacities[i]),
+      }),
+      minimum_flow: liters(minimum),
+      normal_flow: liters(normal),
+      maximum_flow: liters(maximum),
+      flow_per_meter: liters(sim.one_of([40_000, 3333])),
+      ramp_per_hour: liters(sim.one_of([360_000, 3600, 1_234_567, 50_000_000])),
+      interval_seconds: sim.one_of([2, 1, 7, 10]),
+    },
+  }
+}
+
+// The first is never lost, so that the gates do get something.
+fn draw_fates() -> List<Fate> {
+  delays = [0, 0, 400, 1500, 6000, 12_000]
+  List.filled_by(between(1, 4), i => Fate {
+    is_lost: i > 0 and Sim.below(4) == 0,
+    arrives_after: sim.one_of(delays),
+    moves_for: sim.one_of(delays),
+    confirms_after: List.filled_by(sim.one_of([1, 2, 0, 3]), _ => sim.one_of(delays)),
+  })
+}
+
+fn draw_level() -> Level {
+  millimeters(100_000 + sim.one_of([1500, -1500, 0, 50, -101, 2001]))
+}
+
+fn now() -> Moment { Moment.from_ms(checkpoint().at) }
+
+// What the stations have sent, in order.
+type Traffic { sent: List<Report> = [] }
+
+fn Traffic.send(edit self, report: Report) {
+  measured_at = report.measured_at.map(at => time.format(at)) else "ERR"
+  level = report.level.map(level => "{level}") else ""
+  message = "REPORT {report.station} {report.sequence} {measured_at} {level}"
+  _ = write_bytes("stations", signed(message, station_key), 10ms)
+  @sent.push(report)
+}
+
+// Numbers begin at 100, to leave room below them.
+fn Traffic.next_number(self, station: Str) -> u64 {
+  (@sent.filter(each => each.station == station).map(each => each.sequence).max() else 99) + 1
+}
+
+// Each station reports `lake`, or up to `error` millimeters more.
+fn Traffic.measure(edit self, lake: Level, error: Int = 120) {
+  for station in stations[..4] {
+    level = millimeters(lake.units + between(0, error))
+    @send(Report { station, sequence: @next_number(station), measured_at: now(), level })
+  }
+}
+
+// The report may be repeated, out of order, late, early, garbled or from a station that's not
+// listed.
+fn Traffic.send_odd_report(edit self) {
+  station = sim.one_of(stations)
+  @send(Report {
+    station,
+    sequence: @next_number(station) + 1 - u64(sim.one_of([1, 1, 0, 2, 3])),
+    measured_at: if Sim.below(8) == 7 {
+      none
+    } else {
+      now() - 1s * sim.one_of([0, 3, 30, 700, -5, -60])
+    },
+    level: if Sim.below(8) == 7 { none } else { draw_level() },
+  })
+}
+
+table Step {
+  measure
+  odd_reports
+  replay
+  change_gates
+  change_date
+  restart
+}
+
+fn Traffic.take_step(edit self, step: Step) {
+  match step {
+    :measure => @measure(draw_level())
+    :odd_reports => for _ in 0..4 { @send_odd_report() }
+    :replay => @send(sim.one_of(@sent))
+    :change_gates => Gates.set_fates(draw_fates())
+    :change_date => move_clock(1s * sim.one_of([25, -25, 120, -120]))
+    :restart => {
+      match Sim.below(3) {
+        0 => power_loss()
+        1 => kill()
+        else => send_sigterm()
+      }
+
+      start([])
+    }
+  }
+}
+
+fn outflows() -> List<Int> { Gates.all_moves().map(move => move.outflow()) }
+
+// Once all is well again, each interval takes the outflow a full step toward what's wanted.
+fn Traffic.check_recovery(edit self, site: Site) {
+  Gates.set_fates([])
+  move_clock(1h)  // No station has sent a time this late, and nothing older is still fresh.
+  wait(40s)
+  var expected = outflows()
+  level = sim.one_of([101_500, 98_500])
+  for _ in 0..3 {
+    @measure(millimeters(level), error: 0)
+    wait(1s * site.release.interval_seconds)
+  }
+
+  seen = outflows()
+  expect seen.size >= expected.size + 2 or seen.last() == wanted_at(site, level)
+  while expected.size < seen.size {
+    expected.push(one_step(site, expected[expected.size - 1], wanted_at(site, level)))
+  }
+
+  expect seen == expected
+}
+
+test "any site, traffic, gates and restarts keep the river safe and the trail true" (
+  steps: [Step; 12],
+) {
+  set_time_limit(120s)
+  site = draw_site()
+  (minimum, maximum) = (site.release.minimum_flow.units, site.release.maximum_flow.units)
+  first_outflow = between(minimum, maximum)
+  ramp = site.release.ramp_per_hour.units
+  Gates.set_fates(draw_fates())
+  with_server(
+    site: json.encode(site),
+    initial_outflow: "{liters(first_outflow)}",
+    beside: run_gates,
+    () => always(
+      () => has_kept_to(minimum, ramp),
+      () => {
+        var traffic = Traffic {}
+        udp_connect_to("stations", 8091)
+        traffic.measure(draw_level())
+        for step in steps {
+          traffic.take_step(step)
+          wait(1ms * sim.one_of([4000, 0, 900, 11_000]))
+        }
+
+        traffic.check_recovery(site)
+        send_sigterm()
+
+        // Each report is in the trail once, and so is each order that the gates were given.
+        found = audit(site, filed_entries())
+        expect found.reports.map(judged => judged.report) == traffic.sent
+        moves = Gates.all_moves()
+        expect moves[0].outflow() == first_outflow
+        expect moves.size <= found.orders.size <= moves.size + 1
+        for i, move in moves {
+          expect move.flows
+            == found.orders[i].order.settings.map(each => (Text(each.gate), Int(each.flow.units)))
+        }
+      },
+    ),
+  )
+}
