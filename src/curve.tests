@@ -32,3 +32,32 @@ test "each month begins where the calendar says" {
   first_day = time.Date.of(2028, month, 1) else panic("that's a date")
   expect position(month, 1) == first_day.day_of_year()
 }
+
+type DayOfYear = Int where 1 <= it <= 366
+
+fn date_in_2028(day: DayOfYear) -> time.Date {
+  time.date(Moment.from_seconds(1_830_297_600) + 24h * (day - 1))
+}
+
+test "any curve's target is on the line between its nearest points" (
+  first: (DayOfYear, Level),
+  others: List<(DayOfYear, Level)>,
+  today: DayOfYear,
+) {
+  levels = Map.of_pairs(others + [first])
+  curve = levels.entry_list().sorted_by(entry => entry.key).map(entry => {
+    date = date_in_2028(entry.key)
+    Point { month: date.month, day: date.day, level: entry.value }
+  })
+
+  // Walk the calendar a day at a time, back to one point and on to the next.
+  var back = 0, ahead = 1
+  while not levels.has((today - back - 1).floor_mod(366) + 1) { back += 1 }
+  while not levels.has((today + ahead - 1) % 366 + 1) { ahead += 1 }
+  from = levels[(today - back - 1).floor_mod(366) + 1].units
+  to = levels[(today + ahead - 1) % 366 + 1].units
+
+  // It's within a millimeter of the exact value.
+  found = target(curve, date_in_2028(today)).units
+  expect (found * (back + ahead) - (from * ahead + to * back)).abs() < back + ahead
+}

@@ -1,12 +1,14 @@
 // These tests run the real main on a simulated network, disk and clock.
 import json
+import tasks
 import time
 import server/scenarios {
-  checkpoint, move_clock, power_loss, run_command, send_sigterm, set_disk_fault, start,
-  udp_connect_to, udp_listen_at, wait, write_bytes,
+  becomes_true, checkpoint, move_clock, power_loss, run_command, send_sigterm, set_disk_fault,
+  start, udp_connect_to, udp_listen_at, wait, write_bytes, write_file,
 }
 import ./harness {
-  arguments, environment, gate_key, signed, site_json, station_key, trail_lines, with_server,
+  arguments, environment, filed_entries, gate_key, signed, site_json, station_key, trail_lines,
+  with_server,
 }
 import ./status { Status }
 import ./trail { Entry }
@@ -68,6 +70,33 @@ test "each datagram is in the trail, even if the power fails before it's filed" 
     )
     expect entries[3].event.value is :report(judged) and judged.verdict is :out_of_order
     expect entries[4].event.value is :malformed(discarded) and discarded.begins == "hello\n"
+  })
+}
+
+test "reports that arrive together each get one entry, and only one of each number counts" {
+  with_server(() => {
+    set_disk_fault(:slow(300ms))  // While the first is saved, the rest queue up into a batch.
+    simulate(only: [], () => {
+      _ = tasks.map_index(6, i => {
+        udp_connect_to("sender {i}", 8091)
+        message = "REPORT {["north", "south"][i % 2]} 7 2027-03-01T09:00:00Z {100 + i}"
+        write_bytes("sender {i}", signed(message, station_key), 2s)
+      })
+    })
+
+    set_disk_fault(:ok)
+    send_sigterm()
+    reports = filed_entries().filter_map(entry => match entry.event.value {
+      :report(judged) => judged
+      else => none
+    })
+
+    expect reports.filter_map(judged => judged.report.level).sorted()
+      == [100, 101, 102, 103, 104, 105]
+    expect reports.size == 6 and Set.of(reports.map(judged => judged.sender)).size == 6
+    for _, of_station in reports.group_by(judged => judged.report.station) {
+      expect of_station.map(judged => judged.verdict) == [:accepted, :repeated, :repeated]
+    }
   })
 }
 
@@ -179,6 +208,49 @@ test "after a power cut the last order is sent again, and the ramp goes on from 
     start([])
     expect gates_reply("") == order(second)
     expect gates_reply(confirmation(second)) == order("3 outlet=12.000 spillway=0.000")
+  })
+}
+
+test "a new site file, or one that's refused, keeps the saved order and the stations' numbers" {
+  with_server(() => {
+    report_level(5, "101")
+    udp_listen_at("gates", 9000)
+    _ = gates_reply("")
+    second = "2 outlet=11.000 spillway=0.000"
+    expect gates_reply(confirmation("1 outlet=10.000 spillway=0.000")) == order(second)
+    if each(true, false) { power_loss() } else { send_sigterm() }
+
+    write_file("site.json", site_json.replace("outlet", "sluice"))
+    refused = run_command(arguments)
+    expect refused.exit_code == 2 and refused.stderr.contains("leaves out a gate that's open")
+
+    write_file("site.json", site_json.replace(`"ramp_per_hour": 360`, `"ramp_per_hour": 180`))
+    start(arguments.words().map(word => Text(word)) + ["--initial-outflow", "100"])
+    expect gates_reply("") == order(second)
+    expect gates_reply(confirmation(second)) == order("3 outlet=11.500 spillway=0.000")
+    expect send("REPORT north 5 2027-03-01T09:00:00Z 90").contains("repeated")
+    wait(2s)
+    expect filed_entries().count(entry => entry.event.value is :start(_)) == 2
+  })
+}
+
+test "while the disk is failing the gates hold, and afterward the ramp goes on" {
+  with_server(() => {
+    report_level(1, "101")
+    udp_listen_at("gates", 9000)
+    first = "1 outlet=10.000 spillway=0.000"
+    expect gates_reply("") == order(first)
+    set_disk_fault(each(:full, :error))
+    for _ in 0..4 {
+      sent = gates_reply(confirmation(first))
+      expect sent == order(first) or sent.is_empty()
+    }
+
+    set_disk_fault(:ok)
+    expect becomes_true(
+      1m,
+      () => gates_reply(confirmation(first)) == order("2 outlet=11.000 spillway=0.000"),
+    )
   })
 }
 
