@@ -227,7 +227,6 @@ pub proof fn same_readings_are_as_fresh(a: Gauges, b: Gauges, rules: Rules, now:
   require a.has_same_readings(b)
   claim a.fresh_readings(rules, now) == b.fresh_readings(rules, now)
 
-  prove every station in rules.stations { identical(a.reading(station), b.reading(station)) }
   prove identical(
     rules.stations.filter_map(station => a.reading(station)),
     rules.stations.filter_map(station => b.reading(station)),

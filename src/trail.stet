@@ -60,8 +60,6 @@ pub fn Trail.mark_filed(edit self, through: Int) {
   // Since the numbers rise, what's kept is the end of the list.
   spec filed = (through - @last_number + @unfiled.size).clamp(0, @unfiled.size)
   proof filter_none(@unfiled[..filed], entry => entry.number > through)
-  proof filter_all(@unfiled[filed..], entry => entry.number > through)
-  proof filter_join(@unfiled[..filed], @unfiled[filed..], entry => entry.number > through)
   prove identical(@unfiled.filter(entry => entry.number > through), @unfiled[filed..])
 
   @unfiled.retain(entry => entry.number > through)
