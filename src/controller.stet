@@ -127,6 +127,7 @@ pub fn Controller.resume(edit self, site: Site) {
 
 pub fn Controller.receive(edit self, report: Report, now: Moment) -> Verdict {
   claim (old @gauges).is_true_verdict(@site.gauges, report, now, result)
+  claim identical(@gauges, (old @gauges).after_receiving(@site.gauges, report, now))
   claim @gauges.remembers(old @gauges) and @gauges.has_passed_number(report)
   claim if result is not :accepted { @gauges.has_same_readings(old @gauges) }
   claim identical(self, Controller { ..old self, gauges: @gauges })

@@ -198,6 +198,13 @@ pub fn Gauges.receive(edit self, rules: Rules, report: Report, now: Moment) -> V
   :accepted
 }
 
+// The gauges as `receive` would leave them. It's for claims, which can't call a method that edits.
+pub fn Gauges.after_receiving(self, rules: Rules, report: Report, now: Moment) -> Gauges {
+  var next = copy self
+  _ = next.receive(rules, report, now)
+  next
+}
+
 spec fn is_fresh(rules: Rules, reading: Reading, now: Moment) -> Bool {
   -rules.max_clock_skew_seconds * 1_000_000
     <= (now - reading.measured_at).micros()

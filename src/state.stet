@@ -119,7 +119,15 @@ pub fn State.execute(edit self, command: Command) -> List<Entry> {
     @controller is some(after) and is_safe_change(before, command.action, after)
   }
 
-  // All that's proved of the controller's decisions holds of the command.
+  // All that's proved of the gauges, and of the controller's decisions, holds of these commands.
+  claim if command.action is :receive(_, report) and old @controller is some(before) {
+    @controller is some(after)
+      and identical(
+        after.gauges,
+        before.gauges.after_receiving(before.site.gauges, report, command.at),
+      )
+  }
+
   claim if command.action is :decide(rested) and old @controller is some(before) {
     @controller is some(after) and identical(after, before.after_deciding(command.at, rested))
   }
@@ -207,6 +215,14 @@ fn State.order_event(self, rested_ms: time.Milliseconds?) -> Event {
 }
 
 pub fn State.look_up(self, query: Query) -> View {
+  // The gates get the saved order, and the archive gets the oldest entries that wait.
+  claim if query is :order { result is :order(order) and order == @controller?.order }
+  claim if query is :unfiled {
+    result is :unfiled(entries)
+      and entries.is_prefix_of(@trail.unfiled)
+      and entries.is_empty() == @trail.unfiled.is_empty()
+  }
+
   match query {
     :order => :order(@running().order)
     :status => :status(Status.of(@running()))
