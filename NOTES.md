@@ -25,6 +25,7 @@
 - A signed datagram that begins with `REPORT`, a name and a number is a report, however garbled the rest is. If its time is missing or can't be read, it's a `bad_time`.
 - A level that's missing, is followed by more words or has more than three decimal places is a `bad_level`. It isn't rounded.
 - Once anything is saved, `--initial-outflow` is ignored.
+- If a new site file lowers a gate's capacity, the last order is still sent as it was. The next one fits the new capacity.
 - The server won't start if the site file leaves out a gate that's open, or if its gates can't pass the last order. To retire a gate, lower `maximum_flow` if need be, then give the gate a capacity of 0 until it has closed.
 - If the data is lost or restored from a backup, order numbers go back, so the gates ignore them until their own count is reset.
 - While the disk is full or failing, the gates hold, reports are only logged, and the server can't be started.
