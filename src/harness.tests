@@ -2,7 +2,8 @@
 import codec
 import json
 import sha256
-import server/scenarios { read_file }
+import time
+import server/scenarios { checkpoint, read_file, udp_connect_to, write_bytes }
 import ./main
 import ./trail { Entry }
 
@@ -31,6 +32,23 @@ pub fn with_server(
     beside: beside,
     scene,
   )
+}
+
+// Sends a datagram, and returns what the server logged about it.
+pub fn send_raw(datagram: Str) -> Text {
+  since = checkpoint()
+  udp_connect_to("station", 8091)
+  _ = write_bytes("station", datagram, 100ms)
+  since.log_lines().join("\n")
+}
+
+pub fn send(message: Str) -> Text { send_raw(signed(message, station_key)) }
+
+pub fn report_level(sequence: Int, level: Str) {
+  now = time.format(Moment.from_ms(checkpoint().at))
+  for station in ["north", "south"] {
+    expect send("REPORT {station} {sequence} {now} {level}").contains("accepted")
+  }
 }
 
 pub fn trail_lines(day: Str = "2027-03-01") -> List<Text> {

@@ -1,29 +1,18 @@
 // These tests run the real main on a simulated network, disk and clock.
 import json
 import tasks
-import time
 import server/scenarios {
   becomes_true, checkpoint, move_clock, power_loss, run_command, send_sigterm, set_disk_fault,
   start, udp_connect_to, udp_listen_at, wait, write_bytes, write_file,
 }
 import ./harness {
-  arguments, environment, filed_entries, gate_key, signed, site_json, station_key, trail_lines,
-  with_server,
+  arguments, environment, filed_entries, gate_key, report_level, send, send_raw, signed, site_json,
+  station_key, trail_lines, with_server,
 }
 import ./status { Status }
 import ./trail { Entry }
 
 with scenarios
-
-// Sends a datagram, and returns what the server logged about it.
-fn send_raw(datagram: Str) -> Text {
-  since = checkpoint()
-  udp_connect_to("station", 8091)
-  _ = write_bytes("station", datagram, 100ms)
-  since.log_lines().join("\n")
-}
-
-fn send(message: Str) -> Text { send_raw(signed(message, station_key)) }
 
 test "a station's sequence number is remembered through a power cut" {
   with_server(() => {
@@ -161,13 +150,6 @@ test "a shutdown doesn't lose the count of a flood" {
     send_sigterm()
     expect trail_lines().last() is some(line) and line.ends_with(`"count":3}`)
   })
-}
-
-fn report_level(sequence: Int, level: Str) {
-  now = time.format(Moment.from_ms(checkpoint().at))
-  for station in ["north", "south"] {
-    expect send("REPORT {station} {sequence} {now} {level}").contains("accepted")
-  }
 }
 
 // Answers the last order, unless `reply` is empty, and returns the next datagram for the gates.
