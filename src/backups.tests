@@ -1,7 +1,10 @@
 // What the server does when its saved state has been lost, or put back from a backup.
-import server/scenarios { checkpoint, remove_file, send_sigterm, start, wait }
+import server/scenarios {
+  checkpoint, move_clock, program_is_running, read_file, read_file_bytes, remove_file, send_sigterm,
+  start, wait, write_file,
+}
 import ./fake_gates { FakeGates, Gates, run_gates }
-import ./harness { report_level, trail_lines, with_server }
+import ./harness { report_level, send, trail_lines, with_server }
 
 with scenarios, Gates = FakeGates.new()
 
@@ -20,5 +23,81 @@ test "the server doesn't begin again from --initial-outflow beside a trail of la
     wait(2s)
     expect trail_lines() == filed
     expect since.exit_codes() == [4] and since.was_logged("older than the trail")
+  })
+}
+
+type Backup = List<List<u8>>
+
+fn back_up() -> Backup {
+  state_files.map(path => read_file_bytes(path) else panic("it's saved"))
+}
+
+fn restore(backup: Backup) {
+  for i, path in state_files { write_file(path, backup[i]) }
+}
+
+// What may happen in one run of the server. A crash's damage is added once that has ended.
+table Episode {
+  quiet
+  orders
+  a_day_forward
+  a_day_back
+  a_broken_line
+}
+
+fn play(episode: Episode, sequence: Int) {
+  match episode {
+    :quiet | :a_broken_line => {}
+    :orders => {
+      report_level(sequence, "101")
+      wait(25s)
+    }
+    :a_day_forward => move_clock(24h)
+    :a_day_back => move_clock(-24h)
+  }
+
+  _ = send("the last entry of this run")
+  send_sigterm()
+  if episode is :a_broken_line {
+    for day in days {
+      path = "data/trail/{day}.jsonl"
+      if read_file(path) is some(text) { write_file(path, text + `{"event":"` + "x".repeat(9000)) }
+    }
+  }
+}
+
+const days: List<Text> = ["2027-02-27", "2027-02-28", "2027-03-01", "2027-03-02", "2027-03-03"]
+
+fn whole_trail() -> List<Text> { days.flat_map(day => trail_lines(day)) }
+
+test "the server runs on the newest state, and on no older one, however the trail ends" {
+  episodes = [each(Episode.all), each(Episode.all)]
+  with_server(beside: run_gates, () => {
+    send_sigterm()
+    var older = List<Backup>()
+    for i, episode in episodes {
+      older.push(back_up())
+      start([])
+      play(episode, i)
+    }
+
+    (newest, filed, moves) = (back_up(), whole_trail(), Gates.all_moves())
+
+    // Trying again, as a supervisor does, doesn't help an old state to catch up.
+    for backup in older {
+      restore(backup)
+      for _ in 0..3 {
+        since = checkpoint()
+        start([])
+        wait(2s)
+        expect since.exit_codes() == [4] and whole_trail() == filed
+      }
+    }
+
+    expect Gates.all_moves() == moves
+    restore(newest)
+    start([])
+    wait(2s)
+    expect program_is_running() and whole_trail().size > filed.size
   })
 }
