@@ -27,7 +27,7 @@
 - Once anything is saved, `--initial-outflow` is ignored.
 - If a new site file lowers a gate's capacity, the last order is still sent as it was. The next one fits the new capacity.
 - The server won't start if the site file leaves out a gate that's open, or if its gates can't pass the last order. To retire a gate, lower `maximum_flow` if need be, then give the gate a capacity of 0 until it has closed.
-- If the data is lost or restored from a backup, order numbers go back, so the gates ignore them until their own count is reset.
+- A trail file that can't be read is logged at a start, and doesn't stop it. Only files that end in `.jsonl` are compared with the state.
 - While the disk is full or failing, the gates hold, reports are only logged, and the server can't be started.
 - A site has at most 100 gates, so that an order fits in a datagram.
 - A screen is disconnected after a minute's silence, or any line but `STATUS`.

@@ -26,6 +26,16 @@ test "the server doesn't begin again from --initial-outflow beside a trail of la
   })
 }
 
+test "a trail that can't be read doesn't keep the server from resuming" {
+  with_server(beside: run_gates, () => {
+    send_sigterm()
+    write_file("data/trail/2027-02-28.jsonl/in the way", "")
+    since = checkpoint()
+    start([])
+    expect program_is_running() and since.was_logged("can't be checked against the trail")
+  })
+}
+
 type Backup = List<List<u8>>
 
 fn back_up() -> Backup {

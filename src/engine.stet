@@ -63,6 +63,13 @@ pub fn unfiled_entries() -> List<Entry> {
   entries
 }
 
+// It's 0 if nothing is saved, and can be asked before `start`.
+pub fn last_entry_number() -> Int {
+  :last_entry_number(number) =
+    state_machine.look_up(Engine, :last_entry_number) else panic("a view matches its query")
+  number
+}
+
 fn log(entry: Entry) {
   with Log = logging.ExtraFields { numbers: [("entry", entry.number)] } {
     match entry.event.value {

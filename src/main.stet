@@ -32,9 +32,12 @@ data Options is cli.Cli {
 }
 
 fn serve(options: Options, site: Site, station_key: keys.Key, gates: GateLink) {
+  claim before engine.start(_, _) { archive.refuse_older_state returned _ }
+
   _serving = serving.begin()
   trail_folder: Path = "{options.data.path()}/trail"
   socket = net.listen_udp(options.stations.host, options.stations.port)
+  archive.refuse_older_state(trail_folder)
   engine.start(site, options.initial_outflow)
 
   // The screens' listener is what waits for SIGTERM, so the rest stops when it does.
@@ -51,8 +54,8 @@ fn serve(options: Options, site: Site, station_key: keys.Key, gates: GateLink) {
   archive.catch_up(trail_folder)
 }
 
-// The exit code is 2 for a bad setting, 3 if the data is in use, 4 if it's damaged, and 1 for any
-// other failure.
+// The exit code is 2 for a bad setting, 3 if the data is in use, 4 if it's damaged or older than
+// the trail, and 1 for any other failure.
 fn main() {
   system.private_file_modes()
   options = cli.read<Options>("reservoir")

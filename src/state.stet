@@ -31,8 +31,8 @@ pub type Action =
 
 pub data Command { at: Moment, action: Action }
 
-pub type Query = order | status | unfiled
-pub type View = order(Order) | status(Status) | unfiled(List<Entry>)
+pub type Query = order | status | unfiled | last_entry_number
+pub type View = order(Order) | status(Status) | unfiled(List<Entry>) | last_entry_number(Int)
 
 pub State is Bytes
 pub Command is Bytes
@@ -227,5 +227,6 @@ pub fn State.look_up(self, query: Query) -> View {
     :order => :order(@running().order)
     :status => :status(Status.of(@running()))
     :unfiled => :unfiled(copy @trail.unfiled.first_items(max_entries_per_look))
+    :last_entry_number => :last_entry_number(@trail.last_number)
   }
 }
