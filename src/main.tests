@@ -290,6 +290,19 @@ test "the server doesn't start without its keys" {
   })
 }
 
+test "the server doesn't start if the stations have the gates' key" {
+  scenarios.run(
+    main,
+    autostart: false,
+    settings: ["STATION_KEY={gate_key}", "GATE_KEY={gate_key}"],
+    files: [("site.json", site_json)],
+    () => {
+      outcome = run_command(arguments)
+      expect outcome.exit_code == 2 and outcome.stderr.contains("GATE_KEY")
+    },
+  )
+}
+
 test "a site file that makes no sense is refused, with the reason" {
   (good, bad, reason) = each(
     (`"south"`, `"north"`, "a station is listed twice"),
