@@ -303,6 +303,31 @@ test "the server doesn't start if the stations have the gates' key" {
   )
 }
 
+test "however the keys are written, a server that runs has a gate key that no station can use" {
+  // HMAC pads a key with zeros, so two keys can sign alike and not be equal.
+  (stations_have, is_usable) = each(
+    (Text(gate_key), false),
+    ("{gate_key}\u{0}", false),
+    ("{gate_key}2", true),
+    (gate_key.upper_ascii(), true),
+  )
+  scenarios.run(
+    main,
+    autostart: false,
+    settings: ["STATION_KEY={stations_have}", "GATE_KEY={gate_key}"],
+    files: [("site.json", site_json)],
+    () => {
+      start(arguments.words().map(word => Text(word)) + ["--initial-outflow", "10"])
+      if scenarios.program_is_running() {
+        udp_listen_at("gates", 9000)
+        expect send_raw(gates_reply("")).contains("bad signature")
+      }
+
+      expect scenarios.program_is_running() == is_usable
+    },
+  )
+}
+
 test "a site file that makes no sense is refused, with the reason" {
   (good, bad, reason) = each(
     (`"south"`, `"north"`, "a station is listed twice"),
