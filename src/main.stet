@@ -6,6 +6,7 @@ import serving
 import settings
 import system
 import tasks
+import server/config
 import server/state_machine
 import ./archive
 import ./engine { Engine }
@@ -62,6 +63,10 @@ fn main() {
   site = settings.json_file<Site>(options.site.path())
   station_key = signing.load_key("STATION_KEY")
   gates = GateLink { address: options.gates, key: signing.load_key("GATE_KEY") }
+  if signing.can_forge(station_key, gates.key) {
+    fail config.invalid("GATE_KEY", "must differ from STATION_KEY, or a station could sign orders")
+  }
+
   with Engine = state_machine.new() {
     engine.run("{options.data.path()}/state", () => serve(options, site, station_key, gates))
   }

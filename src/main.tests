@@ -317,13 +317,14 @@ test "however the keys are written, a server that runs has a gate key that no st
     settings: ["STATION_KEY={stations_have}", "GATE_KEY={gate_key}"],
     files: [("site.json", site_json)],
     () => {
+      since = checkpoint()
       start(arguments.words().map(word => Text(word)) + ["--initial-outflow", "10"])
       if scenarios.program_is_running() {
         udp_listen_at("gates", 9000)
         expect send_raw(gates_reply("")).contains("bad signature")
       }
 
-      expect scenarios.program_is_running() == is_usable
+      expect since.exit_codes() == if is_usable { [] } else { [2] }
     },
   )
 }

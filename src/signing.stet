@@ -10,6 +10,18 @@ pub fn load_key(name: Literal) -> Key {
   Keys.get_signing_key(name) else fail config.invalid(name, "isn't set")
 }
 
+// Whether whoever has `station_key` could sign for the gates. It tries that, since keys that are
+// written differently can sign alike, and either may be a set of keys.
+pub fn can_forge(station_key: Key, gate_key: Key) -> Bool {
+  :ok(signatures) =
+    Keys.sign_by_each(station_key, "probe") else fail error.other("a message couldn't be signed")
+  for signature in signatures {
+    if keys.verify(gate_key, "probe", signature) is not none { return true }
+  }
+
+  false
+}
+
 // Returns the message without its signature, or none if that's missing or wrong.
 pub fn verified(key: Key, datagram: [u8]) -> [u8]? fails keys.CheckError {
   claim if succeeds and result is some(signed) {
