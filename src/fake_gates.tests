@@ -4,8 +4,8 @@ import tasks
 import ./harness { gate_key, signed }
 import ./units { CubicMetersPerSecond }
 
-// Longer than the five seconds for which the controller waits on one socket.
-pub type DelayMs = Int where 0 <= it <= 12_000
+// Two of these make a round trip of just under the minute that README.md allows.
+pub type DelayMs = Int where 0 <= it <= 29_900
 
 // What becomes of one datagram from the controller.
 pub data Fate {

@@ -4,9 +4,9 @@ import sim
 import test_peers
 import time
 import server/scenarios {
-  checkpoint, move_clock, power_loss, start, udp_connect_to, wait, write_bytes,
+  becomes_true, checkpoint, move_clock, power_loss, start, udp_connect_to, wait, write_bytes,
 }
-import ./fake_gates { FakeGates, Fate, Gates, has_kept_to, run_gates }
+import ./fake_gates { DelayMs, FakeGates, Fate, Gates, has_kept_to, run_gates }
 import ./harness { filed_entries, signed, station_key, with_server }
 
 with scenarios, Gates = FakeGates.new()
@@ -88,6 +88,19 @@ test "slow gates, and confirmations that are lost, late or repeated, don't hurry
     play([Measurement { sequence: 1, second: 0, level: "100.1" }])
     wait(2m)
     expect outflows() == [10_000, 11_000, 12_000, 13_000, 14_000]
+  }))
+}
+
+test "gates that keep to the protocol get to the wanted outflow, however slow they always are" (
+  arrives_after: DelayMs,
+  moves_for: DelayMs,
+  confirms_after: DelayMs,
+) {
+  set_time_limit(120s)
+  Gates.set_fates([Fate { arrives_after, moves_for, confirms_after: [confirms_after] }])
+  with_server(beside: run_gates, () => always(is_river_safe, () => {
+    play([Measurement { sequence: 1, second: 0, level: "100.05" }])
+    expect becomes_true(6m, () => outflows() == [10_000, 11_000, 12_000])
   }))
 }
 
