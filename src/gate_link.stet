@@ -8,7 +8,10 @@ import ./controller { Order }
 import ./engine
 import ./signing
 
-const max_attempts = 5
+// The gates count as silent after one round. The socket is kept for a minute's rounds, since a slow
+// reply can only come to the one that asked.
+const attempts_per_round = 5
+const rounds_per_socket = 12
 const retry_delay = 1s
 const max_datagram_size = 65_535
 
@@ -29,13 +32,13 @@ pub fn GateLink.run(self, interval: Duration) {
 // rest is timed on the steady clock, so neither a restart nor a change of date can shorten it.
 fn GateLink.take_turn(self, interval: Duration) {
   // Only the saved order is sent, and it's only marked as confirmed if the gates said so.
-  claim before GateLink.deliver(_, sent) {
+  claim before GateLink.deliver(_, _, sent) {
     last engine.latest_order returned saved and saved == sent
   }
 
   claim before engine.execute(action) {
     if action is :note_reply(number, :confirmed) {
-      any GateLink.deliver(_, sent) returned true { sent.number == number }
+      any GateLink.deliver(_, _, sent) returned true { sent.number == number }
     }
   }
 
@@ -50,30 +53,39 @@ fn GateLink.take_turn(self, interval: Duration) {
   }
 
   order = engine.latest_order()
-  if not @deliver(order) {
-    engine.execute(:note_reply(order.number, :silent))
-    return engine.execute(:decide(rested: 0s))  // This only keeps the screens' level up to date.
+
+  // A new socket can't hear the last turn's spare confirmations.
+  :ok(socket) = Udp.connect(@address.host, @address.port) else {
+    _ = tasks.sleep(retry_delay)
+    return note_silence(order)
   }
 
+  for _ in 0..rounds_per_socket {
+    if @deliver(socket, order) { return rest_and_decide(order, interval) }
+    note_silence(order)
+  }
+}
+
+fn note_silence(order: Order) {
+  engine.execute(:note_reply(order.number, :silent))
+  engine.execute(:decide(rested: 0s))  // This only keeps the screens' level up to date.
+}
+
+fn rest_and_decide(confirmed: Order, interval: Duration) {
   confirmed_at = Clock.monotonic()
-  engine.execute(:note_reply(order.number, :confirmed))
+  engine.execute(:note_reply(confirmed.number, :confirmed))
   if tasks.sleep(interval) is :woke {
     engine.execute(:decide(rested: Clock.monotonic() - confirmed_at))
   }
 }
 
 // Returns whether the gates confirmed it.
-fn GateLink.deliver(self, order: Order) -> Bool {
+fn GateLink.deliver(self, socket: net.Socket, order: Order) -> Bool {
   claim if succeeds and result { GateLink.wait_for returned true }
-
-  :ok(socket) = Udp.connect(@address.host, @address.port) else {
-    _ = tasks.sleep(retry_delay)
-    return false
-  }
 
   terms = "{order.number} {order.settings.map(each => "{each.gate}={each.flow}").join(" ")}"
   datagram = signing.signed(@key, "ORDER {terms}")
-  for _ in 0..max_attempts {
+  for _ in 0..attempts_per_round {
     _ = Udp.write(socket, datagram)  // A write that fails is as good as lost, and is tried again.
     if tasks.limit_waits(retry_delay, () => @wait_for(socket, "CONFIRM {terms}")) { return true }
   }
@@ -90,7 +102,8 @@ fn GateLink.wait_for(self, socket: net.Socket, expected: [u8]) -> Bool {
   loop {
     var datagram = List<u8>()
     match Udp.receive(socket, edit datagram, max_datagram_size) {
-      :ok(_, _) => if signing.verified(@key, datagram) == expected { return true }
+      // What has arrived is checked, even if the time for waiting runs out meanwhile.
+      :ok(_, _) => if as_cleanup(() => signing.verified(@key, datagram) == expected) { return true }
       :refused => {}  // Nothing listens there yet. Waiting on keeps the attempts apart.
       :timed_out | :canceled | :closed | :malformed => return false
     }

@@ -80,6 +80,7 @@ test "slow gates, and confirmations that are lost, late or repeated, don't hurry
     [Fate { arrives_after: 12_000 }, Fate {}],
     [Fate { confirms_after: [0, 500, 10_500] }],
     [Fate { confirms_after: [5500] }],
+    [Fate { confirms_after: [4998] }],
     [Fate { confirms_after: [12_000] }, Fate { is_lost: true }, Fate { confirms_after: [4000] }],
     [Fate { is_lost: true }, Fate { is_lost: true }, Fate { moves_for: 900 }],
   )
