@@ -65,6 +65,15 @@ test "a raised minimum is reached by the ramp, even with no level" {
   expect controller.step() == 6 and controller.step() == 6.5 and controller.step() == 6.5
 }
 
+test "readings that a new site file rules out don't move the gates" {
+  var site = example_site()
+  var controller = Controller.new(site, 10, noon)
+  controller.hear(1, 109.9)
+  site.gauges.highest_level = 108
+  controller.resume(site)
+  expect controller.step() == 10 and controller.decision.reason == :no_trusted_level
+}
+
 fn site_with(gates: List<Gate>) -> Site {
   site = example_site()
   Site { ..site, release: release.Rules { ..site.release, gates, maximum_flow: 12 } }
