@@ -170,6 +170,11 @@ pub fn Controller.decide(edit self, now: Moment, rested: Duration) -> Bool {
     == gauges.trusted_level(@site.gauges, @gauges.fresh_readings(@site.gauges, now))
   claim if @decision.level is none and old @is_within_limits() { @order.outflow == before.outflow }
 
+  // No level steers the dam if the site file that's now in force calls it a gauge's fault.
+  claim every reading in @decision.readings {
+    @site.gauges.lowest_level <= reading.level <= @site.gauges.highest_level
+  }
+
   // The decision is for today's target, and gives its true reason and the readings behind it.
   claim @decision.at == now and @decision.has_true_reason()
   claim @decision.target == curve.target(@site.rule_curve, time.date(now))
