@@ -28,6 +28,8 @@ fn Rules.is_future(self, measured_at: Moment, now: Moment) -> Bool {
   measured_at - now > Duration.from_seconds(@max_clock_skew_seconds)
 }
 
+fn Rules.is_possible(self, level: Level) -> Bool { @lowest_level <= level <= @highest_level }
+
 pub type Verdict =
   | accepted
   | repeated      // It has the station's highest sequence number again.
@@ -186,7 +188,7 @@ pub fn Gauges.receive(edit self, rules: Rules, report: Report, now: Moment) -> V
   if not rules.stations.has(report.station) { return :unknown_station }
   if rules.is_stale(measured_at, now) { return :stale }
   level = report.level else return :bad_level
-  if level < rules.lowest_level or level > rules.highest_level { return :bad_level }
+  if not rules.is_possible(level) { return :bad_level }
 
   station.accepted = Reading {
     station: report.station,
@@ -207,11 +209,13 @@ pub fn Gauges.after_receiving(self, rules: Rules, report: Report, now: Moment) -
 
 spec fn is_fresh(rules: Rules, reading: Reading, now: Moment) -> Bool {
   -rules.max_clock_skew_seconds * 1_000_000
-    <= (now - reading.measured_at).micros()
-    <= rules.max_age_seconds * 1_000_000
+      <= (now - reading.measured_at).micros()
+      <= rules.max_age_seconds * 1_000_000
+    and rules.lowest_level <= reading.level <= rules.highest_level
 }
 
-// The latest reading of each listed station, unless it's too old, or the clock has been set back.
+// The latest reading of each listed station, if the rules would still accept its time and level.
+// It may have grown old, the clock may have been set back, or the site file may have changed.
 pub fn Gauges.fresh_readings(self, rules: Rules, now: Moment) -> List<Reading> {
   claim every reading in result {
     rules.stations.has(reading.station)
@@ -226,7 +230,9 @@ pub fn Gauges.fresh_readings(self, rules: Rules, now: Moment) -> List<Reading> {
   }
 
   rules.stations.filter_map(station => @reading(station)).filter(reading => {
-    not rules.is_stale(reading.measured_at, now) and not rules.is_future(reading.measured_at, now)
+    not rules.is_stale(reading.measured_at, now)
+      and not rules.is_future(reading.measured_at, now)
+      and rules.is_possible(reading.level)
   })
 }
 
