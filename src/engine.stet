@@ -53,7 +53,8 @@ pub fn latest_order() -> Order {
 }
 
 pub fn status() -> Status {
-  :status(current) = state_machine.look_up(Engine, :status) else panic("a view matches its query")
+  :status(current) =
+    state_machine.look_up(Engine, :status(Clock.now())) else panic("a view matches its query")
   current
 }
 

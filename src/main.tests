@@ -261,17 +261,12 @@ test "the screens show the release, its reason, and whether the gates are answer
   })
 }
 
-// Has the controller begin to raise the outflow, for a lake at 101 m.
-fn begin_rising() {
-  report_level(1, "101")
-  udp_listen_at("gates", 9000)
-  _ = gates_reply("")
-  _ = gates_reply(confirmation("1 outlet=10.000 spillway=0.000"))
-}
-
 test "while a full disk holds the gates, the screens don't say that the outflow is rising" {
   with_server(() => {
-    begin_rising()
+    report_level(1, "101")
+    udp_listen_at("gates", 9000)
+    _ = gates_reply("")
+    _ = gates_reply(confirmation("1 outlet=10.000 spillway=0.000"))
     set_disk_fault(:full)
     wait(2m)
     summary = screen("a").summary

@@ -31,7 +31,7 @@ pub type Action =
 
 pub data Command { at: Moment, action: Action }
 
-pub type Query = order | status | unfiled | last_entry_number
+pub type Query = order | status(now: Moment) | unfiled | last_entry_number
 pub type View = order(Order) | status(Status) | unfiled(List<Entry>) | last_entry_number(Int)
 
 pub State is Bytes
@@ -225,7 +225,7 @@ pub fn State.look_up(self, query: Query) -> View {
 
   match query {
     :order => :order(@running().order)
-    :status => :status(Status.of(@running()))
+    :status(now) => :status(Status.of(@running(), now))
     :unfiled => :unfiled(copy @trail.unfiled.first_items(max_entries_per_look))
     :last_entry_number => :last_entry_number(@trail.last_number)
   }

@@ -1,17 +1,38 @@
 // What the operators' screens show: the current release, and the reason for it.
 import json { Json }
+import time
 import ./controller { Controller, Decision, GateReply, Order }
 
-pub data Status { summary: Text, order: Order, gates: GateReply, decision: Decision }
+// How much longer than an interval a decision may take, as it waits for the gates and the disk.
+const max_decision_delay = 30s
+
+pub data Status {
+  summary: Text,
+  order: Order,
+  gates: GateReply,
+  decision: Decision,
+  // The decision is overdue, so `gates` and `decision` may no longer be true.
+  is_out_of_date: Bool,
+}
 
 pub Status is Json
 
-pub fn Status.of(controller: Controller) -> Status {
+pub fn Status.of(controller: Controller, now: Moment) -> Status {
+  // If the date has been set back, there's no telling how old the decision is.
+  age = now - controller.decision.at
+  is_out_of_date =
+    age > controller.site.release.interval() + max_decision_delay or age < -max_decision_delay
   Status {
-    summary: "{release_sentence(controller)} {reason_sentence(controller.decision)}",
+    summary: if is_out_of_date {
+      "The last order was for {controller.order.outflow} m3/s."
+        + " There has been no decision since {time.format(controller.decision.at)}."
+    } else {
+      "{release_sentence(controller)} {reason_sentence(controller.decision)}"
+    },
     order: controller.order,
     gates: controller.reply,
     decision: controller.decision,
+    is_out_of_date,
   }
 }
 

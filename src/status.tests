@@ -14,7 +14,7 @@ fn summary(outflow: Flow, level: Level?) -> Text {
 
   _ = controller.note_reply(1, :confirmed)
   _ = controller.decide(noon, 10s)
-  Status.of(controller).summary
+  Status.of(controller, noon).summary
 }
 
 test "the summary says what holds the outflow where it is" {
@@ -25,4 +25,14 @@ test "the summary says what holds the outflow where it is" {
   expect summary(5, 99).contains("minimum environmental flow. The lake is at 99.000 m, below its")
   expect summary(150, 109).contains("the maximum. The lake is at 109.000 m, above its")
   expect summary(10, none).starts_with("Releasing 10.000 m3/s. No level can be trusted")
+}
+
+test "a decision is out of date 30 seconds after the next was due" {
+  controller = Controller.new(json.decode<Site>(site_json), 10, noon)
+  expect not Status.of(controller, noon + each(40s, -30s)).is_out_of_date
+
+  late = Status.of(controller, noon + each(40s + 1ms, -30s - 1ms))
+  expect late.is_out_of_date
+  expect late.summary
+    == "The last order was for 10.000 m3/s. There has been no decision since 2027-01-15T08:00:00.000Z."
 }
