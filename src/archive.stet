@@ -45,6 +45,13 @@ fn file_oldest(folder: Path) -> Bool {
   claim before io.append_lines(_, _) { engine.execute never called }
   claim before engine.execute(action) { action is :mark_filed(_) and io.append_lines never failed }
 
+  // None is marked that came in during the writing.
+  claim before engine.execute(action) {
+    last engine.unfiled_entries returned taken
+      and taken.last() is some(newest)
+      and action == :mark_filed(newest.number)
+  }
+
   entries = engine.unfiled_entries()
   last = entries.last() else return false
   io.make_folders(folder)

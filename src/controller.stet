@@ -183,6 +183,11 @@ pub fn Controller.decide(edit self, now: Moment, rested: Duration) -> Bool {
     @decision.wanted == rules.wanted_flow(level, @decision.target)
   }
 
+  // So an outflow that a new site file has left above the maximum comes down, even with no level.
+  claim if @decision.level is none {
+    @decision.wanted == before.outflow.clamp(rules.minimum_flow, rules.maximum_flow)
+  }
+
   // The outflow moves toward what's wanted and never past it. After a full rest it gets there, or
   // goes as far as the ramp allows.
   claim min(before.outflow, @decision.wanted)
