@@ -42,6 +42,20 @@ test "a garbled report uses up its number" {
   })
 }
 
+test "the trail keeps the words of a report whose time or level can't be read" {
+  with_server(() => {
+    bad_level = "REPORT north 1 2027-03-01T09:00:00Z -9999"
+    bad_time = "REPORT north 2 yesterday 101"
+    for message in [bad_level, bad_time, bad_time] { _ = send(message) }
+    _ = send("REPORT north 3 2027-03-01T09:00:00Z 120")
+    wait(2s)
+    expect trail_lines()[2].ends_with(`"verdict":"bad_level","begins":"` + bad_level + `"}`)
+    expect trail_lines()[3].ends_with(`"verdict":"bad_time","begins":"` + bad_time + `"}`)
+    expect trail_lines()[4].ends_with(`"verdict":"repeated","begins":"` + bad_time + `"}`)
+    expect trail_lines()[5].ends_with(`"level":120.000},"verdict":"bad_level"}`)
+  })
+}
+
 test "each datagram is in the trail, even if the power fails before it's filed" {
   with_server(() => {
     _ = send("REPORT north 2 2027-03-01T09:00:00Z 102.5")
