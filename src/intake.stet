@@ -12,7 +12,6 @@ import ./trail { Discarded, Flood }
 
 const max_datagram_size = 65_535
 const max_batch_size = 1000
-const excerpt_size = 200
 
 // Further ones are only counted. Otherwise a stranger could fill the disk, which stops the gates.
 const max_unsigned_per_minute = 60
@@ -102,7 +101,7 @@ fn Datagram.new(sender: net.Peer, bytes: [u8]) -> Datagram {
 }
 
 fn discarded(sender: Str, bytes: [u8]) -> Discarded {
-  Discarded { sender, begins: bytes.first_items(excerpt_size).utf8_lossy() }
+  Discarded { sender, begins: report.excerpt(bytes) }
 }
 
 fn action_for(sender: Str, message: [u8]) -> Action {

@@ -86,6 +86,7 @@ spec fn is_true_record(
     :receive(sender, report) => events is [:report(judged)]
       and judged.sender == sender
       and judged.report == report
+      and judged.begins == report.begins
       and before is some(was)
       and was.gauges.is_true_verdict(was.site.gauges, report, command.at, judged.verdict)
     :note_reply(order_number, reply) => if after?.reply == before?.reply {
@@ -182,7 +183,8 @@ fn State.apply(edit self, action: Action, now: Moment) -> List<Event> {
   match action {
     :start(site, initial_outflow) => @start(site, initial_outflow, now)
     :receive(sender, report) => {
-      [:report(Judged { sender, report, verdict: @running().receive(report, now) })]
+      verdict = @running().receive(report, now)
+      [:report(Judged { sender, report, verdict, begins: report.begins })]
     }
     :note_reply(order_number, reply) => {
       is_news = @running().note_reply(order_number, reply)

@@ -10,8 +10,10 @@ import ./report { Report }
 import ./site { Site }
 
 pub data Started { site: Site }
-pub data Judged { sender: Text, report: Report, verdict: Verdict }
 pub data Replied { order_number: Int, reply: GateReply }
+
+// `begins` is the report's, and is written beside the verdict, where a Discarded has its own.
+pub data Judged { sender: Text, report: Report, verdict: Verdict, begins: Text? = none }
 
 // `rested_ms` is the time since the gates confirmed the order before, by the steady clock.
 pub data Ordered { order: Order, decision: Decision, rested_ms: time.Milliseconds? }
