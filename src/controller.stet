@@ -52,6 +52,9 @@ pub type Controller {
 }
   claim @order.outflow <= @site.release.gates.sum(gate => gate.capacity)
 
+  // Whichever gates are stuck, the ramp allows a next order that they can carry out.
+  claim @site.release.is_one_step(@site.release.nearest_passable(@order.outflow) - @order.outflow)
+
   // Neither a report nor a restart changes the order.
   claim every method except [decide] { @order == old @order }
 
@@ -76,16 +79,21 @@ pub GateReply is Json, Bytes
 pub Controller is Bytes
 
 // Why the controller won't start.
-pub table Refusal     | message: LogLine {
-  no_initial_outflow  | "nothing is saved yet, so give the gates' present outflow as --initial-outflow"
-  bad_initial_outflow | "--initial-outflow must be from minimum_flow to maximum_flow"
-  open_gate_missing   | "the site file leaves out a gate that's open"
-  too_little_capacity | "the site file's gates can't pass the outflow that was last ordered"
+pub table Refusal      | message: LogLine {
+  no_initial_outflow   | "nothing is saved yet, so give the gates' present outflow as --initial-outflow"
+  bad_initial_outflow  | "--initial-outflow must be from minimum_flow to maximum_flow"
+  open_gate_missing    | "the site file leaves out a gate that's open"
+  too_little_capacity  | "the site file's gates can't pass the outflow that was last ordered"
+  stuck_at_first_start | "with some stuck, the gates can't pass --initial-outflow"
+  stuck_too_far        | "stuck_at is further from the last order than one interval's ramp. See README.md, A jammed gate"
+  too_little_unstuck   | "the gates that aren't stuck have too little capacity to ramp from the last order"
 }
 
 // The first order is for what the gates are already passing, since there's nothing to ramp from.
 pub fn Controller.new(site: Site, outflow: Flow, now: Moment) -> Controller {
-  claim succeeds == (site.release.minimum_flow <= outflow <= site.release.maximum_flow)
+  claim succeeds
+    == (site.release.minimum_flow <= outflow <= site.release.maximum_flow
+      and site.release.can_pass(outflow))
   claim if succeeds {
     result.order.outflow == outflow and result.is_within_limits()
   }
@@ -99,6 +107,7 @@ pub fn Controller.new(site: Site, outflow: Flow, now: Moment) -> Controller {
   }
 
   if site.release.within_limits(outflow) != outflow { fail Refusal.bad_initial_outflow }
+  if not site.release.can_pass(outflow) { fail Refusal.stuck_at_first_start }
   target = curve.target(site.rule_curve, time.date(now))
   Controller {
     site,
@@ -112,16 +121,32 @@ pub fn Controller.resume(edit self, site: Site) {
   claim @site == if succeeds { site } else { old @site }
   claim if fails { identical(self, old self) }
   claim succeeds
-    == (@order.outflow <= site.release.capacity() and every setting in @order.settings {
-      setting.flow == 0 or site.release.gates.any(gate => gate.name == setting.gate)
-    })
+    == (@order.outflow <= site.release.capacity()
+      and site.release.stuck_difference(@order.settings).units * 3600
+        <= site.release.ramp_per_hour.units * site.release.interval_seconds
+      and site.release.allows_change(
+        @order.outflow,
+        site.release.nearest_passable(@order.outflow),
+        site.release.interval(),
+      )
+      and every setting in @order.settings {
+        setting.flow == 0 or site.release.gates.any(gate => gate.name == setting.gate)
+      })
 
+  rules = site.release
   is_open_gate_missing = @order.settings.any(setting => {
-    setting.flow > 0 and not site.release.gates.any(gate => gate.name == setting.gate)
+    setting.flow > 0 and not rules.gates.any(gate => gate.name == setting.gate)
   })
 
   if is_open_gate_missing { fail Refusal.open_gate_missing }
-  if @order.outflow > site.release.capacity() { fail Refusal.too_little_capacity }
+  if @order.outflow > rules.capacity() { fail Refusal.too_little_capacity }
+  if not rules.is_one_step(rules.stuck_difference(@order.settings)) { fail Refusal.stuck_too_far }
+
+  // The capacity that was checked above includes a stuck gate's, which is of no use.
+  if not rules.is_one_step(rules.nearest_passable(@order.outflow) - @order.outflow) {
+    fail Refusal.too_little_unstuck
+  }
+
   @site = site
 }
 
@@ -168,7 +193,9 @@ pub fn Controller.decide(edit self, now: Moment, rested: Duration) -> Bool {
   // The level comes from the fresh readings alone, and without one the outflow holds.
   claim @decision.level
     == gauges.trusted_level(@site.gauges, @gauges.fresh_readings(@site.gauges, now))
-  claim if @decision.level is none and old @is_within_limits() { @order.outflow == before.outflow }
+  claim if @decision.level is none and old @is_within_limits() and rules.can_pass(before.outflow) {
+    @order.outflow == before.outflow
+  }
 
   // No level steers the dam if the site file that's now in force calls it a gauge's fault.
   claim every reading in @decision.readings {
@@ -180,12 +207,13 @@ pub fn Controller.decide(edit self, now: Moment, rested: Duration) -> Bool {
   claim @decision.target == curve.target(@site.rule_curve, time.date(now))
   claim @decision.readings == @gauges.fresh_readings(@site.gauges, now)
   claim if @decision.level is some(level) {
-    @decision.wanted == rules.wanted_flow(level, @decision.target)
+    @decision.wanted == rules.nearest_passable(rules.wanted_flow(level, @decision.target))
   }
 
   // So an outflow that a new site file has left above the maximum comes down, even with no level.
   claim if @decision.level is none {
-    @decision.wanted == before.outflow.clamp(rules.minimum_flow, rules.maximum_flow)
+    @decision.wanted
+      == rules.nearest_passable(before.outflow.clamp(rules.minimum_flow, rules.maximum_flow))
   }
 
   // The outflow moves toward what's wanted and never past it. After a full rest it gets there, or
@@ -206,6 +234,8 @@ pub fn Controller.decide(edit self, now: Moment, rested: Duration) -> Bool {
   if @reply is not :confirmed { return false }
 
   outflow = @site.release.ramp(@order.outflow, @decision.wanted, rested)
+  if not @site.release.can_pass(outflow) { return false }  // A full rest will reach one that can.
+
   settings = @site.release.settings_for(outflow)
   if settings == @order.settings { return false }
 
@@ -249,8 +279,8 @@ fn Controller.assess(self, now: Moment) -> Decision {
   target = curve.target(@site.rule_curve, time.date(now))
   readings = @gauges.fresh_readings(@site.gauges, now)
   level = gauges.trusted_level(@site.gauges, readings) else {
-    // The gates hold, unless a new site file has moved the limits past them.
-    wanted = @site.release.within_limits(@order.outflow)
+    // The gates hold, unless a new site file has moved the limits past them, or says they're stuck.
+    wanted = @site.release.nearest_passable(@site.release.within_limits(@order.outflow))
     return Decision { at: now, reason: :no_trusted_level, wanted, target, readings }
   }
 
@@ -265,7 +295,7 @@ fn Controller.assess(self, now: Moment) -> Decision {
   Decision {
     at: now,
     reason,
-    wanted: @site.release.wanted_flow(level, target),
+    wanted: @site.release.nearest_passable(@site.release.wanted_flow(level, target)),
     target,
     level,
     readings,

@@ -98,3 +98,50 @@ test "the gates can't shrink below the outflow" {
   ]
   expect controller.resume(site_with(gates)) fails :too_little_capacity
 }
+
+fn site_stuck_at(outlet: Flow?, spillway: Flow?) -> Site {
+  var site = example_site()
+  site.release.gates = [
+    Gate { name: "outlet", capacity: 12, stuck_at: outlet },
+    Gate { name: "spillway", capacity: 200, stuck_at: spillway },
+  ]
+  site
+}
+
+test "the stuck gates' differences from the last order don't cancel out" {
+  var controller = Controller.new(example_site(), 20, noon)
+  expect controller.resume(site_stuck_at(11.5, 8.501)) fails :stuck_too_far
+  controller.resume(site_stuck_at(11.5, 8.5))
+}
+
+test "a stuck gate that's new to the site counts from 0" {
+  var controller = Controller.new(example_site(), 12, noon)
+  outlet = Gate { name: "outlet", capacity: 12 }
+  sluice = Gate { name: "sluice", capacity: 5 }
+  expect controller.resume(site_with([
+    outlet,
+    Gate { ..sluice, stuck_at: 1.001 },
+  ])) fails :stuck_too_far
+  controller.resume(site_with([outlet, Gate { ..sluice, stuck_at: 1 }]))
+}
+
+test "beside a stuck gate, the others can't shrink by more than the ramp allows" {
+  var controller = Controller.new(example_site(), 20, noon)
+  spillway = Gate { name: "spillway", capacity: 200, stuck_at: 8 }
+  expect controller.resume(site_with([
+    Gate { name: "outlet", capacity: 10.999 },
+    spillway,
+  ])) fails :too_little_unstuck
+
+  controller.resume(site_with([Gate { name: "outlet", capacity: 11 }, spillway]))
+  _ = controller.note_reply(1, :confirmed)
+  expect not controller.decide(noon, 9s)
+  expect controller.step() == 19
+}
+
+test "with no level, the outflow only moves as far as a stuck gate makes it" {
+  var controller = Controller.new(example_site(), 13, noon)
+  controller.resume(site_stuck_at(none, 0.5))
+  expect controller.step() == 12.5 and controller.step() == 12.5
+  expect controller.order.settings.map(setting => setting.flow) == [12, 0.5]
+}

@@ -368,6 +368,9 @@ test "a site file that makes no sense is refused, with the reason" {
     (`"level": 104`, `"level": 1040`, "must lie between"),
     (`"minimum_flow": 5`, `"minimum_flow": 11`, "normal_flow must be"),
     (`"capacity": 200`, `"capacity": 100`, "the gates can't pass"),
+    (`"capacity": 12`, `"capacity": 12, "stuck_at": 12.001`, "stuck_at can't be more"),
+    (`"capacity": 12`, `"capacity": 12, "stuck_at": -0.001`, "stuck_at"),
+    (`"capacity": 200`, `"capacity": 200, "stuck_at": 150.001`, "more than maximum_flow"),
     (`"spillway"`, `"outlet"`, "a gate is listed twice"),
     (`"ramp_per_hour": 360`, `"ramp_per_hour": 0.3`, "could never move"),
   )

@@ -3,7 +3,12 @@ import bytes { Bytes }
 import json { Json }
 import ./units { CubicMetersPerSecond, Flow, Level, Name, Seconds }
 
-pub data Gate { name: Name, capacity: Flow }
+// `stuck_at` is the flow that a jammed gate is passing, and can't be moved from.
+pub data Gate { name: Name, capacity: Flow, stuck_at: Flow? = none }
+  where (stuck_at else 0) <= capacity, "stuck_at can't be more than the gate's capacity"
+
+fn Gate.least_flow(self) -> Flow { @stuck_at else 0 }
+fn Gate.most_flow(self) -> Flow { @stuck_at else @capacity }
 
 pub data Rules {
   gates: List<Gate>,
@@ -19,6 +24,10 @@ pub data Rules {
     1 <= gates.size <= 100, "there must be 1 to 100 gates",
     Set.of(gates.map(gate => gate.name)).size == gates.size, "a gate is listed twice",
     maximum_flow <= gates.sum(gate => gate.capacity), "the gates can't pass maximum_flow",
+    gates.sum(gate => gate.least_flow()) <= maximum_flow,
+    "the stuck gates pass more than maximum_flow",
+    gates.sum(gate => gate.most_flow()) >= minimum_flow,
+    "with some stuck, the gates can't pass minimum_flow",
     ramp_per_hour.units * interval_seconds >= 3600,
     "the ramp allows less than 0.001 in an interval, so the gates could never move"
 
@@ -29,6 +38,20 @@ pub data Setting { gate: Name, flow: Flow }
 pub fn Rules.interval(self) -> Duration { Duration.from_seconds(@interval_seconds) }
 
 pub fn Rules.capacity(self) -> CubicMetersPerSecond { @gates.sum(gate => gate.capacity) }
+
+fn Rules.least_flow(self) -> CubicMetersPerSecond { @gates.sum(gate => gate.least_flow()) }
+fn Rules.most_flow(self) -> CubicMetersPerSecond { @gates.sum(gate => gate.most_flow()) }
+
+// Whether the gates can pass this outflow without moving one that's stuck.
+pub fn Rules.can_pass(self, outflow: Flow) -> Bool { @least_flow() <= outflow <= @most_flow() }
+
+pub fn Rules.nearest_passable(self, outflow: Flow) -> Flow {
+  spec stuck = @gates.sum(gate => gate.stuck_at else 0)
+  spec free = @gates.sum(gate => if gate.stuck_at is none { gate.capacity } else { 0 })
+  claim result == min(max(outflow, stuck), stuck + free) and @can_pass(result)
+
+  outflow.clamp(@least_flow(), @most_flow())
+}
 
 // The nearest flow that's from the minimum to the maximum.
 pub fn Rules.within_limits(self, flow: CubicMetersPerSecond) -> Flow {
@@ -63,6 +86,11 @@ pub spec fn Rules.is_full_step(self, from: Flow, to: Flow) -> Bool {
   ((to.units - from.units).abs() + 1) * 3600 > @ramp_per_hour.units * @interval_seconds
 }
 
+// Whether a change of this size, up or down, is within one interval's share of the ramp.
+pub fn Rules.is_one_step(self, change: CubicMetersPerSecond) -> Bool {
+  change.units.abs() <= @ramp_per_hour.units * @interval_seconds / 3600
+}
+
 // Moves from `current` toward `wanted`, as far as the ramp allows once the gates have rested for
 // that long. Rest beyond one interval isn't saved up, or a quiet week would permit a surge.
 pub fn Rules.ramp(self, current: Flow, wanted: Flow, rested: Duration) -> Flow {
@@ -76,27 +104,44 @@ pub fn Rules.ramp(self, current: Flow, wanted: Flow, rested: Duration) -> Flow {
   wanted.clamp(current - step, current + step)
 }
 
-// Whether there's one setting for each gate, and none is beyond its gate's capacity.
+// Whether there's one setting for each gate, and none is beyond its gate's capacity or moves a gate
+// that's stuck.
 pub spec fn Rules.fits_gates(self, settings: [Setting]) -> Bool {
   settings.size == @gates.size and every i, gate in @gates {
-    settings[i].gate == gate.name and settings[i].flow <= gate.capacity
+    settings[i].gate == gate.name
+      and settings[i].flow <= gate.capacity
+      and if gate.stuck_at is some(stuck_at) { settings[i].flow == stuck_at }
   }
 }
 
-// Shares an outflow among the gates. Each is filled before the next one opens.
+// How far the settings are from the stuck gates' flows, in all. A gate that they leave out is shut.
+pub fn Rules.stuck_difference(self, settings: [Setting]) -> CubicMetersPerSecond {
+  @gates.sum(gate => {
+    ordered = settings.first_where(setting => setting.gate == gate.name)?.flow else 0
+    if gate.stuck_at is some(stuck_at) { (ordered - stuck_at).abs() } else { 0 }
+  })
+}
+
+// Shares an outflow among the gates. The stuck ones keep their flows, and each of the others is
+// filled before the next one opens.
 pub fn Rules.settings_for(self, outflow: Flow) -> List<Setting> {
-  require outflow <= @capacity()
+  require @can_pass(outflow)
   claim result.sum(setting => setting.flow) == outflow
   claim @fits_gates(result)
 
-  var settings = List<Setting>(), left = outflow
+  var settings = List<Setting>(), left = outflow - @least_flow()
   for done, gate in @gates {
-    invariant settings.sum(setting => setting.flow) + left == outflow
-    invariant left <= @gates[done..].sum(rest => rest.capacity)
+    invariant settings.sum(setting => setting.flow)
+        + left
+        + @gates[done..].sum(rest => rest.least_flow())
+      == outflow
+    invariant 0 <= left
+    invariant left + @gates[done..].sum(rest => rest.least_flow())
+      <= @gates[done..].sum(rest => rest.most_flow())
 
-    flow = min(left, gate.capacity)
-    settings.push(Setting { gate: gate.name, flow })
-    left -= flow
+    share = min(left, gate.most_flow() - gate.least_flow())
+    settings.push(Setting { gate: gate.name, flow: gate.least_flow() + share })
+    left -= share
   }
 
   settings

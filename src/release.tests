@@ -32,3 +32,25 @@ test "the gates open in the order that they're listed" {
   expect rules.settings_for(30).map(setting => setting.flow) == [12, 18]
   expect rules.settings_for(212).map(setting => setting.flow) == [12, 200]
 }
+
+fn stuck(outlet: Flow?, spillway: Flow?) -> Rules {
+  Rules {
+    ..rules,
+    gates: [
+      Gate { ..rules.gates[0], stuck_at: outlet },
+      Gate { ..rules.gates[1], stuck_at: spillway },
+    ],
+  }
+}
+
+test "a stuck gate keeps its flow, wherever it's listed, and the others take the rest" {
+  expect stuck(4, none).settings_for(30).map(setting => setting.flow) == [4, 26]
+  expect stuck(none, 3).settings_for(10).map(setting => setting.flow) == [7, 3]
+  expect stuck(4, 3).settings_for(7).map(setting => setting.flow) == [4, 3]
+}
+
+test "the gates can pass from the stuck flows to those plus the other gates' capacities" {
+  expect stuck(none, 3).nearest_passable(2.999) == 3
+  expect stuck(none, 3).nearest_passable(9) == 9
+  expect stuck(none, 3).nearest_passable(15.001) == 15
+}
