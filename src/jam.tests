@@ -1,11 +1,14 @@
 // What the real server does on the example site when its site file says that a gate is stuck.
+import json
 import server/scenarios {
   checkpoint, kill, run_command, send_sigterm, start, udp_listen_at, write_bytes, write_file,
 }
 import ./harness {
-  arguments, environment, gate_key, report_level, signed, site_json, trail_lines, with_server,
+  arguments, environment, filed_entries, gate_key, report_level, signed, site_json, trail_lines,
+  with_server,
 }
 import ./main
+import ./status { Status }
 
 with scenarios
 
@@ -23,7 +26,7 @@ fn next_order(terms: Str = "") -> Text {
 }
 
 fn restart(site: Str) {
-  kill()
+  if scenarios.program_is_running() { kill() }
   write_file("site.json", site)
   start([])
 }
@@ -66,5 +69,128 @@ test "gates that confirm an old order get a stuck gate's flow in the next, after
     expect next_order(first) == "2 outlet=9.500 spillway=1.500"
     expect checkpoint().at - since.at >= 10_000
     expect since.was_logged(`order=2 outflow=11.000 reason="above_target"`)
+  })
+}
+
+fn screen() -> Status {
+  json.decode<Status>(write_bytes("screen", "STATUS\n", 1s).bytes())
+}
+
+// Plays gates that don't confirm `terms`, and returns the first other order within two minutes.
+fn order_after_ignoring(terms: Str) -> Text? {
+  since = checkpoint()
+  while checkpoint().at - since.at < 120_000 {
+    sent = next_order()
+    if sent != terms { return sent }
+  }
+
+  none
+}
+
+// Restarts on `site`, and expects `jammed` to be sent for one interval and then replaced.
+fn expect_replacement(site: Str, jammed: Str, replacement: Str) {
+  since = checkpoint()
+  restart(site)
+  expect next_order() == jammed
+  expect order_after_ignoring(jammed) == replacement
+  expect 10_000 <= checkpoint().at - since.at < 11_000
+}
+
+fn expect_no_order_after(terms: Str) {
+  for _ in 0..3 { expect next_order(terms) == terms }
+}
+
+fn filed_reasons() -> List<Text> {
+  filed_entries().filter_map(entry => match entry.event.value {
+    :order(ordered) => Text(ordered.decision.reason.name)
+    else => none
+  })
+}
+
+// Opens the outlet toward a flood, and returns the order at which it jams.
+fn jam_outlet() -> Text {
+  report_level(1, "109")
+  udp_listen_at("gates", 9000)
+  jammed = next_order(next_order(next_order()))
+  expect jammed == "3 outlet=12.000 spillway=0.000"
+  jammed
+}
+
+test "in a flood the spillway carries on beside a jammed outlet, until that's back in use" {
+  with_server(() => {
+    jammed = jam_outlet()
+    site = stuck_site(outlet: "11")
+    expect_replacement(site, jammed, "4 outlet=11.000 spillway=1.000")
+    expect next_order("4 outlet=11.000 spillway=1.000") == "5 outlet=11.000 spillway=2.000"
+
+    report_level(2, "95")
+    expect filed_reasons()[3] == "gate_stuck"
+    expect next_order("5 outlet=11.000 spillway=2.000") == "6 outlet=11.000 spillway=1.000"
+    expect filed_reasons()[4] == "above_target"
+    last = "7 outlet=11.000 spillway=0.000"
+    expect next_order("6 outlet=11.000 spillway=1.000") == last
+    expect_no_order_after(last)
+    expect screen().decision.wanted == 11
+
+    restart(site)
+    expect next_order() == last
+    restart(site_json)
+    expect next_order() == last
+    expect next_order(last) == "8 outlet=10.000 spillway=0.000"
+  })
+}
+
+test "a start that's refused for its stuck_at changes nothing" {
+  with_server(() => {
+    jammed = jam_outlet()
+    kill()
+    expect_refusal(stuck_site(outlet: "10.999"), "further from the last order")
+    expect_refusal(stuck_site(outlet: "12.001"), "can't be more than the gate's capacity")
+    expect_replacement(stuck_site(outlet: "11"), jammed, "4 outlet=11.000 spillway=1.000")
+    expect filed_entries().count(entry => entry.event.value is :start(_)) == 2
+  })
+}
+
+test "a replacement waits for its confirmation, even after another restart" {
+  with_server(initial_outflow: "12", () => {
+    report_level(1, "95")
+    udp_listen_at("gates", 9000)
+    jammed = "2 outlet=11.000 spillway=0.000"
+    expect next_order(next_order()) == jammed
+    replacement = "3 outlet=12.000 spillway=0.000"
+    expect_replacement(stuck_site(outlet: "12"), jammed, replacement)
+
+    report_level(2, "109")
+    expect order_after_ignoring(replacement) is none
+    restart(stuck_site(outlet: "12"))
+    expect order_after_ignoring(replacement) is none
+  })
+}
+
+test "a spillway that's stuck shut holds the outflow to the outlet's capacity" {
+  with_server(initial_outflow: "12", () => {
+    report_level(1, "109")
+    udp_listen_at("gates", 9000)
+    jammed = "2 outlet=12.000 spillway=1.000"
+    expect next_order(next_order()) == jammed
+    replacement = "3 outlet=12.000 spillway=0.000"
+    expect_replacement(stuck_site(spillway: "0"), jammed, replacement)
+    expect_no_order_after(replacement)
+    expect screen().decision.wanted == 12
+  })
+}
+
+test "an order that was confirmed before a gate slipped is replaced too, after any interval" {
+  seconds = each(2, 7, 75)
+  with_server(() => {
+    udp_listen_at("gates", 9000)
+    first = next_order()
+    expect_no_order_after(first)
+
+    since = checkpoint()
+    interval = `"interval_seconds": `
+    restart(stuck_site(outlet: "9.9").replace("{interval}10", "{interval}{seconds}"))
+    expect order_after_ignoring(first) == "2 outlet=9.900 spillway=0.100"
+    expect 0 <= checkpoint().at - since.at - 1000 * seconds < 1000
   })
 }
