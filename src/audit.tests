@@ -1,6 +1,8 @@
 // A regulator's check of a trail. It works out each verdict and order again from README.md and
 // NOTES.md, the slow way, and shares no rule with the program. It's for a flat rule curve.
+import ./controller { Order }
 import ./gauges { Reading, Rules, Verdict }
+import ./release { Gate }
 import ./report { Report }
 import ./site { Site }
 import ./trail { Entry, Judged, Ordered }
@@ -51,14 +53,46 @@ fn agreed_level(rules: Rules, readings: [Reading]) -> Int? {
   if agreeing >= rules.quorum and 2 * agreeing > levels.size { median } else { none }
 }
 
+fn stuck_sum(gates: [Gate]) -> Int { gates.filter_map(gate => gate.stuck_at?.units).sum() }
+
+fn free_capacity(gates: [Gate]) -> Int {
+  gates.filter(gate => gate.stuck_at is none).sum(gate => gate.capacity.units)
+}
+
+fn passable(site: Site, outflow: Int) -> Int {
+  stuck = stuck_sum(site.release.gates)
+  min(max(outflow, stuck), stuck + free_capacity(site.release.gates))
+}
+
+// It's for an order that has the same gates as the site.
+pub fn stuck_difference(gates: [Gate], order: Order) -> Int {
+  var total = 0
+  for i, gate in gates {
+    if gate.stuck_at is some(flow) { total += (flow.units - order.settings[i].flow.units).abs() }
+  }
+
+  total
+}
+
+pub fn can_meet_limits(site: Site, gates: [Gate]) -> Bool {
+  max(stuck_sum(gates), site.release.minimum_flow.units)
+    <= min(stuck_sum(gates) + free_capacity(gates), site.release.maximum_flow.units)
+}
+
 pub fn wanted_at(site: Site, level: Int) -> Int {
   rules = site.release
   extra = rules.flow_per_meter.units * (level - site.rule_curve[0].level.units) / 1000
-  min(max(rules.normal_flow.units + extra, rules.minimum_flow.units), rules.maximum_flow.units)
+  called_for =
+    min(max(rules.normal_flow.units + extra, rules.minimum_flow.units), rules.maximum_flow.units)
+  passable(site, called_for)
+}
+
+pub fn step_size(site: Site) -> Int {
+  site.release.ramp_per_hour.units * site.release.interval_seconds / 3600
 }
 
 pub fn one_step(site: Site, from: Int, wanted: Int) -> Int {
-  step = site.release.ramp_per_hour.units * site.release.interval_seconds / 3600
+  step = step_size(site)
   if wanted > from { min(from + step, wanted) } else { max(from - step, wanted) }
 }
 
@@ -66,36 +100,52 @@ fn check_decision(site: Site, reports: [Judged], last: Ordered, next: Ordered, n
   expect next.rested_ms is some(rested) and rested >= 1s * site.release.interval_seconds
   readings = readings_at(site.gauges, reports, now)
   expect next.decision.readings == readings
-  expect agreed_level(site.gauges, readings) is some(level)
-    and next.decision.level?.units == level
-    and next.decision.wanted.units == wanted_at(site, level)
-    and next.decision.reason.name
-      == ["below_target", "on_target", "above_target"][
-        (level - site.rule_curve[0].level.units).sign() + 1
-      ]
+  if agreed_level(site.gauges, readings) is some(level) {
+    expect next.decision.level?.units == level
+      and next.decision.wanted.units == wanted_at(site, level)
+      and next.decision.reason.name
+        == ["below_target", "on_target", "above_target"][
+          (level - site.rule_curve[0].level.units).sign() + 1
+        ]
+  } else {
+    expect next.decision.reason is :no_trusted_level
+      and next.decision.wanted.units == passable(site, last.order.outflow.units)
+  }
 
   outflow = one_step(site, last.order.outflow.units, next.decision.wanted.units)
-  expect next.order.outflow.units == outflow and outflow != last.order.outflow.units
+  expect next.order.outflow.units == outflow and next.order.settings != last.order.settings
+}
+
+fn check_replacement(site: Site, last: Ordered, next: Ordered, since_start: Duration) {
+  expect stuck_difference(site.release.gates, last.order) > 0
+  expect since_start >= 1s * site.release.interval_seconds
+  expect next.order.outflow.units == passable(site, last.order.outflow.units)
 }
 
 fn check_settings(site: Site, ordered: Ordered) {
   gates = site.release.gates
   expect ordered.order.settings.size == gates.size
   for i, setting in ordered.order.settings {
-    left = ordered.order.outflow.units - gates[..i].sum(gate => gate.capacity.units)
+    left = ordered.order.outflow.units - stuck_sum(gates) - free_capacity(gates[..i])
     expect setting.gate == gates[i].name
-    expect setting.flow.units == min(max(left, 0), gates[i].capacity.units)
+    expect setting.flow.units == (gates[i].stuck_at?.units else min(max(left, 0), gates[i].capacity.units))
   }
 }
 
 pub data Findings { reports: List<Judged> = [], orders: List<Ordered> = [] }
 
-// Fails the test at the first entry that doesn't follow from those before it.
-pub fn audit(site: Site, entries: [Entry]) -> Findings {
+// Fails the test at the first entry that doesn't follow from those before it. `sites` has the site
+// file of each start, and the last one stays in force.
+pub fn audit(sites: [Site], entries: [Entry]) -> Findings {
   var found = Findings {}, is_confirmed = false
+  var site = copy sites[0], starts = List<Moment>()
   for entry in entries {
     match entry.event.value {
-      :start(started) => expect started.site == site
+      :start(started) => {
+        site = sites[min(starts.size, sites.size - 1)]
+        expect started.site == site
+        starts.push(entry.at)
+      }
       :report(judged) => {
         earlier = found.reports.filter(each => each.report.station == judged.report.station)
         expect judged.verdict == verdict_for(site.gauges, earlier, judged.report, entry.at)
@@ -105,8 +155,12 @@ pub fn audit(site: Site, entries: [Entry]) -> Findings {
         expect ordered.order.number == found.orders.size + 1 and ordered.order.at == entry.at
         check_settings(site, ordered)
         if found.orders.last() is some(last) {
-          expect is_confirmed
-          check_decision(site, found.reports, last, ordered, entry.at)
+          expect is_confirmed == (ordered.decision.reason.name != "gate_stuck")
+          if is_confirmed {
+            check_decision(site, found.reports, last, ordered, entry.at)
+          } else {
+            check_replacement(site, last, ordered, entry.at - starts[starts.size - 1])
+          }
         }
 
         found.orders.push(ordered)

@@ -22,9 +22,14 @@ pub data Move { number: Int, flows: List<(Text, Int)>, began: MonotonicTime, end
 
 pub fn Move.outflow(self) -> Int { @flows.sum(((_, flow)) => flow) }
 
-pub type FakeGates { moves: List<Move> = [], fates: List<Fate> = [], received: Int = 0 }
+pub type FakeGates {
+  moves: List<Move> = [],
+  fates: List<Fate> = [],
+  received: Int = 0,
+  jams: List<(Text, Int)> = [],
+}
 
-pub shared port Gates = FakeGates { set_fates, next_fate, obey, all_moves }
+pub shared port Gates = FakeGates { set_fates, set_jams, next_fate, obey, all_moves }
 
 pub fn FakeGates.new() -> FakeGates { FakeGates {} }
 
@@ -32,18 +37,22 @@ pub fn FakeGates.new() -> FakeGates { FakeGates {} }
 // once.
 fn FakeGates.set_fates(edit self, fates: [Fate]) { @fates = copy fates }
 
+// An order is only confirmed if it gives each of these gates this flow.
+fn FakeGates.set_jams(edit self, jams: [(Text, Int)]) { @jams = copy jams }
+
 fn FakeGates.next_fate(edit self) -> Fate {
   @received += 1
   if @fates.is_empty() { Fate {} } else { @fates[(@received - 1) % @fates.size] }
 }
 
-// Returns when the gates are set, or none if they ignore the order because they've had a later one.
+// Returns when the gates are set, or none if one is jammed or they've had a later order.
 fn FakeGates.obey(edit self, move: Move) -> MonotonicTime? {
   // No order is skipped, and one that's sent again is unchanged.
   expect move.number <= @moves.size + 1
   if move.number > @moves.size { @moves.push(move) }
   first = @moves[move.number - 1]
   expect move.flows == first.flows
+  if not @jams.all(jam => move.flows.has(jam)) { return none }
   if move.number == @moves.size { max(first.ended, move.began) } else { none }
 }
 

@@ -5,8 +5,9 @@ import sim
 import time
 import server/scenarios {
   checkpoint, kill, move_clock, power_loss, send_sigterm, start, udp_connect_to, wait, write_bytes,
+  write_file,
 }
-import ./audit { audit, one_step, wanted_at }
+import ./audit { audit, can_meet_limits, one_step, step_size, stuck_difference, wanted_at }
 import ./curve { Point }
 import ./fake_gates { FakeGates, Fate, Gates, has_kept_to, run_gates }
 import ./gauges
@@ -131,16 +132,18 @@ fn Traffic.take_step(edit self, step: Step) {
     :replay => @send(sim.one_of(@sent))
     :change_gates => Gates.set_fates(draw_fates())
     :change_date => move_clock(1s * sim.one_of([25, -25, 120, -120]))
-    :restart => {
-      match Sim.below(3) {
-        0 => power_loss()
-        1 => kill()
-        else => send_sigterm()
-      }
-
-      start([])
-    }
+    :restart => restart()
   }
+}
+
+fn restart() {
+  match Sim.below(3) {
+    0 => power_loss()
+    1 => kill()
+    else => send_sigterm()
+  }
+
+  start([])
 }
 
 fn outflows() -> List<Int> { Gates.all_moves().map(move => move.outflow()) }
@@ -194,7 +197,7 @@ test "any site, traffic, gates and restarts keep the river safe and the trail tr
         send_sigterm()
 
         // Each report is in the trail once, and so is each order that the gates were given.
-        found = audit(site, filed_entries())
+        found = audit([site], filed_entries())
         expect found.reports.map(judged => judged.report) == traffic.sent
         moves = Gates.all_moves()
         expect moves[0].outflow() == first_outflow
@@ -203,6 +206,101 @@ test "any site, traffic, gates and restarts keep the river safe and the trail tr
           expect move.flows
             == found.orders[i].order.settings.map(each => (Text(each.gate), Int(each.flow.units)))
         }
+      },
+    ),
+  )
+}
+
+table JamStep {
+  jam
+  mend
+  measure
+  lose_confirmations
+  restart
+}
+
+fn set_jams(gates: [Gate]) {
+  Gates.set_jams(
+    gates.filter_map(gate => gate.stuck_at.map(flow => (Text(gate.name), Int(flow.units))))
+  )
+}
+
+// This is for a site file that a Site couldn't hold, since it may be one to refuse.
+fn gate_json(gate: Gate) -> Text {
+  fields = json.object().put("name", gate.name).put("capacity", gate.capacity)
+  if gate.stuck_at is some(flow) { fields.put("stuck_at", flow).finish() } else { fields.finish() }
+}
+
+// Jams or mends one gate, and restarts on a site file that says so. Returns the site that's then in
+// force, which is the old one if the server was right to refuse the new.
+fn change_jams(site: Site, is_jam: Bool) -> Site {
+  send_sigterm()
+  last = filed_entries()
+      .filter_map(entry => match entry.event.value {
+        :order(ordered) => ordered.order
+        else => none
+      })
+      .last()
+    else panic("a start makes an order")
+
+  var gates = copy site.release.gates
+  which = Sim.below(gates.size)
+  step = step_size(site)
+  slip = sim.one_of([-step, step, -1, 1, 0, -step / 2, step / 2, -step - 1, step + 1])
+  flow = (last.settings[which].flow.units + slip).clamp(0, gates[which].capacity.units)
+  gates[which].stuck_at = if is_jam { liters(flow) } else { none }
+  write_file(
+    "site.json",
+    json.encode(site).replace(gate_json(site.release.gates[which]), gate_json(gates[which])),
+  )
+
+  if can_meet_limits(site, gates) and stuck_difference(gates, last) <= step {
+    set_jams(gates)
+    start([])
+    return Site { ..site, release: release.Rules { ..site.release, gates } }
+  }
+
+  since = checkpoint()
+  start([])
+  expect since.exit_codes() == [2]
+  write_file("site.json", json.encode(site))
+  start([])
+  site
+}
+
+test "whichever gates jam, and however often the server restarts, the sound ones carry on safely" (
+  steps: [JamStep; 8],
+) {
+  set_time_limit(120s)
+  var site = draw_site()
+  (minimum, maximum) = (site.release.minimum_flow.units, site.release.maximum_flow.units)
+  ramp = site.release.ramp_per_hour.units
+  with_server(
+    site: json.encode(site),
+    initial_outflow: "{liters(between(minimum, maximum))}",
+    beside: run_gates,
+    () => always(
+      () => has_kept_to(minimum, ramp),
+      () => {
+        var traffic = Traffic {}, sites: List<Site> = [site]
+        udp_connect_to("stations", 8091)
+        traffic.measure(draw_level())
+        for step in steps[..] + [JamStep.jam] {
+          wait(1ms * sim.one_of([4000, 100, 900, 11_000]))
+          match step {
+            :jam | :mend => site = change_jams(site, is_jam: step is :jam)
+            :measure => traffic.measure(draw_level())
+            :lose_confirmations => Gates.set_fates([Fate { confirms_after: [] }])
+            :restart => restart()
+          }
+
+          if step is :jam | :mend | :restart { sites.push(site) }
+        }
+
+        traffic.check_recovery(site)
+        send_sigterm()
+        found = audit(sites, filed_entries())
+        expect Gates.all_moves().size <= found.orders.size <= Gates.all_moves().size + 1
       },
     ),
   )
