@@ -128,7 +128,8 @@ fn check_settings(site: Site, ordered: Ordered) {
   for i, setting in ordered.order.settings {
     left = ordered.order.outflow.units - stuck_sum(gates) - free_capacity(gates[..i])
     expect setting.gate == gates[i].name
-    expect setting.flow.units == (gates[i].stuck_at?.units else min(max(left, 0), gates[i].capacity.units))
+    expect setting.flow.units
+      == (gates[i].stuck_at?.units else min(max(left, 0), gates[i].capacity.units))
   }
 }
 

@@ -17,7 +17,13 @@ pub type Order {
 }
   claim @settings.sum(setting => setting.flow) == @outflow
 
-pub type Reason = first_start | above_target | below_target | on_target | no_trusted_level
+pub type Reason =
+  | first_start
+  | above_target
+  | below_target
+  | on_target
+  | no_trusted_level
+  | gate_stuck
 
 // Why the outflow is what it is. It's short of `wanted` while the ramp limit holds it back.
 pub data Decision {
@@ -32,7 +38,7 @@ pub data Decision {
 // Whether the reason is what the level and the target show.
 spec fn Decision.has_true_reason(self) -> Bool {
   match @reason {
-    :first_start => false
+    :first_start | :gate_stuck => false
     :above_target => @level is some(level) and level > @target
     :below_target => @level is some(level) and level < @target
     :on_target => @level == @target
@@ -56,7 +62,7 @@ pub type Controller {
   claim @site.release.is_one_step(@site.release.nearest_passable(@order.outflow) - @order.outflow)
 
   // Neither a report nor a restart changes the order.
-  claim every method except [decide] { @order == old @order }
+  claim every method except [decide, replace_order] { @order == old @order }
 
   // A restart doesn't make it forget what the stations have sent.
   claim every method except [receive] { identical(@gauges, old @gauges) }
@@ -239,6 +245,45 @@ pub fn Controller.decide(edit self, now: Moment, rested: Duration) -> Bool {
   settings = @site.release.settings_for(outflow)
   if settings == @order.settings { return false }
 
+  @order = Order { number: @order.number + 1, at: now, outflow, settings }
+  @reply = :awaited
+  true
+}
+
+// Replaces an order that a stuck gate keeps from being confirmed, and returns whether it did.
+// `waited` is how long that has been sent for since the start.
+pub fn Controller.replace_order(edit self, now: Moment, waited: Duration) -> Bool {
+  spec rules = old @site.release
+  spec before = old @order
+
+  claim result
+    == (old @reply is not :confirmed
+      and waited >= rules.interval()
+      and rules.moves_stuck_gate(before.settings))
+  claim if not result { identical(self, old self) }
+  claim if result {
+    @order.number == before.number + 1
+      and @order.at == now
+      and @order.outflow == rules.nearest_passable(before.outflow)
+      and rules.fits_gates(@order.settings)
+      and @reply is :awaited
+      and @decision.reason is :gate_stuck
+  }
+
+  // **No surge,** and **the river never runs short.**
+  claim rules.allows_change(before.outflow, @order.outflow, waited)
+  claim rules.allows_change(before.outflow, @order.outflow, rules.interval())
+  claim @order.outflow >= min(before.outflow, rules.minimum_flow)
+
+  // A replacement can't be replaced in turn, unless a new site file has other stuck flows.
+  claim if result { not rules.moves_stuck_gate(@order.settings) }
+
+  if @reply is :confirmed or waited < @site.release.interval() { return false }
+  if not @site.release.moves_stuck_gate(@order.settings) { return false }
+
+  @decision = Decision { ..@assess(now), reason: :gate_stuck }
+  outflow = @site.release.nearest_passable(@order.outflow)
+  settings = @site.release.settings_for(outflow)
   @order = Order { number: @order.number + 1, at: now, outflow, settings }
   @reply = :awaited
   true

@@ -6,31 +6,35 @@ import settings
 import tasks
 import ./controller { Order }
 import ./engine
+import ./release { Rules }
 import ./signing
 
-// The gates count as silent after one round. The socket is kept for a minute's rounds, since a slow
-// reply can only come to the one that asked.
+// The gates count as silent after one round. The socket is kept for a minute's attempts, since a
+// slow reply can only come to the one that asked.
 const attempts_per_round = 5
-const rounds_per_socket = 12
+const attempts_per_socket = 60
 const retry_delay = 1s
 const max_datagram_size = 65_535
 
 pub type GateLink { pub address: settings.Peer, pub key: Key }
 
 // Runs until it's canceled.
-pub fn GateLink.run(self, interval: Duration) {
+pub fn GateLink.run(self, rules: Rules) {
+  var sending_since = Clock.monotonic()
   while not tasks.is_canceled() {
-    @take_turn(interval) catch e {
+    @take_turn(rules, waited: Clock.monotonic() - sending_since) catch e {
       if tasks.is_canceled() { return }
       logging.error("the gates are holding after a failure", [("reason", "{e}")])
       _ = tasks.sleep(retry_delay)
+      sending_since = Clock.monotonic()  // The order may not have gone out, or its reply been lost.
     }
   }
 }
 
 // The order is sent even if it was confirmed before, since the gates may have lost power too. Their
 // rest is timed on the steady clock, so neither a restart nor a change of date can shorten it.
-fn GateLink.take_turn(self, interval: Duration) {
+// `waited` is how long the link has been running.
+fn GateLink.take_turn(self, rules: Rules, waited: Duration) {
   // Only the saved order is sent, and it's only marked as confirmed if the gates said so.
   claim before GateLink.deliver(_, _, sent) {
     last engine.latest_order returned saved and saved == sent
@@ -52,7 +56,19 @@ fn GateLink.take_turn(self, interval: Duration) {
     }
   }
 
+  claim before engine.execute(action) {
+    if action is :replace_order(told) { told <= waited }
+  }
+
   order = engine.latest_order()
+  var attempts = attempts_per_socket
+
+  // Only an order from before the start can ask a stuck gate to move. It's given one interval.
+  if rules.moves_stuck_gate(order.settings) {
+    left = rules.interval() - waited
+    if left <= 0s { return replace_order(order, waited) }
+    attempts = min(attempts, left.micros().ceil_div(retry_delay.micros()))
+  }
 
   // A new socket can't hear the last turn's spare confirmations.
   :ok(socket) = Udp.connect(@address.host, @address.port) else {
@@ -60,10 +76,15 @@ fn GateLink.take_turn(self, interval: Duration) {
     return note_silence(order)
   }
 
-  for _ in 0..rounds_per_socket {
-    if @deliver(socket, order) { return rest_and_decide(order, interval) }
-    note_silence(order)
+  for attempt in 1..=attempts {
+    if @deliver(socket, order) { return rest_and_decide(order, rules.interval()) }
+    if attempt % attempts_per_round == 0 { note_silence(order) }
   }
+}
+
+fn replace_order(jammed: Order, waited: Duration) {
+  engine.execute(:note_reply(jammed.number, :silent))  // It may be confirmed from before the start.
+  engine.execute(:replace_order(waited))
 }
 
 fn note_silence(order: Order) {
@@ -79,18 +100,14 @@ fn rest_and_decide(confirmed: Order, interval: Duration) {
   }
 }
 
-// Returns whether the gates confirmed it.
+// Sends it once, and returns whether the gates confirmed it before the next attempt is due.
 fn GateLink.deliver(self, socket: net.Socket, order: Order) -> Bool {
   claim if succeeds and result { GateLink.wait_for returned true }
 
   terms = "{order.number} {order.settings.map(each => "{each.gate}={each.flow}").join(" ")}"
   datagram = signing.signed(@key, "ORDER {terms}")
-  for _ in 0..attempts_per_round {
-    _ = Udp.write(socket, datagram)  // A write that fails is as good as lost, and is tried again.
-    if tasks.limit_waits(retry_delay, () => @wait_for(socket, "CONFIRM {terms}")) { return true }
-  }
-
-  false
+  _ = Udp.write(socket, datagram)  // A write that fails is as good as lost, and is tried again.
+  tasks.limit_waits(retry_delay, () => @wait_for(socket, "CONFIRM {terms}"))
 }
 
 // Skips everything else, such as a late confirmation of an earlier order.

@@ -1,7 +1,8 @@
 // What the real server does on the example site when its site file says that a gate is stuck.
 import json
 import server/scenarios {
-  checkpoint, kill, run_command, send_sigterm, start, udp_listen_at, write_bytes, write_file,
+  checkpoint, kill, run_command, send_sigterm, set_disk_fault, start, udp_listen_at, wait,
+  write_bytes, write_file,
 }
 import ./harness {
   arguments, environment, filed_entries, gate_key, report_level, signed, site_json, trail_lines,
@@ -192,5 +193,23 @@ test "an order that was confirmed before a gate slipped is replaced too, after a
     restart(stuck_site(outlet: "9.9").replace("{interval}10", "{interval}{seconds}"))
     expect order_after_ignoring(first) == "2 outlet=9.900 spillway=0.100"
     expect 0 <= checkpoint().at - since.at - 1000 * seconds < 1000
+  })
+}
+
+test "a replacement is only sent once it's saved" {
+  with_server(() => {
+    jammed = jam_outlet()
+    restart(stuck_site(outlet: "11"))
+    set_disk_fault(each(:full, :error))
+    for _ in 0..12 {
+      sent = next_order()
+      expect sent == jammed or sent.is_empty()
+    }
+
+    set_disk_fault(:ok)
+    replacement = "4 outlet=11.000 spillway=1.000"
+    expect scenarios.becomes_true(1m, () => next_order() == replacement)
+    wait(2s)
+    expect filed_reasons() == ["first_start", "above_target", "above_target", "gate_stuck"]
   })
 }

@@ -46,7 +46,7 @@ fn serve(options: Options, site: Site, station_key: keys.Key, gates: GateLink) {
     () => {
       _ = tasks.all(
         () => intake.run(socket, station_key),
-        () => gates.run(site.release.interval()),
+        () => gates.run(site.release),
         () => archive.run(trail_folder),
       )
     },

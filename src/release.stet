@@ -122,6 +122,8 @@ pub fn Rules.stuck_difference(self, settings: [Setting]) -> CubicMetersPerSecond
   })
 }
 
+pub fn Rules.moves_stuck_gate(self, settings: [Setting]) -> Bool { @stuck_difference(settings) > 0 }
+
 // Shares an outflow among the gates. The stuck ones keep their flows, and each of the others is
 // filled before the next one opens.
 pub fn Rules.settings_for(self, outflow: Flow) -> List<Setting> {

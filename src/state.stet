@@ -28,6 +28,7 @@ pub type Action =
   | decide(rested: time.Milliseconds)
   | record(Event)  // Only adds to the trail.
   | mark_filed(through: Int)
+  | replace_order(waited: time.Milliseconds)
 
 pub data Command { at: Moment, action: Action }
 
@@ -47,14 +48,22 @@ spec fn is_safe_change(before: Controller, action: Action, after: Controller) ->
   rules = before.site.release
   (from, to) = (before.order.outflow, after.order.outflow)
 
-  // **A power cut changes nothing,** since only `decide` makes an order, and only a report changes
-  // the gauges. **No surge,** and **the river never runs short.**
+  // A new order follows a confirmation, or replaces one that a stuck gate can't carry out.
+  is_order_due = match action {
+    :decide(rested) => before.reply is :confirmed and rules.allows_change(from, to, rested)
+    :replace_order(waited) => before.reply is not :confirmed
+      and waited >= rules.interval()
+      and rules.moves_stuck_gate(before.order.settings)
+      and to == rules.nearest_passable(from)
+    else => false
+  }
+
+  // **A power cut changes nothing,** since a start makes no order, and only a report changes the
+  // gauges. **No surge,** **the river never runs short,** and **no stuck gate is asked to move.**
   is_order_safe = after.order == before.order
-    or (action is :decide(rested)
-      and before.reply is :confirmed
+    or (is_order_due
       and after.reply is :awaited
       and after.order.number == before.order.number + 1
-      and rules.allows_change(from, to, rested)
       and rules.allows_change(from, to, rules.interval())
       and to >= min(from, rules.minimum_flow)
       and rules.fits_gates(after.order.settings))
@@ -101,6 +110,13 @@ spec fn is_true_record(
     } else {
       events is [event] and is_order_record(event, after, rested)
     }
+    :replace_order(_) => if after?.order == before?.order {
+      events.size == 0
+    } else {
+      events is [event]
+        and is_order_record(event, after, none)
+        and after?.decision.reason == :gate_stuck
+    }
     :record(event) => events is [only] and only == event
     :mark_filed(_) => events.size == 0
   }
@@ -133,6 +149,14 @@ pub fn State.execute(edit self, command: Command) -> List<Entry> {
     @controller is some(after) and identical(after, before.after_deciding(command.at, rested))
   }
 
+  // One jammed gate doesn't freeze the rest.
+  claim if command.action is :replace_order(waited)
+      and old @controller is some(before)
+      and before.reply is not :confirmed
+      and waited >= before.site.release.interval() {
+    @controller is some(after) and not after.site.release.moves_stuck_gate(after.order.settings)
+  }
+
   // A first start orders what the gates are already passing.
   claim if succeeds
       and old @controller is none
@@ -141,6 +165,7 @@ pub fn State.execute(edit self, command: Command) -> List<Entry> {
       and first.site == site
       and first.order.outflow == initial_outflow
       and first.is_within_limits()
+      and site.release.fits_gates(first.order.settings)
   }
 
   // **Old news never moves the gates.** It changes no reading, and any report's number is used up.
@@ -191,6 +216,9 @@ fn State.apply(edit self, action: Action, now: Moment) -> List<Event> {
       if is_news { [:gates(Replied { order_number, reply })] } else { [] }
     }
     :decide(rested) => if @running().decide(now, rested) { [@order_event(rested)] } else { [] }
+    :replace_order(waited) => {
+      if @running().replace_order(now, waited) { [@order_event(none)] } else { [] }
+    }
     :record(event) => [event]
     :mark_filed(through) => {
       @trail.mark_filed(through)

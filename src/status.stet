@@ -64,6 +64,7 @@ fn reason_sentence(decision: Decision) -> Text {
     :above_target => level_sentence(decision, "above")
     :below_target => level_sentence(decision, "below")
     :on_target => level_sentence(decision, "on")
+    :gate_stuck => "That replaces an order which a stuck gate couldn't carry out."
     :no_trusted_level => "No level can be trusted, since too few gauges are fresh and agree."
   }
 }

@@ -15,7 +15,8 @@ pub data Replied { order_number: Int, reply: GateReply }
 // `begins` is the report's, and is written beside the verdict, where a Discarded has its own.
 pub data Judged { sender: Text, report: Report, verdict: Verdict, begins: Text? = none }
 
-// `rested_ms` is the time since the gates confirmed the order before, by the steady clock.
+// `rested_ms` is the time since the gates confirmed the order before, by the steady clock. The
+// first order and a replacement have none.
 pub data Ordered { order: Order, decision: Decision, rested_ms: time.Milliseconds? }
 
 // A datagram that isn't a report, with its first bytes.
