@@ -123,6 +123,7 @@ test "in a flood the spillway carries on beside a jammed outlet, until that's ba
     site = stuck_site(outlet: "11")
     expect_replacement(site, jammed, "4 outlet=11.000 spillway=1.000")
     expect next_order("4 outlet=11.000 spillway=1.000") == "5 outlet=11.000 spillway=2.000"
+    expect screen().summary.ends_with("The outlet is stuck at 11.000 m3/s.")
 
     report_level(2, "95")
     expect filed_reasons()[3] == "gate_stuck"
@@ -176,8 +177,11 @@ test "a spillway that's stuck shut holds the outflow to the outlet's capacity" {
     expect next_order(next_order()) == jammed
     replacement = "3 outlet=12.000 spillway=0.000"
     expect_replacement(stuck_site(spillway: "0"), jammed, replacement)
+    expect screen().summary.contains("replaces an order which a stuck gate couldn't carry out")
     expect_no_order_after(replacement)
     expect screen().decision.wanted == 12
+    expect screen().summary
+      .contains("The spillway is stuck at 0.000 m3/s. That's holding the outflow back")
   })
 }
 

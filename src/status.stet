@@ -22,13 +22,23 @@ pub fn Status.of(controller: Controller, now: Moment) -> Status {
   age = now - controller.decision.at
   is_out_of_date =
     age > controller.site.release.interval() + max_decision_delay or age < -max_decision_delay
+  var summary = if is_out_of_date {
+    "The last order was for {controller.order.outflow} m3/s."
+      + " There has been no decision since {time.format(controller.decision.at)}."
+  } else {
+    "{release_sentence(controller)} {reason_sentence(controller.decision)}"
+  }
+
+  for gate in controller.site.release.gates {
+    if gate.stuck_at is some(flow) { summary += " The {gate.name} is stuck at {flow} m3/s." }
+  }
+
+  if not is_out_of_date and hindrance_sentence(controller) is some(sentence) {
+    summary += " {sentence}"
+  }
+
   Status {
-    summary: if is_out_of_date {
-      "The last order was for {controller.order.outflow} m3/s."
-        + " There has been no decision since {time.format(controller.decision.at)}."
-    } else {
-      "{release_sentence(controller)} {reason_sentence(controller.decision)}"
-    },
+    summary,
     order: controller.order,
     gates: controller.reply,
     decision: controller.decision,
@@ -38,7 +48,9 @@ pub fn Status.of(controller: Controller, now: Moment) -> Status {
 
 fn release_sentence(controller: Controller) -> Text {
   outflow = controller.order.outflow
-  wanted = controller.decision.wanted
+
+  // The decision may be from before the start that said a gate is stuck.
+  wanted = controller.site.release.nearest_passable(controller.decision.wanted)
   if controller.reply is :silent {
     return "The gates aren't answering the order for {outflow} m3/s."
   }
@@ -56,6 +68,16 @@ fn release_sentence(controller: Controller) -> Text {
   }
 
   "Releasing {outflow} m3/s{detail}."
+}
+
+// Says so if the stuck gates keep the outflow from what the lake calls for.
+fn hindrance_sentence(controller: Controller) -> Text? {
+  rules = controller.site.release
+  called_for = rules.wanted_flow(try controller.decision.level, controller.decision.target)
+  if rules.can_pass(called_for) { return none }
+
+  effect = if rules.nearest_passable(called_for) < called_for { "back from" } else { "above" }
+  "That's holding the outflow {effect} the {called_for} m3/s that the lake calls for."
 }
 
 fn reason_sentence(decision: Decision) -> Text {

@@ -1,3 +1,4 @@
+import ./release { Gate }
 import ./report { Report }
 import ./site { Site }
 import ./units { Flow, Level }
@@ -5,16 +6,29 @@ import ./units { Flow, Level }
 const site_json: Str = embed "../example/site.json"
 const noon = Moment.from_seconds(1_800_000_000)
 
-// The summary after one decision, in which two stations have reported `level`.
-fn summary(outflow: Flow, level: Level?) -> Text {
-  var controller = Controller.new(json.decode<Site>(site_json), outflow, noon)
+fn site_stuck_at(outlet: Flow?, spillway: Flow?) -> Site {
+  var site = json.decode<Site>(site_json)
+  site.release.gates = [
+    Gate { name: "outlet", capacity: 12, stuck_at: outlet },
+    Gate { name: "spillway", capacity: 200, stuck_at: spillway },
+  ]
+  site
+}
+
+// The controller after one decision, in which two stations have reported `level`.
+fn decided(site: Site, outflow: Flow, level: Level?) -> Controller {
+  var controller = Controller.new(site, outflow, noon)
   for station in ["north", "south"] {
     _ = controller.receive(Report { station, sequence: 1, measured_at: noon, level }, noon)
   }
 
   _ = controller.note_reply(1, :confirmed)
   _ = controller.decide(noon, 10s)
-  Status.of(controller, noon).summary
+  controller
+}
+
+fn summary(outflow: Flow, level: Level?, outlet: Flow? = none, spillway: Flow? = none) -> Text {
+  Status.of(decided(site_stuck_at(outlet, spillway), outflow, level), noon).summary
 }
 
 test "the summary says what holds the outflow where it is" {
@@ -35,4 +49,30 @@ test "a decision is out of date 30 seconds after the next was due" {
   expect late.is_out_of_date
   expect late.summary
     == "The last order was for 10.000 m3/s. There has been no decision since 2027-01-15T08:00:00.000Z."
+}
+
+test "the summary names each stuck gate, and only blames it when it's in the way" {
+  expect summary(11, 109, outlet: 11).ends_with("100.000 m. The outlet is stuck at 11.000 m3/s.")
+  expect summary(11, none, outlet: 11).ends_with("agree. The outlet is stuck at 11.000 m3/s.")
+  expect summary(10, 100, outlet: 4, spillway: 6)
+    .ends_with("The outlet is stuck at 4.000 m3/s. The spillway is stuck at 6.000 m3/s.")
+  expect summary(11, 95, outlet: 11).ends_with(
+    "11.000 m3/s. That's holding the outflow above the 5.000 m3/s that the lake calls for."
+  )
+  expect summary(12, 109, spillway: 0)
+    == "Releasing 12.000 m3/s. The lake is at 109.000 m, above its target of 100.000 m."
+      + " The spillway is stuck at 0.000 m3/s."
+      + " That's holding the outflow back from the 150.000 m3/s that the lake calls for."
+}
+
+test "a stuck gate is named from the start, and while the gates are silent or decisions overdue" {
+  var controller = decided(site_stuck_at(none, none), 11, 109)
+  controller.resume(site_stuck_at(none, 0))
+  fresh = Status.of(controller, noon).summary
+  expect fresh.starts_with("Releasing 12.000 m3/s.") and fresh.contains("spillway is stuck")
+  expect Status.of(controller, noon + 1h).summary.ends_with("The spillway is stuck at 0.000 m3/s.")
+
+  _ = controller.note_reply(2, :silent)
+  silent = Status.of(controller, noon).summary
+  expect silent.starts_with("The gates aren't answering") and silent.contains("spillway is stuck")
 }
