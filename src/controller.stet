@@ -216,7 +216,10 @@ pub fn Controller.decide(edit self, now: Moment, rested: Duration) -> Bool {
     @decision.wanted == rules.nearest_passable(rules.wanted_flow(level, @decision.target))
   }
 
-  // So an outflow that a new site file has left above the maximum comes down, even with no level.
+  // No stuck gate makes it aim for less than the minimum, or more than the maximum.
+  claim rules.minimum_flow <= @decision.wanted <= rules.maximum_flow
+
+  // An outflow that a new site file has left above the maximum comes down, even with no level.
   claim if @decision.level is none {
     @decision.wanted
       == rules.nearest_passable(before.outflow.clamp(rules.minimum_flow, rules.maximum_flow))
@@ -284,6 +287,7 @@ pub fn Controller.replace_order(edit self, now: Moment, waited: Duration) -> Boo
   @decision = Decision { ..@assess(now), reason: :gate_stuck }
   outflow = @site.release.nearest_passable(@order.outflow)
   settings = @site.release.settings_for(outflow)
+  proof release.fitting_settings_move_no_stuck_gate(@site.release, settings)
   @order = Order { number: @order.number + 1, at: now, outflow, settings }
   @reply = :awaited
   true

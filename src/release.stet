@@ -48,7 +48,8 @@ pub fn Rules.can_pass(self, outflow: Flow) -> Bool { @least_flow() <= outflow <=
 pub fn Rules.nearest_passable(self, outflow: Flow) -> Flow {
   spec stuck = @gates.sum(gate => gate.stuck_at else 0)
   spec free = @gates.sum(gate => if gate.stuck_at is none { gate.capacity } else { 0 })
-  claim result == min(max(outflow, stuck), stuck + free) and @can_pass(result)
+  claim result == min(max(outflow, stuck), stuck + free)
+  claim @can_pass(result) and @can_pass(outflow) == (result == outflow)
 
   outflow.clamp(@least_flow(), @most_flow())
 }
@@ -114,15 +115,36 @@ pub spec fn Rules.fits_gates(self, settings: [Setting]) -> Bool {
   }
 }
 
-// How far the settings are from the stuck gates' flows, in all. A gate that they leave out is shut.
+// A gate that the settings leave out is shut.
+fn flow_of(gate: Gate, settings: [Setting]) -> Flow {
+  settings.first_where(setting => setting.gate == gate.name)?.flow else 0
+}
+
+// How far the settings are from the stuck gates' flows, in all.
 pub fn Rules.stuck_difference(self, settings: [Setting]) -> CubicMetersPerSecond {
   @gates.sum(gate => {
-    ordered = settings.first_where(setting => setting.gate == gate.name)?.flow else 0
-    if gate.stuck_at is some(stuck_at) { (ordered - stuck_at).abs() } else { 0 }
+    if gate.stuck_at is some(stuck_at) { (flow_of(gate, settings) - stuck_at).abs() } else { 0 }
   })
 }
 
-pub fn Rules.moves_stuck_gate(self, settings: [Setting]) -> Bool { @stuck_difference(settings) > 0 }
+pub fn Rules.moves_stuck_gate(self, settings: [Setting]) -> Bool {
+  claim result == any gate in @gates {
+    gate.stuck_at is some(stuck_at) and stuck_at != flow_of(gate, settings)
+  }
+
+  @stuck_difference(settings) > 0
+}
+
+pub proof fn fitting_settings_move_no_stuck_gate(rules: Rules, settings: [Setting]) {
+  require rules.fits_gates(settings)
+  claim not rules.moves_stuck_gate(settings)
+
+  // No gate is listed twice, so looking one up by name finds its own setting.
+  prove rules.gates.map(gate => gate.name).all_distinct(name => name)
+  prove every i, gate in rules.gates {
+    settings.first_where(setting => setting.gate == gate.name) == settings[i]
+  }
+}
 
 // Shares an outflow among the gates. The stuck ones keep their flows, and each of the others is
 // filled before the next one opens.
