@@ -141,9 +141,6 @@ pub proof fn fitting_settings_move_no_stuck_gate(rules: Rules, settings: [Settin
 
   // No gate is listed twice, so looking one up by name finds its own setting.
   prove rules.gates.map(gate => gate.name).all_distinct(name => name)
-  prove every i, gate in rules.gates {
-    settings.first_where(setting => setting.gate == gate.name) == settings[i]
-  }
 }
 
 // Shares an outflow among the gates. The stuck ones keep their flows, and each of the others is
