@@ -1,7 +1,8 @@
 #!/usr/bin/env python3
-"""Runs the built server on real sockets, with the largest site, a flood of datagrams and a kill."""
+"""Runs the built server on real sockets, with the largest site, a flood, a kill and a jam."""
 import glob, hmac, json, os, socket, subprocess, threading, time
 from datetime import datetime, timezone
+from decimal import Decimal
 
 PORT = int(os.environ["PORT"])
 KEYS = {"STATION_KEY": "the stations' secret key", "GATE_KEY": "the gates' secret key"}
@@ -48,15 +49,16 @@ def wait_until(condition):
         time.sleep(0.05)
 
 
-def play_gates(link, moves):
+def play_gates(link, moves, jams):
     while True:
         datagram, sender = link.recvfrom(65535)
         message = datagram.decode().rsplit(" ", 1)[0]
         if datagram == signed(message, "GATE_KEY"):
             _, number, *settings = message.split()
-            outflow = sum(float(setting.split("=")[1]) for setting in settings)
+            outflow = sum(Decimal(setting.split("=")[1]) for setting in settings)
             moves.setdefault(int(number), (outflow, time.monotonic()))
-            link.sendto(signed(message.replace("ORDER", "CONFIRM"), "GATE_KEY"), sender)
+            if jams <= set(settings):
+                link.sendto(signed(message.replace("ORDER", "CONFIRM"), "GATE_KEY"), sender)
 
 
 def flood(is_done):
@@ -92,8 +94,8 @@ assert short_key.returncode == 2 and b"GATE_KEY" in short_key.stderr, short_key
 
 gates = socket.socket(type=socket.SOCK_DGRAM)
 gates.bind(("127.0.0.1", PORT + 1))
-moves = {}
-threading.Thread(target=play_gates, args=(gates, moves), daemon=True).start()
+moves, jams = {}, set()
+threading.Thread(target=play_gates, args=(gates, moves, jams), daemon=True).start()
 
 server = start()
 try:
@@ -109,17 +111,37 @@ try:
     wait_until(lambda: len(moves) >= moves_before_kill + 2)
     server.terminate()
     assert server.wait(30) == 0
+
+    # All but the first gate slip open, by just under one step in all.
+    for gate in SITE["release"]["gates"][1:]:
+        gate["stuck_at"] = 0.01
+        jams.add(f"{gate['name']}=0.010")
+    with open("site.json", "w") as file:
+        json.dump(SITE, file)
+
+    jammed = max(each["order"]["number"] for each in filed_entries().values() if "order" in each)
+    server = start()
+    garbled = f"REPORT {STATIONS[0]} 500 ".ljust(65507 - 65, "?")
+    gates.sendto(signed(garbled, "STATION_KEY"), ("127.0.0.1", PORT))
+    wait_until(lambda: jammed + 2 in moves)
+    assert status()["summary"].count("is stuck at 0.010") == 99
+    server.terminate()
+    assert server.wait(30) == 0
 finally:
     server.kill()
 
-# Each order is one step of 1 m3/s, at least a second after the one before.
+# Each order is one step of 1 m3/s, at least a second after the one before. The replacement of the
+# jammed one has the same total.
 for number in range(2, len(moves) + 1):
     (before, then), (after, now) = moves[number - 1], moves[number]
-    assert after == before + 1 and now - then >= 1, moves
+    assert after == before + (0 if number == jammed + 1 else 1) and now - then >= 1, moves
 
 entries = filed_entries()
 assert sorted(entries) == list(range(1, len(entries) + 1))
 assert set(moves) <= {each["order"]["number"] for each in entries.values() if "order" in each}
+reasons = {each["order"]["number"]: each["decision"]["reason"] for each in entries.values() if "order" in each}
+assert [number for number in reasons if reasons[number] == "gate_stuck"] == [jammed + 1]
+assert [each["begins"] for each in entries.values() if each.get("verdict") == "bad_time"] == [garbled[:200]]
 accepted = sum(each.get("verdict") == "accepted" for each in entries.values())
 assert accepted >= open("log").read().count("report accepted") > 0
 print(f"{accepted} reports accepted, {len(moves)} orders")
