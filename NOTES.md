@@ -16,7 +16,8 @@
 ## Other rules
 - The interval counts from when the gates confirm an order, and begins again after a restart. The screens show that the gates are silent five seconds after the order is next sent.
 - An order that asks a stuck gate to move is replaced even if the gates had confirmed it before the start. The trail marks them as silent first, however short the interval is.
-- If they do confirm such an order after the start, it isn't replaced, and the next ordinary order gives the stuck gate its flow.
+- If the disk fails while such an order is being sent, its interval begins again.
+- If the gates do confirm such an order after the start, it isn't replaced, and the next ordinary order gives the stuck gate its flow.
 - A stuck gate that the last order doesn't name counts as having had a flow of 0.
 - The gates hold when no level can be trusted, even in a flood that silences the gauges.
 - If the minimum flow is raised above the present outflow, the ramp limit wins, and the outflow climbs to the new minimum as fast as that allows.
