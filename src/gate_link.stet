@@ -33,7 +33,7 @@ pub fn GateLink.run(self, rules: Rules) {
 
 // The order is sent even if it was confirmed before, since the gates may have lost power too. Their
 // rest is timed on the steady clock, so neither a restart nor a change of date can shorten it.
-// `waited` is how long the link has been running.
+// `waited` is how long the link has been running without a failure.
 fn GateLink.take_turn(self, rules: Rules, waited: Duration) {
   // Only the saved order is sent, and it's only marked as confirmed if the gates said so.
   claim before GateLink.deliver(_, _, sent) {
