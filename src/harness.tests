@@ -10,10 +10,22 @@ import ./trail { Entry }
 pub const site_json: Str = embed "../example/site.json"
 pub const station_key = "the stations' secret key"
 pub const gate_key = "the gates' secret key"
-pub const environment = ["STATION_KEY={station_key}", "GATE_KEY={gate_key}"]
+
+pub const environment = [
+  "STATION_KEY={station_key}",
+  "GATE_KEY={gate_key}",
+  "OPERATOR_KEY_ann={key_of("ann")}",
+  "OPERATOR_KEY_bob={key_of("bob")}",
+]
 
 pub const arguments = "--site site.json --data data --screens 127.0.0.1:8090"
   + " --stations 127.0.0.1:8091 --gates 127.0.0.1:9000"
+
+pub fn key_of(operator: Str) -> Text { "the secret key of {operator}" }
+
+pub fn site_listing(operators: [Text] = ["ann", "bob"]) -> Text {
+  site_json.replace(`"gauges"`, `"operators": ` + json.encode(operators) + `, "gauges"`)
+}
 
 pub fn signed(message: Str, key: Str) -> Text {
   "{message} {codec.hex(sha256.hmac_bytes(key, message))}"

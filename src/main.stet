@@ -67,6 +67,7 @@ fn main() {
     fail config.invalid("GATE_KEY", "must differ from STATION_KEY, or a station could sign orders")
   }
 
+  _ = signing.load_operator_keys(site.operators, [station_key, gates.key])
   with Engine = state_machine.new() {
     engine.run("{options.data.path()}/state", () => serve(options, site, station_key, gates))
   }

@@ -13,7 +13,7 @@ pub type Flow = CubicMetersPerSecond where 0 <= it <= 1_000_000
 // A length of time in the site file, of up to a day.
 pub type Seconds = Int where 1 <= it <= 86_400
 
-// The name of a station or a gate. It can stand as one word in a datagram.
+// The name of a station, a gate or an operator. It can stand as one word in a datagram.
 pub type Name = Text where is_name(it), "must be 1 to 64 letters, digits, hyphens or underscores"
 
 fn is_name(text: Str) -> Bool {
