@@ -4,6 +4,8 @@ import json { Json }
 import time
 import ./curve
 import ./gauges { Gauges, Reading, Verdict }
+import ./instruction { Instruction }
+import ./manual { Ended, Manual, Release }
 import ./release { Setting }
 import ./report { Report }
 import ./site { Site }
@@ -24,6 +26,7 @@ pub type Reason =
   | on_target
   | no_trusted_level
   | gate_stuck
+  | manual
 
 // Why the outflow is what it is. It's short of `wanted` while the ramp limit holds it back.
 pub data Decision {
@@ -33,12 +36,14 @@ pub data Decision {
   target: Level,
   level: Level? = none,
   readings: List<Reading> = [],
+  command: Release? = none,  // The manual release that `wanted` comes from.
 }
 
-// Whether the reason is what the level and the target show.
+// Whether the reason is what the command, or else the level and the target, show.
 spec fn Decision.has_true_reason(self) -> Bool {
+  if @command is not none { return @reason is :manual }
   match @reason {
-    :first_start | :gate_stuck => false
+    :first_start | :gate_stuck | :manual => false
     :above_target => @level is some(level) and level > @target
     :below_target => @level is some(level) and level < @target
     :on_target => @level == @target
@@ -55,17 +60,21 @@ pub type Controller {
   pub readonly order: Order,
   pub readonly reply: GateReply = :awaited,
   pub readonly decision: Decision,
+  pub readonly manual: Manual = Manual.new(),
 }
   claim @order.outflow <= @site.release.gates.sum(gate => gate.capacity)
 
   // Whichever gates are stuck, the ramp allows a next order that they can carry out.
   claim @site.release.is_one_step(@site.release.nearest_passable(@order.outflow) - @order.outflow)
 
-  // Neither a report nor a restart changes the order.
+  // No report, command or restart changes the order.
   claim every method except [decide, replace_order] { @order == old @order }
 
   // A restart doesn't make it forget what the stations have sent.
   claim every method except [receive] { identical(@gauges, old @gauges) }
+
+  // Nor does it forget the operators' numbers, or their release.
+  claim every method except [obey, end_lapsed_release] { identical(@manual, old @manual) }
 
   // Only the gates' own reply can mark an order as confirmed.
   claim every method except [note_reply] { @reply == old @reply or @reply is :awaited }
@@ -110,6 +119,7 @@ pub fn Controller.new(site: Site, outflow: Flow, now: Moment) -> Controller {
       and site.release.fits_gates(result.order.settings)
       and result.reply is :awaited
       and result.decision.reason is :first_start
+      and result.manual.release is none
   }
 
   if site.release.within_limits(outflow) != outflow { fail Refusal.bad_initial_outflow }
@@ -166,6 +176,18 @@ pub fn Controller.receive(edit self, report: Report, now: Moment) -> Verdict {
   @gauges.receive(@site.gauges, report, now)
 }
 
+pub fn Controller.obey(edit self, heard: Instruction, now: Moment) -> manual.Verdict {
+  claim identical(self, Controller { ..old self, manual: @manual })
+
+  @manual.obey(@site, heard, now)
+}
+
+pub fn Controller.end_lapsed_release(edit self, now: Moment) -> Ended? {
+  claim identical(self, Controller { ..old self, manual: @manual })
+
+  @manual.end_if_lapsed(@site, now)
+}
+
 // Returns whether that's news.
 pub fn Controller.note_reply(edit self, order_number: Int, reply: GateReply) -> Bool {
   // A reply about any other order, such as a late confirmation, counts for nothing.
@@ -196,10 +218,21 @@ pub fn Controller.decide(edit self, now: Moment, rested: Duration) -> Bool {
     @order.outflow > before.outflow
   }
 
-  // The level comes from the fresh readings alone, and without one the outflow holds.
+  // **Regulators can tell who asked.** A manual release counts until its UNTIL, and no longer.
+  claim @decision.command
+    == if @manual.release is some(asked) and now < asked.until { asked } else { none }
+  claim if @decision.command is some(asked) {
+    @decision.wanted
+      == rules.nearest_passable(asked.flow.clamp(rules.minimum_flow, rules.maximum_flow))
+  }
+
+  // The level comes from the fresh readings alone. With no level and no command, the outflow holds.
   claim @decision.level
     == gauges.trusted_level(@site.gauges, @gauges.fresh_readings(@site.gauges, now))
-  claim if @decision.level is none and old @is_within_limits() and rules.can_pass(before.outflow) {
+  claim if @decision.level is none
+      and @decision.command is none
+      and old @is_within_limits()
+      and rules.can_pass(before.outflow) {
     @order.outflow == before.outflow
   }
 
@@ -212,7 +245,7 @@ pub fn Controller.decide(edit self, now: Moment, rested: Duration) -> Bool {
   claim @decision.at == now and @decision.has_true_reason()
   claim @decision.target == curve.target(@site.rule_curve, time.date(now))
   claim @decision.readings == @gauges.fresh_readings(@site.gauges, now)
-  claim if @decision.level is some(level) {
+  claim if @decision.level is some(level) and @decision.command is none {
     @decision.wanted == rules.nearest_passable(rules.wanted_flow(level, @decision.target))
   }
 
@@ -220,7 +253,7 @@ pub fn Controller.decide(edit self, now: Moment, rested: Duration) -> Bool {
   claim rules.minimum_flow <= @decision.wanted <= rules.maximum_flow
 
   // An outflow that a new site file has left above the maximum comes down, even with no level.
-  claim if @decision.level is none {
+  claim if @decision.level is none and @decision.command is none {
     @decision.wanted
       == rules.nearest_passable(before.outflow.clamp(rules.minimum_flow, rules.maximum_flow))
   }
@@ -327,9 +360,15 @@ pub fn old_news_is_ignored(
 fn Controller.assess(self, now: Moment) -> Decision {
   target = curve.target(@site.rule_curve, time.date(now))
   readings = @gauges.fresh_readings(@site.gauges, now)
-  level = gauges.trusted_level(@site.gauges, readings) else {
+  trusted = gauges.trusted_level(@site.gauges, readings)
+  if @manual.in_force(now) is some(command) {
+    wanted = @site.release.nearest_allowed(command.flow)
+    return Decision { at: now, reason: :manual, wanted, target, level: trusted, readings, command }
+  }
+
+  level = trusted else {
     // The gates hold, unless a new site file has moved the limits past them, or says they're stuck.
-    wanted = @site.release.nearest_passable(@site.release.within_limits(@order.outflow))
+    wanted = @site.release.nearest_allowed(@order.outflow)
     return Decision { at: now, reason: :no_trusted_level, wanted, target, readings }
   }
 

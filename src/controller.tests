@@ -1,11 +1,12 @@
 import json
+import ./instruction { Mode, Request }
 import ./release { Gate }
 
 // Its target on this day is 100 m, and its ramp allows 1 m³/s in each interval of 10 s.
 const site_json: Str = embed "../example/site.json"
 const noon = Moment.from_seconds(1_800_000_000)
 
-fn example_site() -> Site { json.decode<Site>(site_json) }
+fn example_site() -> Site { Site { ..json.decode<Site>(site_json), operators: ["ann"] } }
 
 fn Controller.hear(edit self, sequence: u64, level: Level) {
   for station in @site.gauges.stations.sorted() {
@@ -144,4 +145,50 @@ test "with no level, the outflow only moves as far as a stuck gate makes it" {
   controller.resume(site_stuck_at(none, 0.5))
   expect controller.step() == 12.5 and controller.step() == 12.5
   expect controller.order.settings.map(setting => setting.flow) == [12, 0.5]
+}
+
+fn Controller.command(edit self, number: u64, mode: Mode) {
+  request = Request { sent: noon, mode, reason: "Storm due" }
+  expect @obey(Instruction { operator: "ann", number, request, text: "" }, noon) is :accepted
+}
+
+test "a manual release is ramped to whatever the gauges say, and even with no level" {
+  var controller = Controller.new(example_site(), 10, noon)
+  controller.hear(1, each(Level(95), 109, 120))
+  controller.command(7, :manual(noon + 1h, 11.5))
+  expect controller.order.number == 1
+  expect controller.step() == 11 and controller.step() == 11.5 and controller.step() == 11.5
+  expect controller.decision.reason is :manual
+  expect controller.decision.command is some(asked)
+    and asked.operator == "ann"
+    and asked.number == 7
+}
+
+test "from UNTIL on, a decision goes by the lake, or holds if there's no level" {
+  var controller = Controller.new(example_site(), 10, noon)
+  controller.command(1, :manual(noon + 1m, 20))
+  expect controller.step(noon + 1m - 1us) == 11 and controller.step(noon + 1m) == 11
+  controller.hear(1, 95)
+  expect controller.step(noon + 1m) == 10 and controller.decision.command is none
+}
+
+test "a manual release is kept within the limits of a new site file" {
+  var site = example_site()
+  var controller = Controller.new(site, 10, noon)
+  (flow, limited) = each((Flow(5), Flow(9.5)), (150, 10.5))
+  controller.command(1, :manual(noon + 1h, flow))
+  site.release.minimum_flow = 9.5
+  site.release.maximum_flow = 10.5
+  controller.resume(site)
+  expect controller.step() == limited and controller.step() == limited
+}
+
+test "an order that a jam stops during a manual release is replaced as any other" {
+  var controller = Controller.new(example_site(), 11, noon)
+  controller.command(1, :manual(noon + 1h, 20))
+  expect controller.step() == 12
+  controller.resume(site_stuck_at(11, none))
+  expect controller.replace_order(noon, 10s) and controller.decision.reason is :gate_stuck
+  expect controller.step() == 13 and controller.decision.reason is :manual
+  expect controller.order.settings.map(setting => setting.flow) == [11, 2]
 }

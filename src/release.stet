@@ -59,6 +59,9 @@ pub fn Rules.within_limits(self, flow: CubicMetersPerSecond) -> Flow {
   flow.clamp(@minimum_flow, @maximum_flow)
 }
 
+// The nearest flow that's within the limits, and that the gates can pass.
+pub fn Rules.nearest_allowed(self, flow: Flow) -> Flow { @nearest_passable(@within_limits(flow)) }
+
 // The outflow that would steer the lake to its target.
 pub fn Rules.wanted_flow(self, level: Level, target: Level) -> Flow {
   claim @minimum_flow <= result <= @maximum_flow

@@ -87,6 +87,7 @@ fn reason_sentence(decision: Decision) -> Text {
     :below_target => level_sentence(decision, "below")
     :on_target => level_sentence(decision, "on")
     :gate_stuck => "That replaces an order which a stuck gate couldn't carry out."
+    :manual => "That was set by hand."
     :no_trusted_level => "No level can be trusted, since too few gauges are fresh and agree."
   }
 }
