@@ -171,7 +171,7 @@ pub fn audit(sites: [Site], entries: [Entry]) -> Findings {
         expect replied.order_number == found.orders.size
         is_confirmed = replied.reply is :confirmed
       }
-      :malformed(_) | :unsigned(_) | :flood(_) => {}
+      :malformed(_) | :unsigned(_) | :flood(_) | :command(_) | :manual_ended(_) => {}
     }
   }
 

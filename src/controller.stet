@@ -333,6 +333,13 @@ pub fn Controller.after_deciding(self, now: Moment, rested: Duration) -> Control
   next
 }
 
+// The same for `end_lapsed_release`.
+pub fn Controller.after_lapsing(self, now: Moment) -> Controller {
+  var next = copy self
+  _ = next.end_lapsed_release(now)
+  next
+}
+
 // **Old news never moves the gates.** The next decision and order are the same with the report as
 // without it. Nothing calls this, and it's only here to be proved.
 pub fn old_news_is_ignored(

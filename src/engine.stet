@@ -102,6 +102,17 @@ fn log(entry: Entry) {
       :malformed(discarded) => logging.warn("not a report", [("sender", "{discarded.sender}")])
       :unsigned(discarded) => logging.warn("bad signature", [("sender", "{discarded.sender}")])
       :flood(flood) => logging.warn("more bad signatures", [("count", "{flood.count}")])
+      :command(commanded) => {
+        level: logging.Level = if commanded.verdict is :accepted { :info } else { :warn }
+        logging.log(level, "command", [
+          ("operator", "{commanded.operator}"),
+          ("verdict", "{commanded.verdict.name}"),
+        ])
+      }
+      :manual_ended(ended) => logging.info("manual release ended", [
+        ("operator", "{ended.manual.operator}"),
+        ("cause", "{ended.cause.name}"),
+      ])
     }
   }
 }

@@ -4,10 +4,12 @@ import bytes { Bytes }
 import time
 import server/config
 import ./controller { Controller, GateReply, Order, Refusal }
+import ./instruction { Instruction }
+import ./manual { Cause, Ended }
 import ./report { Report }
 import ./site { Site }
 import ./status { Status }
-import ./trail { Entry, Event, Judged, Ordered, Replied, Started, Trail }
+import ./trail { Commanded, Entry, Event, Judged, Ordered, Replied, Started, Trail }
 import ./units { Flow }
 
 const max_entries_per_look = 10_000
@@ -21,6 +23,17 @@ pub type State { controller: Controller? = none, trail: Trail = Trail.new() }
     }
   }
 
+  // **A manual release that has ended never comes back,** since it would need a new number.
+  claim every pub method {
+    if old @controller is some(before) {
+      @controller is some(after) and after.manual.follows(before.manual)
+    }
+  }
+
+  claim if @controller is some(running) and running.manual.release is some(release) {
+    running.site.operators.has(release.operator)
+  }
+
 pub type Action =
   | start(site: Site, initial_outflow: Flow?)
   | receive(sender: Text, report: Report)
@@ -29,6 +42,7 @@ pub type Action =
   | record(Event)  // Only adds to the trail.
   | mark_filed(through: Int)
   | replace_order(waited: time.Milliseconds)
+  | obey(sender: Text, heard: Instruction)
 
 pub data Command { at: Moment, action: Action }
 
@@ -41,7 +55,7 @@ pub Command is Bytes
 pub fn State.new() -> State { State {} }
 
 // When memory is short, only what anyone can send without limit is refused.
-pub fn Command.may_grow(self) -> Bool { @action is :receive(_, _) | :record(_) }
+pub fn Command.may_grow(self) -> Bool { @action is :receive(_, _) | :record(_) | :obey(_, _) }
 
 // What any command may do once there's a controller, including a command that's added later.
 spec fn is_safe_change(before: Controller, action: Action, after: Controller) -> Bool {
@@ -76,8 +90,50 @@ spec fn is_safe_change(before: Controller, action: Action, after: Controller) ->
       or action == :note_reply(before.order.number, :confirmed))
 }
 
-// Whether the events say just what the action did, each once and with its true verdict or reason.
+// The operator's command that this carries, if it's one to accept.
+spec fn accepted_instruction(before: Controller, command: Command) -> Instruction? {
+  :obey(_, heard) = command.action else return none
+  if before.manual.verdict_for(before.site, heard, command.at) is :accepted { heard } else { none }
+}
+
+// Why the command has to end the manual release, if it does. Replacing one doesn't count.
+spec fn cause_to_end(before: Controller?, command: Command) -> Cause? {
+  was = try before
+  release = try was.manual.release
+  if release.until <= command.at {
+    :expired
+  } else if command.action is :start(site, _) and not site.operators.has(release.operator) {
+    :operator_removed
+  } else if accepted_instruction(was, command) is some(heard) and heard.request?.mode == :auto {
+    :auto
+  } else {
+    none
+  }
+}
+
+// Whether the events are the action's own, and one more if a manual release has ended.
 spec fn is_true_record(
+  before: Controller?,
+  command: Command,
+  after: Controller?,
+  events: [Event],
+) -> Bool {
+  cause = cause_to_end(before, command) else return is_action_record(before, command, after, events)
+  if events.size == 0 { return false }
+  (ending, others) = if cause is :expired and command.action is not :start(_, _) {
+    (events[0], events[1..])
+  } else {
+    (events[events.size - 1], events[..events.size - 1])
+  }
+
+  ending is :manual_ended(ended)
+    and ended.cause == cause
+    and ended.manual == before?.manual.release
+    and is_action_record(before, command, after, others)
+}
+
+// Whether the events say just what the action did, each once and with its true verdict or reason.
+spec fn is_action_record(
   before: Controller?,
   command: Command,
   after: Controller?,
@@ -117,6 +173,12 @@ spec fn is_true_record(
         and is_order_record(event, after, none)
         and after?.decision.reason == :gate_stuck
     }
+    :obey(sender, heard) => events is [:command(commanded)]
+      and commanded.sender == sender
+      and commanded.operator == heard.operator
+      and commanded.text == heard.text
+      and before is some(was)
+      and commanded.verdict == was.manual.verdict_for(was.site, heard, command.at)
     :record(event) => events is [only] and only == event
     :mark_filed(_) => events.size == 0
   }
@@ -146,7 +208,28 @@ pub fn State.execute(edit self, command: Command) -> List<Entry> {
   }
 
   claim if command.action is :decide(rested) and old @controller is some(before) {
-    @controller is some(after) and identical(after, before.after_deciding(command.at, rested))
+    @controller is some(after)
+      and identical(after, before.after_lapsing(command.at).after_deciding(command.at, rested))
+  }
+
+  // **Only a listed operator's own fresh command starts a manual release.** It then stays as it is,
+  // even through a start, until it's replaced or there's a cause to end it.
+  claim if succeeds and @controller is some(after) {
+    if old @controller is some(before) and accepted_instruction(before, command) is some(heard) {
+      manual.is_asked_for(after.manual.release, heard)
+    } else if cause_to_end(old @controller, command) is none {
+      after.manual.release == (old @controller)?.manual.release
+    } else {
+      after.manual.release is none
+    }
+  }
+
+  // A listed operator's command uses up its number, whatever its verdict is.
+  claim if command.action is :obey(_, heard)
+      and heard.number is some(number)
+      and @controller is some(after)
+      and after.site.operators.has(heard.operator) {
+    after.manual.has_used(heard.operator, number)
   }
 
   // One jammed gate doesn't freeze the rest.
@@ -191,13 +274,16 @@ pub fn State.execute(edit self, command: Command) -> List<Entry> {
   claim if succeeds {
     @trail.unfiled
       == if command.action is :mark_filed(through) {
-        (old @trail.unfiled).filter(entry => entry.number > through)
+        (old @trail.unfiled).filter(entry => entry.number > through) + result
       } else {
         old @trail.unfiled + result
       }
   }
 
-  events = @apply(command.action, command.at) catch refusal {
+  // A release's end is saved before anything goes by it, so setting the date back can't undo it. A
+  // start sees to that itself, since one that's refused must change nothing.
+  var events = if command.action is :start(_, _) { [] } else { @end_lapsed_release(command.at) }
+  events += @apply(command.action, command.at) catch refusal {
     fail config.exit_error(2, refusal.message)
   }
 
@@ -219,6 +305,7 @@ fn State.apply(edit self, action: Action, now: Moment) -> List<Event> {
     :replace_order(waited) => {
       if @running().replace_order(now, waited) { [@order_event(none)] } else { [] }
     }
+    :obey(sender, heard) => @obey(sender, heard, now)
     :record(event) => [event]
     :mark_filed(through) => {
       @trail.mark_filed(through)
@@ -231,11 +318,28 @@ fn State.apply(edit self, action: Action, now: Moment) -> List<Event> {
 fn State.start(edit self, site: Site, initial_outflow: Flow?, now: Moment) -> List<Event> {
   if edit @controller is some(saved) {
     saved.resume(site)
-    return [:start(Started { site })]
+    ended = saved.end_lapsed_release(now) else return [:start(Started { site })]
+    return [:start(Started { site }), :manual_ended(ended)]
   }
 
   @controller = Controller.new(site, initial_outflow else fail Refusal.no_initial_outflow, now)
   [:start(Started { site }), @order_event(none)]
+}
+
+fn State.obey(edit self, sender: Str, heard: Instruction, now: Moment) -> List<Event> {
+  earlier = @running().manual.release
+  verdict = @running().obey(heard, now)
+  event: Event = :command(Commanded { sender, operator: heard.operator, text: heard.text, verdict })
+  if earlier is some(release) and @running().manual.release is none {
+    [event, :manual_ended(Ended { cause: :auto, manual: release })]
+  } else {
+    [event]
+  }
+}
+
+fn State.end_lapsed_release(edit self, now: Moment) -> List<Event> {
+  edit running = @controller else return []
+  if running.end_lapsed_release(now) is some(ended) { [:manual_ended(ended)] } else { [] }
 }
 
 fn State.running(self) -> edit Controller { @controller else panic("the first command is `start`") }

@@ -6,8 +6,10 @@ import json { Json }
 import time
 import ./controller { Decision, GateReply, Order }
 import ./gauges { Verdict }
+import ./manual { Ended }
 import ./report { Report }
 import ./site { Site }
+import ./units { Name }
 
 pub data Started { site: Site }
 pub data Replied { order_number: Int, reply: GateReply }
@@ -18,6 +20,9 @@ pub data Judged { sender: Text, report: Report, verdict: Verdict, begins: Text? 
 // `rested_ms` is the time since the gates confirmed the order before, by the steady clock. The
 // first order and a replacement have none.
 pub data Ordered { order: Order, decision: Decision, rested_ms: time.Milliseconds? }
+
+// An operator's signed command, without its signature.
+pub data Commanded { sender: Text, operator: Name, text: Text, verdict: manual.Verdict }
 
 // A datagram that isn't a report, with its first bytes.
 pub data Discarded { sender: Text, begins: Text }
@@ -33,6 +38,8 @@ pub type Event =
   | malformed(Discarded)  // It had the stations' signature.
   | unsigned(Discarded)
   | flood(Flood)
+  | command(Commanded)
+  | manual_ended(Ended)
 
 pub Event is Json { tag = :member("event") }
 pub Event is Bytes
