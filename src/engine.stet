@@ -3,6 +3,8 @@ import error
 import logging
 import server/state_machine
 import ./controller { Order }
+import ./instruction { Instruction }
+import ./manual
 import ./site { Site }
 import ./state { Action, Command, Query, State, View }
 import ./status { Status }
@@ -30,6 +32,22 @@ pub fn execute(action: Action) {
 }
 
 pub fn start(site: Site, initial_outflow: Flow?) { execute(:start(site, initial_outflow)) }
+
+// Has a signed command judged, and obeyed if it's accepted. A failure's `effect` says whether it
+// may have been saved all the same.
+pub fn obey(sender: Str, heard: Instruction) -> manual.Verdict {
+  // Whatever first meets a failing disk is still saved if the disk recovers, so that mustn't be the
+  // operator's command.
+  execute(:check_disk) catch _ { fail error.other("the disk is full or failing") }
+
+  entries = state_machine.execute(Engine, Command { at: Clock.now(), action: :obey(sender, heard) })
+  for entry in entries { log(entry) }
+  for entry in entries {
+    if entry.event.value is :command(commanded) { return commanded.verdict }
+  }
+
+  panic("each command has an entry")
+}
 
 // Runs the actions with one wait for the disk. One that can't be saved is logged and dropped, as if
 // its datagram had been lost on the way.

@@ -63,6 +63,25 @@ pub fn report_level(sequence: Int, level: Str) {
   }
 }
 
+// The server's time after this long, as a command gives it.
+pub fn time_in(wait: Duration) -> Text { time.format(Moment.from_ms(checkpoint().at) + wait) }
+
+// `who` is a name and a number, and `what` is a flow and a reason.
+pub fn release_text(who: Str, what: Str, lasts: Duration = 1h) -> Text {
+  "RELEASE {who} {time_in(0s)} {time_in(lasts)} {what}"
+}
+
+// Signs a command with the key of the operator that it names.
+pub fn signed_line(message: Str) -> Text {
+  "{signed(message, key_of(message.words().get(1) else ""))}\n"
+}
+
+// Sends a signed command, and returns its verdict, or else the whole reply.
+pub fn command(message: Str, connection: Str = "desk") -> Text {
+  reply = write_bytes(connection, signed_line(message), 20s).bytes().utf8_lossy()
+  Text(reply.strip_prefix(`{"verdict":"`).map(rest => rest.trim_suffix("\"}\n")) else reply)
+}
+
 pub fn trail_lines(day: Str = "2027-03-01") -> List<Text> {
   (read_file("data/trail/{day}.jsonl") else "").lines().map(line => Text(line))
 }

@@ -13,26 +13,40 @@ import ./engine { Engine }
 import ./gate_link { GateLink }
 import ./intake
 import ./screens
-import ./signing
+import ./signing { OperatorKeys }
 import ./site { Site }
 import ./units { Flow }
 
 // These are the only ways to send to the gates or to change the state, and each has its own claims.
 // So nothing but the gate link's turn can confirm an order or ask for a decision.
 claim never uses Udp.write except [GateLink.take_turn]
-claim never uses engine.execute except [engine.start, GateLink.take_turn, archive.file_oldest]
+
+claim never uses engine.execute except [
+  engine.start,
+  engine.obey,
+  GateLink.take_turn,
+  archive.file_oldest,
+]
+
 claim never uses engine.execute_all except [intake.run]
+claim never uses engine.obey except [screens.answer_command]
 
 data Options is cli.Cli {
   site: cli.File,          // the JSON file that describes the dam
   data: cli.File,          // the folder for what has to survive a restart
   stations: net.Address,   // where gauge stations send their reports, over UDP
   gates: settings.Peer,    // where the gates take their orders, over UDP
-  screens: net.Address,    // where the operators' screens connect, over TCP
+  screens: net.Address,    // where the operators' screens connect and commands go, over TCP
   initial_outflow: Flow?,  // what the gates are passing at the very first start, in m3/s
 }
 
-fn serve(options: Options, site: Site, station_key: keys.Key, gates: GateLink) {
+fn serve(
+  options: Options,
+  site: Site,
+  station_key: keys.Key,
+  operator_keys: OperatorKeys,
+  gates: GateLink,
+) {
   claim before engine.start(_, _) { archive.refuse_older_state returned _ }
 
   _serving = serving.begin()
@@ -50,7 +64,7 @@ fn serve(options: Options, site: Site, station_key: keys.Key, gates: GateLink) {
         () => archive.run(trail_folder),
       )
     },
-    () => if not screens.run(options.screens) { tasks.quit(1) },
+    () => if not screens.run(options.screens, operator_keys) { tasks.quit(1) },
   )
   archive.catch_up(trail_folder)
 }
@@ -67,8 +81,11 @@ fn main() {
     fail config.invalid("GATE_KEY", "must differ from STATION_KEY, or a station could sign orders")
   }
 
-  _ = signing.load_operator_keys(site.operators, [station_key, gates.key])
+  operator_keys = signing.load_operator_keys(site.operators, [station_key, gates.key])
   with Engine = state_machine.new() {
-    engine.run("{options.data.path()}/state", () => serve(options, site, station_key, gates))
+    engine.run(
+      "{options.data.path()}/state",
+      () => serve(options, site, station_key, operator_keys, gates),
+    )
   }
 }

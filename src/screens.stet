@@ -1,11 +1,16 @@
-// Serves the operators' screens, which can only read. Each `STATUS` line gets a line of JSON.
+// Serves the operators. Each `STATUS` line, and each command, gets a line of JSON.
+import error
 import json
+import logging
 import net
 import tasks
 import server/listener
 import ./engine
+import ./instruction { Instruction }
+import ./manual { Verdict }
+import ./signing { OperatorKeys }
 
-const max_line_size = 256
+const max_line_size = 512
 
 const options = listener.Options {
   shutdown_timeout: 4s,
@@ -14,33 +19,74 @@ const options = listener.Options {
 }
 
 // Runs until SIGTERM. Returns false if it couldn't listen.
-pub fn run(address: net.Address) -> Bool {
+pub fn run(address: net.Address, keys: OperatorKeys) -> Bool {
   listener.serve(
     address.host,
     address.port,
     options,
     _ => Console.line("ready"),
-    connection => handle_connection(edit connection),
+    connection => handle_connection(edit connection, keys),
     send_goodbye,
   )
 }
 
-fn handle_connection(edit connection: listener.Connection) {
+fn handle_connection(edit connection: listener.Connection, keys: OperatorKeys) {
+  // There's no address once the client has gone, and its command may still be waiting then.
+  sender = connection.address().map(address => "{address}") else "unknown"
   loop {
     connection.mark_idle()
+    line = connection.read_line(max_line_size)
+    if line == "STATUS" {
+      connection.send(status_reply())
+    } else if instruction.is_command(line) {
+      verdict = answer_command(sender, line, keys) catch e {
+        logging.error("a command may not have been saved", [
+          ("sender", "{sender}"),
+          ("reason", "{e}"),
+        ])
 
-    // Anything else closes the connection, since the client may be speaking some other protocol.
-    if connection.read_line(max_line_size) != "STATUS" {
+        // An error would say that nothing has changed. No reply leaves that open, as a crash does.
+        if e.effect is :outcome_unknown { return }
+        connection.send(failure("the command can't be saved"))
+        continue
+      }
+
+      connection.send("{json.object().put("verdict", verdict).finish()}\n")
+      if verdict is :unsigned { return }
+    } else {
+      // Anything else closes the connection, since the client may be speaking some other protocol.
       return connection.send(failure("send STATUS"))
     }
-
-    status = engine.status() catch _ {
-      connection.send(failure("the saved state can't be read"))
-      continue
-    }
-
-    connection.send("{json.encode(status)}\n")
   }
+}
+
+fn status_reply() -> Text {
+  status = engine.status() catch _ { return failure("the saved state can't be read") }
+  "{json.encode(status)}\n"
+}
+
+fn answer_command(sender: Str, line: [u8], keys: OperatorKeys) -> Verdict {
+  // **A stranger can't steer the dam,** and no operator can speak for another.
+  claim before engine.obey(_, heard) {
+    any signing.verified(used, _) returned some(message) {
+      instruction.parse(message) == heard
+        and keys.get(heard.operator) is some(own)
+        and identical(used, own)
+    }
+  }
+
+  signed = signed_instruction(line, keys) catch _ {
+    fail error.other("its signature couldn't be checked")
+  }
+
+  engine.obey(sender, signed else return :unsigned)
+}
+
+// Returns none unless the line is signed with the key of the operator that it names.
+fn signed_instruction(line: [u8], keys: OperatorKeys) -> Instruction? {
+  named = (try instruction.parse(line)).operator
+  heard = try instruction.parse(try signing.verified(try keys.get(named), line))
+  if heard.operator == named { heard } else { none }
 }
 
 fn failure(reason: Str) -> Text { "{json.object().put("error", reason).finish()}\n" }

@@ -43,6 +43,7 @@ pub type Action =
   | mark_filed(through: Int)
   | replace_order(waited: time.Milliseconds)
   | obey(sender: Text, heard: Instruction)
+  | check_disk  // Does nothing, but has to be saved.
 
 pub data Command { at: Moment, action: Action }
 
@@ -180,7 +181,7 @@ spec fn is_action_record(
       and before is some(was)
       and commanded.verdict == was.manual.verdict_for(was.site, heard, command.at)
     :record(event) => events is [only] and only == event
-    :mark_filed(_) => events.size == 0
+    :mark_filed(_) | :check_disk => events.size == 0
   }
 }
 
@@ -306,6 +307,7 @@ fn State.apply(edit self, action: Action, now: Moment) -> List<Event> {
       if @running().replace_order(now, waited) { [@order_event(none)] } else { [] }
     }
     :obey(sender, heard) => @obey(sender, heard, now)
+    :check_disk => []
     :record(event) => [event]
     :mark_filed(through) => {
       @trail.mark_filed(through)
