@@ -8,13 +8,10 @@ import ./engine
 import ./report
 import ./signing
 import ./state { Action }
-import ./trail { Discarded, Flood }
+import ./trail { Discarded, Flood, max_unsigned_per_minute }
 
 const max_datagram_size = 65_535
 const max_batch_size = 1000
-
-// Further ones are only counted. Otherwise a stranger could fill the disk, which stops the gates.
-const max_unsigned_per_minute = 60
 
 data Datagram { sender: Text, bytes: List<u8> }
 
@@ -69,7 +66,7 @@ fn record_batch(batch: [Datagram], key: Key, edit unsigned_count: Int) {
     } else {
       unsigned_count += 1
       if unsigned_count <= max_unsigned_per_minute {
-        actions.push(:record(:unsigned(discarded(datagram.sender, datagram.bytes))))
+        actions.push(:record(:unsigned(Discarded.of(datagram.sender, datagram.bytes))))
       }
     }
   }
@@ -100,11 +97,7 @@ fn Datagram.new(sender: net.Peer, bytes: [u8]) -> Datagram {
   Datagram { sender: "{address}", bytes: copy bytes }
 }
 
-fn discarded(sender: Str, bytes: [u8]) -> Discarded {
-  Discarded { sender, begins: report.excerpt(bytes) }
-}
-
 fn action_for(sender: Str, message: [u8]) -> Action {
-  parsed = report.parse(message) else return :record(:malformed(discarded(sender, message)))
+  parsed = report.parse(message) else return :record(:malformed(Discarded.of(sender, message)))
   :receive(sender, parsed)
 }

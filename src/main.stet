@@ -28,7 +28,7 @@ claim never uses engine.execute except [
   archive.file_oldest,
 ]
 
-claim never uses engine.execute_all except [intake.run]
+claim never uses engine.execute_all except [intake.run, screens.record]
 claim never uses engine.obey except [screens.answer_command]
 
 data Options is cli.Cli {

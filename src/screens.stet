@@ -9,6 +9,7 @@ import ./engine
 import ./instruction { Instruction }
 import ./manual { Verdict }
 import ./signing { OperatorKeys }
+import ./trail { Discarded, Event, Flood, max_unsigned_per_minute }
 
 const max_line_size = 512
 
@@ -18,16 +19,48 @@ const options = listener.Options {
   limits: tasks.Limits { cpu: :per_slice(10s), memory: 16 << 20 },
 }
 
+// The unsigned commands of this minute, on all connections.
+shared port Unsigned = Tally { add, reset }
+
+type Tally { count: Int = 0 }
+
+fn Tally.add(edit self) -> Int {
+  @count += 1
+  @count
+}
+
+fn Tally.reset(edit self) -> Int { replace(edit @count, 0) }
+
 // Runs until SIGTERM. Returns false if it couldn't listen.
 pub fn run(address: net.Address, keys: OperatorKeys) -> Bool {
-  listener.serve(
-    address.host,
-    address.port,
-    options,
-    _ => Console.line("ready"),
-    connection => handle_connection(edit connection, keys),
-    send_goodbye,
-  )
+  with Unsigned = Tally {} {
+    tasks.cancel_when(
+      () => listener.serve(
+        address.host,
+        address.port,
+        options,
+        _ => Console.line("ready"),
+        connection => handle_connection(edit connection, keys),
+        send_goodbye,
+      ),
+      record_floods,
+    )
+  }
+}
+
+// Runs until it's canceled, and then still records the last minute's count.
+fn record_floods() {
+  while not tasks.is_canceled() {
+    _ = tasks.sleep(1m)
+    count = Unsigned.reset() - max_unsigned_per_minute
+    if count > 0 { as_cleanup(() => record(:flood(Flood { count }))) }
+  }
+}
+
+fn record(event: Event) {
+  proved require event is :unsigned(_) | :flood(_)
+
+  engine.execute_all([:record(event)])
 }
 
 fn handle_connection(edit connection: listener.Connection, keys: OperatorKeys) {
@@ -79,7 +112,9 @@ fn answer_command(sender: Str, line: [u8], keys: OperatorKeys) -> Verdict {
     fail error.other("its signature couldn't be checked")
   }
 
-  engine.obey(sender, signed else return :unsigned)
+  if signed is some(heard) { return engine.obey(sender, heard) }
+  if Unsigned.add() <= max_unsigned_per_minute { record(:unsigned(Discarded.of(sender, line))) }
+  :unsigned
 }
 
 // Returns none unless the line is signed with the key of the operator that it names.

@@ -3,7 +3,7 @@ import server/scenarios { send_sigterm, set_disk_fault, wait, write_bytes, check
 import ./fake_gates { FakeGates, Gates, run_gates }
 import ./harness {
   command, filed_entries, gate_key, key_of, release_text, signed, signed_line, site_listing,
-  station_key, time_in, with_server,
+  station_key, time_in, trail_lines, with_server, send_raw,
 }
 import ./trail { Commanded }
 
@@ -114,5 +114,25 @@ test "if the disk fails just as a command is written, the reply doesn't say that
     set_disk_fault(:ok)
     wait(10s)
     expect command(text, "again") == "old_number"
+  })
+}
+
+test "unsigned commands are recorded within a limit of their own, and don't crowd out an operator" {
+  with_server(site: site_listing(), () => {
+    forged = "RELEASE eve 1 " + "x".repeat(400)
+    _ = tasks.map_index(70, i => write_bytes("stranger {i}", "{forged}\n", 1s))
+    expect send_raw("junk").contains("bad signature")
+    expect command(release_text("ann 1", "20 Storm due")) == "accepted"
+    if each(true, false) { send_sigterm() } else { wait(62s) }
+
+    recorded = `"sender":"127.0.0.1","begins":"` + forged[..200] + `"}`
+    expect trail_lines()
+        .count(line => line.starts_with(`{"event":"unsigned"`) and line.ends_with(recorded))
+      == 60
+    expect trail_lines().last() is some(line) and line.ends_with(`"count":10}`)
+    if scenarios.program_is_running() {
+      since = checkpoint()
+      expect command(forged, "later") == "unsigned" and since.was_logged("bad signature")
+    }
   })
 }

@@ -11,6 +11,10 @@ import ./report { Report }
 import ./site { Site }
 import ./units { Name }
 
+// It's for each port. Further ones are only counted, or a stranger could fill the disk, which stops
+// the gates.
+pub const max_unsigned_per_minute = 60
+
 pub data Started { site: Site }
 pub data Replied { order_number: Int, reply: GateReply }
 
@@ -24,10 +28,14 @@ pub data Ordered { order: Order, decision: Decision, rested_ms: time.Millisecond
 // An operator's signed command, without its signature.
 pub data Commanded { sender: Text, operator: Name, text: Text, verdict: manual.Verdict }
 
-// A datagram that isn't a report, with its first bytes.
+// A datagram that isn't a report, or an unsigned command, with its first bytes.
 pub data Discarded { sender: Text, begins: Text }
 
-// How many unsigned datagrams were only counted, in a minute that had too many to record.
+pub fn Discarded.of(sender: Str, bytes: [u8]) -> Discarded {
+  Discarded { sender, begins: report.excerpt(bytes) }
+}
+
+// How many unsigned messages were only counted, in a minute that had too many to record.
 pub data Flood { count: Int }
 
 pub type Event =
