@@ -2,6 +2,9 @@
 import json { Json }
 import time
 import ./controller { Controller, Decision, GateReply, Order }
+import ./manual { Release }
+import ./release { Rules }
+import ./units { Flow }
 
 // How much longer than an interval a decision may take, as it waits for the gates and the disk.
 const max_decision_delay = 30s
@@ -13,6 +16,7 @@ pub data Status {
   decision: Decision,
   // The decision is overdue, so `gates` and `decision` may no longer be true.
   is_out_of_date: Bool,
+  manual: Release? = none,
 }
 
 pub Status is Json
@@ -22,19 +26,37 @@ pub fn Status.of(controller: Controller, now: Moment) -> Status {
   age = now - controller.decision.at
   is_out_of_date =
     age > controller.site.release.interval() + max_decision_delay or age < -max_decision_delay
+  rules = controller.site.release
+  manual = controller.manual.in_force(now)
   var summary = if is_out_of_date {
     "The last order was for {controller.order.outflow} m3/s."
       + " There has been no decision since {time.format(controller.decision.at)}."
   } else {
-    "{release_sentence(controller)} {reason_sentence(controller.decision)}"
+    release_sentence(controller, manual)
   }
 
-  for gate in controller.site.release.gates {
+  if not is_out_of_date and (manual is none or controller.decision.reason is :gate_stuck) {
+    summary += " {reason_sentence(controller.decision)}"
+  }
+
+  if manual is some(asked) {
+    summary += " {manual_sentence(rules, asked)}"
+    if not is_out_of_date and called_for(controller) is some(flow) {
+      summary += " The lake calls for {flow} m3/s."
+    }
+  }
+
+  for gate in rules.gates {
     if gate.stuck_at is some(flow) { summary += " The {gate.name} is stuck at {flow} m3/s." }
   }
 
-  if not is_out_of_date and hindrance_sentence(controller) is some(sentence) {
-    summary += " {sentence}"
+  if manual is some(asked) {
+    flow = rules.within_limits(asked.flow)
+    if hindrance(rules, flow) is some(words) { summary += " {words} {flow} m3/s." }
+  } else if not is_out_of_date
+      and called_for(controller) is some(flow)
+      and hindrance(rules, flow) is some(words) {
+    summary += " {words} the {flow} m3/s that the lake calls for."
   }
 
   Status {
@@ -43,14 +65,23 @@ pub fn Status.of(controller: Controller, now: Moment) -> Status {
     gates: controller.reply,
     decision: controller.decision,
     is_out_of_date,
+    manual,
   }
 }
 
-fn release_sentence(controller: Controller) -> Text {
+fn release_sentence(controller: Controller, manual: Release?) -> Text {
   outflow = controller.order.outflow
 
-  // The decision may be from before the start that said a gate is stuck.
-  wanted = controller.site.release.nearest_passable(controller.decision.wanted)
+  // The decision may be from before a manual release began or ended, or before the start that said
+  // a gate is stuck.
+  wanted = if manual is some(asked) {
+    controller.site.release.nearest_allowed(asked.flow)
+  } else if controller.decision.command is not none {
+    outflow
+  } else {
+    controller.site.release.nearest_passable(controller.decision.wanted)
+  }
+
   if controller.reply is :silent {
     return "The gates aren't answering the order for {outflow} m3/s."
   }
@@ -70,14 +101,29 @@ fn release_sentence(controller: Controller) -> Text {
   "Releasing {outflow} m3/s{detail}."
 }
 
-// Says so if the stuck gates keep the outflow from what the lake calls for.
-fn hindrance_sentence(controller: Controller) -> Text? {
-  rules = controller.site.release
-  called_for = rules.wanted_flow(try controller.decision.level, controller.decision.target)
-  if rules.can_pass(called_for) { return none }
+fn manual_sentence(rules: Rules, asked: Release) -> Text {
+  sentence = "By hand, {asked.operator} has asked for {asked.flow} m3/s"
+    + " until {time.format(asked.until)}: \"{asked.reason}\"."
+  if asked.flow > rules.maximum_flow {
+    "{sentence} The maximum flow limits that to {rules.maximum_flow} m3/s."
+  } else if asked.flow < rules.minimum_flow {
+    "{sentence} The minimum environmental flow limits that to {rules.minimum_flow} m3/s."
+  } else {
+    sentence
+  }
+}
 
-  effect = if rules.nearest_passable(called_for) < called_for { "back from" } else { "above" }
-  "That's holding the outflow {effect} the {called_for} m3/s that the lake calls for."
+// What the lake calls for, if the decision had a trusted level.
+fn called_for(controller: Controller) -> Flow? {
+  controller.site.release.wanted_flow(try controller.decision.level, controller.decision.target)
+}
+
+// Begins a sentence, if the stuck gates keep the outflow from `flow`.
+fn hindrance(rules: Rules, flow: Flow) -> Text? {
+  if rules.can_pass(flow) { return none }
+
+  effect = if rules.nearest_passable(flow) < flow { "back from" } else { "above" }
+  "That's holding the outflow {effect}"
 }
 
 fn reason_sentence(decision: Decision) -> Text {
@@ -87,7 +133,7 @@ fn reason_sentence(decision: Decision) -> Text {
     :below_target => level_sentence(decision, "below")
     :on_target => level_sentence(decision, "on")
     :gate_stuck => "That replaces an order which a stuck gate couldn't carry out."
-    :manual => "That was set by hand."
+    :manual => "The manual release has ended, so the next decision goes by the lake."
     :no_trusted_level => "No level can be trusted, since too few gauges are fresh and agree."
   }
 }

@@ -1,3 +1,4 @@
+import ./instruction { Instruction, Request }
 import ./release { Gate }
 import ./report { Report }
 import ./site { Site }
@@ -8,6 +9,7 @@ const noon = Moment.from_seconds(1_800_000_000)
 
 fn site_stuck_at(outlet: Flow?, spillway: Flow?) -> Site {
   var site = json.decode<Site>(site_json)
+  site.operators = ["ann"]
   site.release.gates = [
     Gate { name: "outlet", capacity: 12, stuck_at: outlet },
     Gate { name: "spillway", capacity: 200, stuck_at: spillway },
@@ -75,4 +77,68 @@ test "a stuck gate is named from the start, and while the gates are silent or de
   _ = controller.note_reply(2, :silent)
   silent = Status.of(controller, noon).summary
   expect silent.starts_with("The gates aren't answering") and silent.contains("spillway is stuck")
+}
+
+const by_hand =
+  `By hand, ann has asked for 40.000 m3/s until 2027-01-15T09:00:00.000Z: "Storm due".`
+
+// The controller after one decision by the lake, and then ann's release for an hour.
+fn released(site: Site, level: Level?, flow: Flow = 40) -> Controller {
+  var controller = decided(site, 11, level)
+  request = Request { sent: noon, mode: :manual(noon + 1h, flow), reason: "Storm due" }
+  _ = controller.obey(Instruction { operator: "ann", number: 1, request, text: "" }, noon)
+  controller
+}
+
+test "a manual release is shown at once, with what the lake calls for if that's known" {
+  rising = "m3/s, rising to 40.000 at the ramp limit. {by_hand}"
+  site = site_stuck_at(none, none)
+  expect Status.of(released(site, none), noon).summary == "Releasing 11.000 {rising}"
+
+  status = Status.of(released(site, 95), noon)
+  expect status.summary == "Releasing 10.000 {rising} The lake calls for 5.000 m3/s."
+  expect status.manual
+    == Release { operator: "ann", number: 1, flow: 40, until: noon + 1h, reason: "Storm due" }
+
+  overdue = Status.of(released(site, 95), noon + 1m)
+  expect overdue.is_out_of_date and overdue.summary.ends_with(by_hand)
+}
+
+test "the summary says what's in the way of a manual release, and not of the lake" {
+  var site = site_stuck_at(none, 0)
+  var controller = released(site, 95)
+  stuck = "The lake calls for 5.000 m3/s. The spillway is stuck at 0.000 m3/s."
+  expect Status.of(controller, noon).summary
+    .ends_with("{by_hand} {stuck} That's holding the outflow back from 40.000 m3/s.")
+
+  site.release.maximum_flow = 12
+  controller.resume(site)
+  expect Status.of(controller, noon).summary
+    .ends_with("{by_hand} The maximum flow limits that to 12.000 m3/s. {stuck}")
+
+  controller = released(site, 109, flow: 5)
+  site.release.minimum_flow = 6
+  controller.resume(site)
+  expect Status.of(controller, noon).summary.contains("environmental flow limits that to 6.000")
+  expect Status.of(released(site_stuck_at(none, 0), 109, flow: 5), noon).summary
+    .ends_with("The spillway is stuck at 0.000 m3/s.")
+  expect Status.of(released(site_stuck_at(11, none), 109, flow: 5), noon).summary
+    .ends_with("That's holding the outflow above 5.000 m3/s.")
+}
+
+test "once a manual release has ended, the summary doesn't say that the outflow is rising to it" {
+  var controller = released(site_stuck_at(none, none), none)
+  _ = controller.decide(noon + 1h - 1s, 10s)
+  status = Status.of(controller, noon + 1h)
+  expect status.manual is none and not json.encode(status).contains(`"manual":`)
+  expect status.summary
+    == "Releasing 12.000 m3/s. The manual release has ended, so the next decision goes by the lake."
+}
+
+test "a replacement is explained during a manual release too" {
+  var controller = released(site_stuck_at(none, none), 109)
+  controller.resume(site_stuck_at(11, none))
+  _ = controller.replace_order(noon, 10s)
+  expect Status.of(controller, noon).summary
+    .contains("couldn't carry out. {by_hand} The lake calls")
 }
