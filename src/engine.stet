@@ -4,7 +4,7 @@ import logging
 import server/state_machine
 import ./controller { Order }
 import ./instruction { Instruction }
-import ./manual
+import ./manual { Release }
 import ./site { Site }
 import ./state { Action, Command, Query, State, View }
 import ./status { Status }
@@ -49,6 +49,9 @@ pub fn obey(sender: Str, heard: Instruction) -> manual.Verdict {
   panic("each command has an entry")
 }
 
+// Ends the release, unless it has ended or been replaced already.
+pub fn expire(release: Release) { execute(:expire(release)) }
+
 // Runs the actions with one wait for the disk. One that can't be saved is logged and dropped, as if
 // its datagram had been lost on the way.
 pub fn execute_all(actions: [Action]) {
@@ -71,9 +74,21 @@ pub fn latest_order() -> Order {
 }
 
 pub fn status() -> Status {
-  :status(current) =
+  :status(current, saved) =
     state_machine.look_up(Engine, :status(Clock.now())) else panic("a view matches its query")
+
+  // A release that a screen has seen end mustn't come back. If this fails, expiry.stet tries again.
+  if current.manual is none and saved is some(expired) {
+    expire(expired) catch _ {}
+  }
+
   current
+}
+
+// It may have expired since it was saved.
+pub fn saved_release() -> Release? {
+  :release(release) = state_machine.look_up(Engine, :release) else panic("a view matches its query")
+  release
 }
 
 // The oldest entries that the archive may still lack.

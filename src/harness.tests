@@ -5,6 +5,7 @@ import sha256
 import time
 import server/scenarios { checkpoint, read_file, udp_connect_to, write_bytes }
 import ./main
+import ./status { Status }
 import ./trail { Entry }
 
 pub const site_json: Str = embed "../example/site.json"
@@ -80,6 +81,10 @@ pub fn signed_line(message: Str) -> Text {
 pub fn command(message: Str, connection: Str = "desk") -> Text {
   reply = write_bytes(connection, signed_line(message), 20s).bytes().utf8_lossy()
   Text(reply.strip_prefix(`{"verdict":"`).map(rest => rest.trim_suffix("\"}\n")) else reply)
+}
+
+pub fn status_on(connection: Str = "desk") -> Status {
+  json.decode<Status>(write_bytes(connection, "STATUS\n", 20s).bytes())
 }
 
 pub fn trail_lines(day: Str = "2027-03-01") -> List<Text> {

@@ -10,6 +10,7 @@ import server/config
 import server/state_machine
 import ./archive
 import ./engine { Engine }
+import ./expiry
 import ./gate_link { GateLink }
 import ./intake
 import ./screens
@@ -24,6 +25,7 @@ claim never uses Udp.write except [GateLink.take_turn]
 claim never uses engine.execute except [
   engine.start,
   engine.obey,
+  engine.expire,
   GateLink.take_turn,
   archive.file_oldest,
 ]
@@ -62,6 +64,7 @@ fn serve(
         () => intake.run(socket, station_key),
         () => gates.run(site.release),
         () => archive.run(trail_folder),
+        () => if not site.operators.is_empty() { expiry.run() },
       )
     },
     () => if not screens.run(options.screens, operator_keys) { tasks.quit(1) },

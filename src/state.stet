@@ -5,7 +5,7 @@ import time
 import server/config
 import ./controller { Controller, GateReply, Order, Refusal }
 import ./instruction { Instruction }
-import ./manual { Cause, Ended }
+import ./manual { Cause, Ended, Release }
 import ./report { Report }
 import ./site { Site }
 import ./status { Status }
@@ -43,12 +43,19 @@ pub type Action =
   | mark_filed(through: Int)
   | replace_order(waited: time.Milliseconds)
   | obey(sender: Text, heard: Instruction)
-  | check_disk  // Does nothing, but has to be saved.
+  | expire(Release)  // Its UNTIL has been seen to pass, whatever the date is now.
+  | check_disk       // Does nothing, but has to be saved.
 
 pub data Command { at: Moment, action: Action }
 
-pub type Query = order | status(now: Moment) | unfiled | last_entry_number
-pub type View = order(Order) | status(Status) | unfiled(List<Entry>) | last_entry_number(Int)
+pub type Query = order | status(now: Moment) | unfiled | last_entry_number | release
+
+pub type View =
+  | order(Order)
+  | status(shown: Status, saved: Release?)
+  | unfiled(List<Entry>)
+  | last_entry_number(Int)
+  | release(Release?)
 
 pub State is Bytes
 pub Command is Bytes
@@ -101,7 +108,7 @@ spec fn accepted_instruction(before: Controller, command: Command) -> Instructio
 spec fn cause_to_end(before: Controller?, command: Command) -> Cause? {
   was = try before
   release = try was.manual.release
-  if release.until <= command.at {
+  if release.until <= command.at or command.action == :expire(release) {
     :expired
   } else if command.action is :start(site, _) and not site.operators.has(release.operator) {
     :operator_removed
@@ -181,7 +188,7 @@ spec fn is_action_record(
       and before is some(was)
       and commanded.verdict == was.manual.verdict_for(was.site, heard, command.at)
     :record(event) => events is [only] and only == event
-    :mark_filed(_) | :check_disk => events.size == 0
+    :mark_filed(_) | :expire(_) | :check_disk => events.size == 0
   }
 }
 
@@ -307,6 +314,9 @@ fn State.apply(edit self, action: Action, now: Moment) -> List<Event> {
       if @running().replace_order(now, waited) { [@order_event(none)] } else { [] }
     }
     :obey(sender, heard) => @obey(sender, heard, now)
+    :expire(release) => {
+      if @running().manual.release == release { @end_lapsed_release(release.until) } else { [] }
+    }
     :check_disk => []
     :record(event) => [event]
     :mark_filed(through) => {
@@ -361,8 +371,9 @@ pub fn State.look_up(self, query: Query) -> View {
 
   match query {
     :order => :order(@running().order)
-    :status(now) => :status(Status.of(@running(), now))
+    :status(now) => :status(Status.of(@running(), now), @running().manual.release)
     :unfiled => :unfiled(copy @trail.unfiled.first_items(max_entries_per_look))
     :last_entry_number => :last_entry_number(@trail.last_number)
+    :release => :release(@running().manual.release)
   }
 }
