@@ -29,7 +29,14 @@ pub type FakeGates {
   jams: List<(Text, Int)> = [],
 }
 
-pub shared port Gates = FakeGates { set_fates, set_jams, next_fate, obey, all_moves }
+pub shared port Gates = FakeGates {
+  set_fates,
+  set_jams,
+  next_fate,
+  obey,
+  all_moves,
+  received_count,
+}
 
 pub fn FakeGates.new() -> FakeGates { FakeGates {} }
 
@@ -57,6 +64,7 @@ fn FakeGates.obey(edit self, move: Move) -> MonotonicTime? {
 }
 
 fn FakeGates.all_moves(self) -> List<Move> { @moves }
+fn FakeGates.received_count(self) -> Int { @received }
 
 // Whether the gates have kept to both limits, which are in liters a second. The ramp is timed from
 // the end of one move to the beginning of the next, which is the least that the river is given.

@@ -1,0 +1,135 @@
+// Follows manual releases on the example site, order by order, as the gates and the trail see them.
+import sim
+import server/scenarios { becomes_true, kill, power_loss, start, wait, write_file }
+import ./fake_gates { FakeGates, Fate, Gates, has_kept_to, run_gates }
+import ./harness {
+  command, filed_entries, release_text, report_level, site_listing, status_on, time_in, with_server,
+}
+
+with scenarios, Gates = FakeGates.new()
+
+fn with_dam(site: Str = site_listing(), scene: fn()) {
+  with_server(site: site, beside: run_gates, () => {
+    always(() => has_kept_to(minimum_flow: 5000, ramp_per_hour: 360_000), scene)
+  })
+}
+
+fn outflows() -> List<Int> { Gates.all_moves().map(move => move.outflow()) }
+
+fn wait_for_order(number: Int) { expect becomes_true(1m, () => outflows().size == number) }
+
+fn restart(site: Str = site_listing()) {
+  kill()
+  write_file("site.json", site)
+  start([])
+}
+
+// Each order after the first, with who asked for it, and each end of a release.
+fn story() -> List<Text> {
+  wait(2s)
+  filed_entries().filter_map(entry => match entry.event.value {
+    :order(ordered) if ordered.order.number > 1 => {
+      asker = ordered.decision.command.map(asked => " {asked.operator} {asked.number}") else ""
+      "{ordered.order.outflow} {ordered.decision.reason.name}{asker}"
+    }
+    :manual_ended(ended) => Text(ended.cause.name)
+    else => none
+  })
+}
+
+test "a release is ramped to whatever the lake does, until another operator ends it for good" {
+  with_dam(() => {
+    text = release_text("ann 1", "12.5 Storm due")
+    expect command(text) == "accepted"
+    expect status_on().manual is some(shown)
+      and shown.operator == "ann"
+      and shown.flow == 12.5
+      and shown.reason == "Storm due"
+    wait_for_order(4)
+    expect Gates.all_moves()[3].flows == [("outlet", 12_000), ("spillway", 500)]
+    report_level(1, "95")
+    wait(30s)
+    expect story() == ["11.000 manual ann 1", "12.000 manual ann 1", "12.500 manual ann 1"]
+    expect status_on("screen").summary.contains("The lake calls for 5.000")
+
+    expect command(text, "later") == "old_number"
+    expect command("AUTO bob 1 {time_in(0s)} Storm passed", "later") == "accepted"
+    wait_for_order(5)
+    expect story()[3..] == ["auto", "11.500 below_target"]
+    expect command("AUTO bob 2 {time_in(0s)} Storm passed", "later") == "not_manual"
+    restart()
+    expect command(text, "restarted") == "old_number" and status_on("restarted").manual is none
+  })
+}
+
+test "a release holds back a flood until its UNTIL, which may pass while the server is down" {
+  is_killed = each(false, true)
+  with_dam(() => {
+    expect command(release_text("ann 1", "10 Rescue downstream", lasts: 25s)) == "accepted"
+    report_level(1, "109")
+    if is_killed { kill() }
+    wait(25s)
+    expect outflows() == [10_000]
+    if is_killed { start([]) }
+    wait_for_order(2)
+    expect story() == ["expired", "11.000 above_target"]
+  })
+}
+
+test "a release survives a restart, but not one that leaves out its operator" {
+  with_dam(() => {
+    text = release_text("ann 1", "20 Storm due")
+    expect command(text) == "accepted"
+    wait_for_order(3)
+    if each(true, false) { kill() } else { power_loss() }
+    received = Gates.received_count()
+    start([])
+    wait(2s)
+    expect Gates.received_count() > received and outflows().size == 3  // It's sent again.
+    wait_for_order(4)
+
+    restart(site_listing(["bob"]))
+    expect command(release_text("ann 2", "20 Storm due"), "unlisted") == "unsigned"
+    wait(30s)
+    restart()
+    expect command(text, "listed") == "old_number" and status_on("listed").manual is none
+    wait(30s)
+    expect story()
+      == ["11.000 manual ann 1", "12.000 manual ann 1", "13.000 manual ann 1", "operator_removed"]
+  })
+}
+
+test "a release goes as far as a stuck gate, and then a new maximum, allow" {
+  stuck = site_listing().replace(`"capacity": 200`, `"capacity": 200, "stuck_at": 0`)
+  with_dam(site: stuck, () => {
+    expect command(release_text("ann 1", "40 Storm due")) == "accepted"
+    wait(45s)
+    expect outflows() == [10_000, 11_000, 12_000] and status_on().decision.wanted == 12
+    expect status_on().summary
+      .contains("The spillway is stuck at 0.000 m3/s. That's holding the outflow back from 40.000")
+
+    restart(site_listing().replace(`"maximum_flow": 150`, `"maximum_flow": 13`))
+    wait(45s)
+    expect story()[2..] == ["13.000 manual ann 1"]
+    expect status_on("restarted").summary.contains("The maximum flow limits that to 13.000")
+  })
+}
+
+test "a second release doesn't hurry gates that haven't confirmed the first one's order" {
+  with_dam(() => {
+    expect command(release_text("ann 1", "20 Storm due")) == "accepted"
+    wait(3s)
+    Gates.set_fates([Fate { confirms_after: [] }])
+    wait_for_order(2)
+    expect command(release_text("bob 1", "8 Rescue downstream")) == "accepted"
+    expect status_on().manual?.operator == "bob"
+    wait(30s)
+    expect outflows() == [10_000, 11_000]
+
+    Gates.set_fates([])
+    wait(10s)
+    expect outflows() == [10_000, 11_000]
+    wait_for_order(3)
+    expect story() == ["11.000 manual ann 1", "10.000 manual bob 1"]
+  })
+}
