@@ -1,11 +1,14 @@
 // A regulator's check of a trail. It works out each verdict and order again from README.md and
 // NOTES.md, the slow way, and shares no rule with the program. It's for a flat rule curve.
+import time
 import ./controller { Order }
 import ./gauges { Reading, Rules, Verdict }
+import ./manual { Cause, Release }
 import ./release { Gate }
 import ./report { Report }
 import ./site { Site }
-import ./trail { Entry, Judged, Ordered }
+import ./trail { Commanded, Entry, Judged, Ordered }
+import ./units { CubicMetersPerSecond }
 
 // `earlier` is all that the report's station has sent before.
 fn verdict_for(rules: Rules, earlier: [Judged], report: Report, now: Moment) -> Verdict {
@@ -96,11 +99,58 @@ pub fn one_step(site: Site, from: Int, wanted: Int) -> Int {
   if wanted > from { min(from + step, wanted) } else { max(from - step, wanted) }
 }
 
-fn check_decision(site: Site, reports: [Judged], last: Ordered, next: Ordered, now: Moment) {
+fn word(text: Str, at: Int) -> Str { text.words().get(at) else "" }
+
+// `earlier` is all the commands before it, from anyone.
+fn command_verdict(
+  site: Site,
+  earlier: [Commanded],
+  text: Str,
+  is_manual: Bool,
+  now: Moment,
+) -> manual.Verdict {
+  number = word(text, 2).to_u64() else return :malformed
+  is_old = earlier.any(each => {
+    word(each.text, 1) == word(text, 1)
+      and word(each.text, 2).to_u64() is some(used)
+      and used >= number
+  })
+
+  if is_old { return :old_number }
+  sent = time.parse(word(text, 3)) else return :malformed
+  is_fresh = now - 1m <= sent <= now + 1m
+  if word(text, 0) == "AUTO" {
+    if word(text, 4).is_empty() { return :malformed }
+    return if not is_fresh { :bad_time } else if is_manual { :accepted } else { :not_manual }
+  }
+
+  until = time.parse(word(text, 4)) else return :malformed
+  flow = CubicMetersPerSecond.read(word(text, 5)) else return :malformed
+  if word(text, 6).is_empty() { return :malformed }
+  if not is_fresh or not now < until <= now + 72h { return :bad_time }
+  if site.release.minimum_flow <= flow <= site.release.maximum_flow { :accepted } else { :bad_flow }
+}
+
+fn release_of(commanded: Commanded) -> Release? {
+  text = commanded.text
+  Release {
+    operator: commanded.operator,
+    number: try word(text, 2).to_u64(),
+    until: try time.parse(word(text, 4)),
+    flow: try CubicMetersPerSecond.read(word(text, 5)),
+    reason: text.words().list()[6..].join(" "),
+  }
+}
+
+fn check_decision(site: Site, found: Findings, last: Ordered, next: Ordered, now: Moment) {
   expect next.rested_ms is some(rested) and rested >= 1s * site.release.interval_seconds
-  readings = readings_at(site.gauges, reports, now)
-  expect next.decision.readings == readings
-  if agreed_level(site.gauges, readings) is some(level) {
+  readings = readings_at(site.gauges, found.reports, now)
+  expect next.decision.readings == readings and next.decision.command == found.release
+  if found.release is some(asked) {
+    rules = site.release
+    limited = min(max(asked.flow.units, rules.minimum_flow.units), rules.maximum_flow.units)
+    expect next.decision.reason is :manual and next.decision.wanted.units == passable(site, limited)
+  } else if agreed_level(site.gauges, readings) is some(level) {
     expect next.decision.level?.units == level
       and next.decision.wanted.units == wanted_at(site, level)
       and next.decision.reason.name
@@ -133,19 +183,35 @@ fn check_settings(site: Site, ordered: Ordered) {
   }
 }
 
-pub data Findings { reports: List<Judged> = [], orders: List<Ordered> = [] }
+pub data Findings {
+  reports: List<Judged> = [],
+  orders: List<Ordered> = [],
+  commands: List<Commanded> = [],
+  release: Release? = none,
+}
 
 // Fails the test at the first entry that doesn't follow from those before it. `sites` has the site
 // file of each start, and the last one stays in force.
 pub fn audit(sites: [Site], entries: [Entry]) -> Findings {
   var found = Findings {}, is_confirmed = false
   var site = copy sites[0], starts = List<Moment>()
+  var due: Cause? = none  // Why the next entry has to end the manual release.
   for entry in entries {
+    if found.release is some(release)
+        and release.until <= entry.at
+        and entry.event.value is not :start(_) {
+      due = :expired
+    }
+
+    expect (due is not none) == (entry.event.value is :manual_ended(_))
     match entry.event.value {
       :start(started) => {
         site = sites[min(starts.size, sites.size - 1)]
         expect started.site == site
         starts.push(entry.at)
+        if found.release is some(release) and not site.operators.has(release.operator) {
+          due = :operator_removed
+        }
       }
       :report(judged) => {
         earlier = found.reports.filter(each => each.report.station == judged.report.station)
@@ -158,7 +224,7 @@ pub fn audit(sites: [Site], entries: [Entry]) -> Findings {
         if found.orders.last() is some(last) {
           expect is_confirmed == (ordered.decision.reason.name != "gate_stuck")
           if is_confirmed {
-            check_decision(site, found.reports, last, ordered, entry.at)
+            check_decision(site, found, last, ordered, entry.at)
           } else {
             check_replacement(site, last, ordered, entry.at - starts[starts.size - 1])
           }
@@ -171,9 +237,25 @@ pub fn audit(sites: [Site], entries: [Entry]) -> Findings {
         expect replied.order_number == found.orders.size
         is_confirmed = replied.reply is :confirmed
       }
-      :malformed(_) | :unsigned(_) | :flood(_) | :command(_) | :manual_ended(_) => {}
+      :command(commanded) => {
+        text = commanded.text
+        expect commanded.operator == word(text, 1) and site.operators.has(commanded.operator)
+        expect commanded.verdict
+          == command_verdict(site, found.commands, text, found.release is not none, entry.at)
+        found.commands.push(commanded)
+        if commanded.verdict is :accepted {
+          if word(text, 0) == "AUTO" { due = :auto } else { found.release = release_of(commanded) }
+        }
+      }
+      :manual_ended(ended) => {
+        expect ended.cause == due and ended.manual == found.release
+        found.release = none
+        due = none
+      }
+      :malformed(_) | :unsigned(_) | :flood(_) => {}
     }
   }
 
+  expect due is none
   found
 }

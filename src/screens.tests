@@ -1,9 +1,11 @@
 // How the real server answers the operators' commands.
-import server/scenarios { send_sigterm, set_disk_fault, wait, write_bytes, checkpoint }
+import server/scenarios {
+  power_loss, start, send_sigterm, set_disk_fault, wait, write_bytes, checkpoint,
+}
 import ./fake_gates { FakeGates, Gates, run_gates }
 import ./harness {
   command, filed_entries, gate_key, key_of, release_text, signed, signed_line, site_listing,
-  station_key, time_in, trail_lines, with_server, send_raw,
+  station_key, status_on, time_in, trail_lines, with_server, send_raw,
 }
 import ./trail { Commanded }
 
@@ -134,5 +136,30 @@ test "unsigned commands are recorded within a limit of their own, and don't crow
       since = checkpoint()
       expect command(forged, "later") == "unsigned" and since.was_logged("bad signature")
     }
+  })
+}
+
+test "whatever fails, a verdict is in the trail, and a command that got an error isn't" {
+  set_time_limit(120s)
+  with_server(site: site_listing(), () => {
+    texts = [release_text("ann 1", "20 Storm due"), "AUTO bob 1 {time_in(0s)} Storm passed"]
+    replies = simulate(() => texts.map(text => command(text, text[..4])))
+    wait(10s)
+    power_loss()
+    start([])
+    wait(2s)
+
+    filed = filed_commands()
+    for i, reply in replies {
+      verdicts = filed.filter(each => each.text == texts[i]).map(each => Text(each.verdict.name))
+      if reply.contains("error") {
+        expect verdicts.is_empty()
+      } else if not reply.is_empty() {
+        expect verdicts == [reply]
+      }
+    }
+
+    last = filed.last_where(each => each.verdict is :accepted)
+    expect (status_on().manual is not none) == (last?.text == texts[0])
   })
 }

@@ -5,13 +5,13 @@ import sim
 import time
 import server/scenarios {
   checkpoint, kill, move_clock, power_loss, send_sigterm, start, udp_connect_to, wait, write_bytes,
-  write_file,
+  write_file, close,
 }
 import ./audit { audit, can_meet_limits, one_step, step_size, stuck_difference, wanted_at }
 import ./curve { Point }
 import ./fake_gates { FakeGates, Fate, Gates, has_kept_to, run_gates }
 import ./gauges
-import ./harness { filed_entries, signed, station_key, with_server }
+import ./harness { command, filed_entries, signed, station_key, time_in, with_server }
 import ./release { Gate }
 import ./report { Report }
 import ./site { Site }
@@ -300,6 +300,101 @@ test "whichever gates jam, and however often the server restarts, the sound ones
         traffic.check_recovery(site)
         send_sigterm()
         found = audit(sites, filed_entries())
+        expect Gates.all_moves().size <= found.orders.size <= Gates.all_moves().size + 1
+      },
+    ),
+  )
+}
+
+table ManualStep {
+  release
+  odd_commands
+  auto
+  replay
+  measure
+  change_gates
+  change_operators
+  restart
+  upset  // A jam or a change of date. No run has both, since the audit times a jam by the date.
+}
+
+// The commands that have been sent, and the verdict of each that was signed.
+type Desk { sent: List<Text> = [], answered: List<(Text, Text)> = [] }
+
+fn Desk.send(edit self, site: Site, text: Str) {
+  verdict = command(text)
+  close("desk")
+  @sent.push(text)
+  expect (verdict != "unsigned") == site.operators.any(name => text.words().get(1) == name)
+  if verdict != "unsigned" { @answered.push((text, verdict)) }
+}
+
+fn Desk.next_signer(self) -> Text { "{sim.one_of(["ann", "bob"])} {10 + @sent.size}" }
+
+fn Desk.release(edit self, site: Site) {
+  flow = liters(between(site.release.minimum_flow.units, site.release.maximum_flow.units))
+  until = time_in(sim.one_of([30m, 100s, 15s, 3s, 50ms]))
+  @send(site, "RELEASE {@next_signer()} {time_in(0s)} {until} {flow} Storm {@sent.size}")
+}
+
+// Any of its parts may be wrong, or missing.
+fn Desk.send_odd_command(edit self, site: Site) {
+  signer = sim.one_of([@next_signer(), @next_signer(), "ann 10", "bob x", "eve 1"])
+  sent = sim.one_of([time_in(0s), time_in(59s), time_in(-61s), time_in(61s), "now"])
+  until = sim.one_of([time_in(20s), time_in(20s), time_in(-1s), time_in(73h), ""])
+  (least, most) = (site.release.minimum_flow, site.release.maximum_flow)
+  flow = sim.one_of(["{least}", "{most}", "{least - 0.001}", "{most + 0.001}", "much"])
+  reason = sim.one_of(["Storm due", "Rescue", ""])
+  terms = "{signer} {sent}"
+  @send(site, sim.one_of(["RELEASE {terms} {until} {flow} {reason}", "AUTO {terms} {reason}"]))
+}
+
+test "whatever the operators send, the river is safe, and the trail shows who asked for what" (
+  steps: [ManualStep; 10],
+  has_jams: Bool,
+) {
+  set_time_limit(120s)
+  var site = Site { ..draw_site(), operators: ["ann", "bob"] }
+  (minimum, maximum) = (site.release.minimum_flow.units, site.release.maximum_flow.units)
+  ramp = site.release.ramp_per_hour.units
+  with_server(
+    site: json.encode(site),
+    initial_outflow: "{liters(between(minimum, maximum))}",
+    beside: run_gates,
+    () => always(
+      () => has_kept_to(minimum, ramp),
+      () => {
+        var traffic = Traffic {}, desk = Desk {}, sites: List<Site> = [site]
+        udp_connect_to("stations", 8091)
+        desk.release(site)
+        for step in steps {
+          wait(1ms * sim.one_of([4000, 100, 900, 11_000]))
+          match step {
+            :release => desk.release(site)
+            :odd_commands => for _ in 0..4 { desk.send_odd_command(site) }
+            :auto => desk.send(site, "AUTO {desk.next_signer()} {time_in(0s)} Passed")
+            :replay => desk.send(site, sim.one_of(desk.sent))
+            :measure => traffic.measure(draw_level())
+            :change_gates => Gates.set_fates(draw_fates())
+            :change_operators => {
+              site.operators = ["ann", "bob"].filter(_ => Sim.below(3) > 0).map(name => Name(name))
+              write_file("site.json", json.encode(site))
+              restart()
+            }
+            :restart => restart()
+            :upset if has_jams => site = change_jams(site, is_jam: true)
+            :upset => move_clock(1s * sim.one_of([25, -25, 120, -120]))
+          }
+
+          if step is :change_operators | :restart or (step is :upset and has_jams) {
+            sites.push(site)
+          }
+        }
+
+        traffic.check_recovery(site)
+        send_sigterm()
+        found = audit(sites, filed_entries())
+        expect found.commands.map(each => (each.text, Text(each.verdict.name))) == desk.answered
         expect Gates.all_moves().size <= found.orders.size <= Gates.all_moves().size + 1
       },
     ),
