@@ -36,6 +36,8 @@ pub fn start(site: Site, initial_outflow: Flow?) { execute(:start(site, initial_
 // Has a signed command judged, and obeyed if it's accepted. A failure's `effect` says whether it
 // may have been saved all the same.
 pub fn obey(sender: Str, heard: Instruction) -> manual.Verdict {
+  claim before execute(action) { action is :check_disk }
+
   // Whatever first meets a failing disk is still saved if the disk recovers, so that mustn't be the
   // operator's command.
   execute(:check_disk) catch _ { fail error.other("the disk is full or failing") }
