@@ -1,11 +1,14 @@
 #!/usr/bin/env python3
-"""Runs the built server on real sockets, with the largest site, a flood, a kill and a jam."""
+"""Runs the built server on real sockets, with the largest site, a flood, a kill, a jam and commands."""
 import glob, hmac, json, os, socket, subprocess, threading, time
-from datetime import datetime, timezone
+from concurrent.futures import ThreadPoolExecutor
+from datetime import datetime, timedelta, timezone
 from decimal import Decimal
 
 PORT = int(os.environ["PORT"])
 KEYS = {"STATION_KEY": "the stations' secret key", "GATE_KEY": "the gates' secret key"}
+OPERATORS = [f"{i:064}" for i in range(50)]
+KEYS.update({f"OPERATOR_KEY_{name}": f"the key of {name}" for name in OPERATORS})
 STATIONS = [f"{i:064}" for i in range(1000)]
 SITE = {
     "gauges": {
@@ -18,6 +21,7 @@ SITE = {
         "minimum_flow": 5, "normal_flow": 10, "maximum_flow": 1000000, "flow_per_meter": 1000000,
         "ramp_per_hour": 3600, "interval_seconds": 1,
     },
+    "operators": OPERATORS,
 }
 COMMAND = [
     os.environ["PROGRAM"], "--site", "site.json", "--data", "data", "--initial-outflow", "10",
@@ -40,6 +44,20 @@ def status():
     with socket.create_connection(("127.0.0.1", PORT), 30) as screen:
         screen.sendall(b"STATUS\n")
         return json.loads(screen.makefile().readline())
+
+
+def send_commands(lines):
+    with socket.create_connection(("127.0.0.1", PORT), 30) as desk:
+        desk.sendall(b"".join(line + b"\n" for line in lines))
+        replies = desk.makefile()
+        return [json.loads(replies.readline())["verdict"] for _ in lines]
+
+
+def longest_release(operator, signer=None):
+    now = datetime.now(timezone.utc)
+    until = now + timedelta(hours=72)
+    text = f"RELEASE {operator} {2**64 - 1} {now.isoformat()} {until.isoformat()} 1000000 Storm"
+    return signed(text.ljust(512 - 65, "!"), f"OPERATOR_KEY_{signer or operator}")
 
 
 def wait_until(condition):
@@ -92,6 +110,11 @@ with open("site.json", "w") as file:
 short_key = subprocess.run(COMMAND, env={**KEYS, "GATE_KEY": "short"}, capture_output=True, timeout=30)
 assert short_key.returncode == 2 and b"GATE_KEY" in short_key.stderr, short_key
 
+last_key = f"OPERATOR_KEY_{OPERATORS[-1]}"
+for key in ["", "short", KEYS["GATE_KEY"], KEYS["STATION_KEY"], KEYS[f"OPERATOR_KEY_{OPERATORS[0]}"]]:
+    refused = subprocess.run(COMMAND, env={**KEYS, last_key: key}, capture_output=True, timeout=30)
+    assert refused.returncode == 2 and last_key.encode() in refused.stderr, refused
+
 gates = socket.socket(type=socket.SOCK_DGRAM)
 gates.bind(("127.0.0.1", PORT + 1))
 moves, jams = {}, set()
@@ -125,6 +148,21 @@ try:
     gates.sendto(signed(garbled, "STATION_KEY"), ("127.0.0.1", PORT))
     wait_until(lambda: jammed + 2 in moves)
     assert status()["summary"].count("is stuck at 0.010") == 99
+
+    # Every operator sends the longest command at once, and repeats it, beside 200 forgeries.
+    forged = [[longest_release(OPERATORS[0], signer=OPERATORS[1])]] * 200
+    releases = [[longest_release(name)] * 10 for name in OPERATORS]
+    with ThreadPoolExecutor(100) as pool:
+        verdicts = list(pool.map(send_commands, releases + forged))
+    assert verdicts == [["accepted"] + ["old_number"] * 9] * 50 + [["unsigned"]] * 200, verdicts
+    manual = status()["manual"]
+    server.terminate()
+    assert server.wait(30) == 0
+
+    moves_by_then = len(moves)
+    server = start()
+    wait_until(lambda: len(moves) >= moves_by_then + 2)
+    assert status()["manual"] == manual == status()["decision"]["command"]
     server.terminate()
     assert server.wait(30) == 0
 finally:
@@ -142,6 +180,11 @@ assert set(moves) <= {each["order"]["number"] for each in entries.values() if "o
 reasons = {each["order"]["number"]: each["decision"]["reason"] for each in entries.values() if "order" in each}
 assert [number for number in reasons if reasons[number] == "gate_stuck"] == [jammed + 1]
 assert [each["begins"] for each in entries.values() if each.get("verdict") == "bad_time"] == [garbled[:200]]
-accepted = sum(each.get("verdict") == "accepted" for each in entries.values())
+assert reasons[len(moves)] == "manual"
+events = [each["event"] for each in entries.values()]
+assert events.count("command") == 500
+assert sum(each.get("begins", "").startswith("RELEASE") for each in entries.values()) == 60
+assert 140 in [each["count"] for each in entries.values() if each["event"] == "flood"]
+accepted = sum(each["event"] == "report" and each["verdict"] == "accepted" for each in entries.values())
 assert accepted >= open("log").read().count("report accepted") > 0
 print(f"{accepted} reports accepted, {len(moves)} orders")
