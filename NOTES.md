@@ -40,12 +40,13 @@
 - If a new site file lowers a gate's capacity, the last order is still sent as it was. The next one fits the new capacity.
 - The server won't start if the site file leaves out a gate that's open, or if its gates can't pass the last order. To retire a gate, lower `maximum_flow` if need be, then give the gate a capacity of 0 until it has closed.
 - A trail file that can't be read is logged at a start, and doesn't stop it. Only files that end in `.jsonl` are compared with the state.
-- While the disk is full or failing, the gates hold, reports are only logged and don't use up their numbers, and the server can't be started.
+- While the disk is full or failing, the gates hold, reports and commands are only logged and don't use up their numbers, and the server can't be started.
 - A site has at most 100 gates, so that an order fits in a datagram.
 - A screen is disconnected after a minute's silence, or any line but `STATUS` or a signed command. A line is only a command if its first word is `RELEASE` or `AUTO`.
 - A command's 512 bytes include its signature, but not the line's ending. A longer line closes the connection, with no reply and no entry.
 - A command is `malformed` if it isn't UTF-8, or its flow is finer than 0.001. A negative flow is a `bad_flow`. One whose number can't be read is `malformed`, and uses up no number.
 - A release has ended at the very moment of its UNTIL. If it has expired at a start that also leaves out its operator, the cause is `expired`.
+- If the disk is full or failing at UNTIL, the release's end is saved once it recovers, even if the date has been set back meanwhile. A restart before then forgets that UNTIL was reached.
 - A release that's replaced by another has no `manual_ended` entry.
 - An order that replaces a jammed one has the reason `gate_stuck`, even during a manual release.
 - Unsigned commands have their own 60 entries a minute, and their own count of the rest. Each repeat of a signed one has an entry, so the screens' port has to be kept on the district's own network too.
