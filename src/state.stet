@@ -295,7 +295,7 @@ pub fn State.execute(edit self, command: Command) -> List<Entry> {
     fail config.exit_error(2, refusal.message)
   }
 
-  prove is_true_record(old @controller, command, @controller, events) by { cases command.action }
+  prove is_true_record(old @controller, command, @controller, events)
   events.map(event => @trail.add(command.at, event))
 }
 
