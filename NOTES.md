@@ -3,6 +3,7 @@
 ## Open questions
 - **Should a manual release end if the date is set back while it's in force?** UNTIL goes by the server's date, so for now the release lasts that much longer, and `AUTO` ends it. That includes a power cut that outlasts UNTIL and also loses the date, since the server can't tell that UNTIL has passed. The other way is to end a release whenever the date is before its SENT, but then it wouldn't survive such a power cut at all.
 - **What should the reply be if the disk fails just as a command is written?** The server can't then tell whether it will be saved, and an `error` would say that nothing has changed. So it closes the connection with no reply, as a crash would. A disk that was already full or failing does give an `error`.
+- **Should a jammed order's replacement wait for a slow link too?** It goes out one interval after the start, so the two orders are far enough apart as they're sent. But if the jammed one was held up on the way, the gates can get them closer together than that. Waiting a minute longer would rule that out.
 
 ## Rules that must always hold
 1. **No surge downstream.** Between two gate orders, the total outflow never changes by more than the ramp-rate limit times the time between them, whichever gates are stuck and however often the server restarts.

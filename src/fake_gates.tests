@@ -24,6 +24,7 @@ pub fn Move.outflow(self) -> Int { @flows.sum(((_, flow)) => flow) }
 
 pub type FakeGates {
   moves: List<Move> = [],
+  sent: List<Move> = [],  // Each order, timed by when it first left the controller.
   fates: List<Fate> = [],
   received: Int = 0,
   jams: List<(Text, Int)> = [],
@@ -33,6 +34,7 @@ pub shared port Gates = FakeGates {
   set_fates,
   set_jams,
   next_fate,
+  note_sent,
   obey,
   all_moves,
   received_count,
@@ -52,6 +54,20 @@ fn FakeGates.next_fate(edit self) -> Fate {
   if @fates.is_empty() { Fate {} } else { @fates[(@received - 1) % @fates.size] }
 }
 
+fn FakeGates.is_jammed(self, move: Move) -> Bool { not @jams.all(jam => move.flows.has(jam)) }
+
+// An order that's replaced for a jam is never confirmed, so the controller can't know when it
+// arrived, or whether it did. That one counts from when it was sent. See NOTES.md.
+fn FakeGates.note_sent(edit self, move: Move) {
+  if move.number <= @sent.size { return }
+  if @sent.last() is some(replaced) and @is_jammed(replaced) {
+    @moves.truncate(replaced.number - 1)
+    @moves.push(replaced)
+  }
+
+  @sent.push(move)
+}
+
 // Returns when the gates are set, or none if one is jammed or they've had a later order.
 fn FakeGates.obey(edit self, move: Move) -> MonotonicTime? {
   // No order is skipped, and one that's sent again is unchanged.
@@ -59,7 +75,7 @@ fn FakeGates.obey(edit self, move: Move) -> MonotonicTime? {
   if move.number > @moves.size { @moves.push(move) }
   first = @moves[move.number - 1]
   expect move.flows == first.flows
-  if not @jams.all(jam => move.flows.has(jam)) { return none }
+  if @is_jammed(move) { return none }
   if move.number == @moves.size { max(first.ended, move.began) } else { none }
 }
 
@@ -95,6 +111,7 @@ pub fn run_gates() {
         is :ok(_, sender) {
       order = datagram.cut_last(' ').0.utf8_lossy()
       expect datagram == signed(order, gate_key).bytes
+      Gates.note_sent(read_move(order, 0s))
       fate = Gates.next_fate()
       due = Clock.monotonic() + 1ms * fate.arrives_after
       if not fate.is_lost {
@@ -115,20 +132,24 @@ fn carry_out(socket: net.Socket, pending: Pending) -> List<Pending> {
     return []
   }
 
-  words = pending.order.words().list()
-  began = Clock.monotonic()
-  set_at = Gates.obey(Move {
-    number: words[1].to_int() else panic("a number"),
-    flows: words[2..].map(word => read_setting(word)),
-    began,
-    ended: began + 1ms * fate.moves_for,
-  }) else return []
-
+  set_at = Gates.obey(read_move(pending.order, 1ms * fate.moves_for)) else return []
   fate.confirms_after.map(delay => Pending {
     ..pending,
     due: set_at + 1ms * delay,
     stage: :confirm,
   })
+}
+
+// The move begins now.
+fn read_move(order: Str, lasts: Duration) -> Move {
+  words = order.words().list()
+  began = Clock.monotonic()
+  Move {
+    number: words[1].to_int() else panic("a number"),
+    flows: words[2..].map(word => read_setting(word)),
+    began,
+    ended: began + lasts,
+  }
 }
 
 fn read_setting(word: Str) -> (Text, Int) {

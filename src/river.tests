@@ -4,10 +4,11 @@ import sim
 import test_peers
 import time
 import server/scenarios {
-  becomes_true, checkpoint, move_clock, power_loss, start, udp_connect_to, wait, write_bytes,
+  becomes_true, checkpoint, kill, write_file, move_clock, power_loss, start, udp_connect_to, wait,
+  write_bytes,
 }
 import ./fake_gates { DelayMs, FakeGates, Fate, Gates, has_kept_to, run_gates }
-import ./harness { filed_entries, signed, station_key, with_server }
+import ./harness { filed_entries, signed, site_json, station_key, with_server }
 
 with scenarios, Gates = FakeGates.new()
 
@@ -102,6 +103,23 @@ test "gates that keep to the protocol get to the wanted outflow, however slow th
   with_server(beside: run_gates, () => always(is_river_safe, () => {
     play([Measurement { sequence: 1, second: 0, level: "100.05" }])
     expect becomes_true(6m, () => outflows() == [10_000, 11_000, 12_000])
+  }))
+}
+
+test "a jammed order that's slow to arrive is replaced a full interval after it was sent" {
+  with_server(initial_outflow: "12", beside: run_gates, () => always(is_river_safe, () => {
+    play([Measurement { sequence: 1, second: 0, level: "105" }])
+    wait(2s)
+    Gates.set_fates([Fate { arrives_after: 8000 }])
+    wait(8500ms)
+    kill()
+    write_file("site.json", site_json.replace(`"capacity": 200`, `"capacity": 200, "stuck_at": 0`))
+    Gates.set_jams([("spillway", 0)])
+    start([])
+    wait(9500ms)
+    Gates.set_fates([])
+    wait(5s)
+    expect outflows() == [12_000, 13_000, 12_000]
   }))
 }
 
