@@ -1,32 +1,36 @@
 # Notes
 
 ## Open questions
-- **Should a manual release end if the date is set back while it's in force?** UNTIL goes by the server's date, so for now the release lasts that much longer, and `AUTO` ends it. That includes a power cut that outlasts UNTIL and also loses the date, since the server can't tell that UNTIL has passed. The other way is to end a release whenever the date is before its SENT, but then it wouldn't survive such a power cut at all.
-- **What should the reply be if the disk fails just as a command is written?** The server can't then tell whether it will be saved, and an `error` would say that nothing has changed. So it closes the connection with no reply, as a crash would. A disk that was already full or failing does give an `error`.
-- **Should a jammed order's replacement wait for a slow link too?** It goes out one interval after the start, so the two orders are far enough apart as they're sent. But if the jammed one was held up on the way, the gates can get them closer together than that. Waiting a minute longer would rule that out.
+- **Should the deadband hold an outflow that's above a lowered `maximum_flow`?** The ticket only lets a rise to the maximum through, so for now the outflow can stay up to `deadband` above it. One that's below a raised minimum is never held, because of rule 2.
+- **Should the deadband give way in a flood or a drought when a stuck gate keeps the limit out of reach?** What's wanted is then the nearest flow that the gates can pass, and not `maximum_flow` or `minimum_flow`. So for now the outflow can stop up to `deadband` short of that.
 
 ## Rules that must always hold
-1. **No surge downstream.** Between two gate orders, the total outflow never changes by more than the ramp-rate limit times the time between them, whichever gates are stuck and however often the server restarts.
-2. **The river never runs short.** Outflow never falls below the minimum environmental flow, whichever gates are stuck.
+1. **No surge downstream.** Between two gate orders, as the gates receive them, the total outflow never changes by more than the ramp-rate limit times the time between them, whichever gates are stuck, whichever copies are late or lost, and however often the server restarts.
+2. **The river never runs short.** Outflow never falls below the minimum environmental flow, whichever gates are stuck and whatever the deadband is.
 3. **Old news never moves the gates.** That's a report with a sequence number that its station has already sent, or one older than its newest.
 4. **One bad gauge, or a stranger, can't steer the dam.** For a gauge, that takes a quorum of at least two.
 5. **A power cut changes nothing.** The controller resumes from the gate settings that it last ordered, and still knows what each station and operator has sent, and any manual release.
 6. **Regulators can trace everything.** Every report that's accepted or rejected, and every gate order, is on record with its reason.
 7. **No new order asks a stuck gate to move.**
-8. **Nothing new is ordered until the last order is confirmed.** The one exception is the replacement of an order that asks a stuck gate to move, one interval after a start.
+8. **Nothing new is ordered until the last order is confirmed.** The one exception is the replacement of an order that asks a stuck gate to move, at least one interval after a start.
 9. **Only a listed operator's own fresh command starts a manual release.** One that has ended never comes back, whether by a replay, a restart or the date being set back.
 10. **No command breaks rule 1, 2 or 7.**
 11. **Regulators can tell who asked for every manual order, and why.**
+12. **A change within the deadband is all that the band ever holds back,** and holding saves up no ramp. It never holds back a manual release, a fall when `minimum_flow` is wanted, or a rise when `maximum_flow` is.
+13. **Older site files and saved data still work,** and give the same outflows. With no `deadband`, it's 0.
 
 ## Other rules
 - The interval counts from when the gates confirm an order, and begins again after a restart. The screens show that the gates are silent five seconds after the order is next sent.
 - An order that asks a stuck gate to move is replaced even if the gates had confirmed it before the start. The trail marks them as silent first, however short the interval is.
-- If the disk fails while such an order is being sent, its interval begins again.
-- If the gates do confirm such an order after the start, it isn't replaced, and the next ordinary order gives the stuck gate its flow.
+- Such an order is sent for one interval. If its replacement has the same total, that follows at once. Otherwise nothing is sent for a minute, which is the longest that a copy can be on its way, and then for one more interval. It comes within two intervals and two minutes of the start.
+- If the server restarts or the disk fails before the replacement is saved, all of that begins again.
+- If the gates do confirm such an order after the start, even while nothing is being sent, it isn't replaced, and the next ordinary order gives the stuck gate its flow.
 - A stuck gate that the last order doesn't name counts as having had a flow of 0.
 - The server won't start if a site file marks a gate as stuck and cuts the other gates' capacities, so that the nearest flow they could pass is more than one interval's share of the ramp from the last order.
 - The gates hold when no level can be trusted, even in a flood that silences the gauges, unless a manual release is in force.
-- If the minimum flow is raised above the present outflow, the ramp limit wins, and the outflow climbs to the new minimum as fast as that allows.
+- If the minimum flow is raised above the present outflow, the ramp limit wins, and the outflow climbs to the new minimum as fast as that allows, even within the deadband.
+- The deadband only holds the total. If a new site file shares that differently among the gates, there's still an order for it. If a stuck gate keeps the gates from passing that total, the order is what it would be with no band.
+- The summary says that the wanted outflow is within the deadband as soon as the last order of a ramp is made, unless the gates are silent or the decision is out of date.
 - Days, for the rule curve and the trail's files, are in UTC. The curve counts them as in a leap year, so a date has the same target every year.
 - With an even number of readings, the median is the lower of the middle two.
 - A report that's rejected still uses up its sequence number, even from a station that isn't listed. One with the same time as its station's newest can be accepted.
@@ -46,6 +50,8 @@
 - A screen is disconnected after a minute's silence, or any line but `STATUS` or a signed command. A line is only a command if its first word is `RELEASE` or `AUTO`.
 - A command's 512 bytes include its signature, but not the line's ending. A longer line closes the connection, with no reply and no entry.
 - A command is `malformed` if it isn't UTF-8, or its flow is finer than 0.001. A negative flow is a `bad_flow`. One whose number can't be read is `malformed`, and uses up no number.
+- If the disk fails just as a command is written, the connection is closed with no reply, since the command may still be saved. A disk that was already full or failing gives an `error`.
+- UNTIL goes by the server's date. If that's set back while a release is in force, or is lost in a power cut that outlasts UNTIL, the release lasts that much longer, and `AUTO` ends it.
 - A release has ended at the very moment of its UNTIL. If it has expired at a start that also leaves out its operator, the cause is `expired`.
 - If the disk is full or failing at UNTIL, the release's end is saved once it recovers, even if the date has been set back meanwhile. A restart before then forgets that UNTIL was reached.
 - A release that's replaced by another has no `manual_ended` entry.
