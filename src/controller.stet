@@ -28,7 +28,7 @@ pub type Reason =
   | gate_stuck
   | manual
 
-// Why the outflow is what it is. It's short of `wanted` while the ramp limit holds it back.
+// Why the outflow is what it is. It's short of `wanted` while the ramp or the deadband holds it.
 pub data Decision {
   at: Moment,
   reason: Reason,
@@ -252,18 +252,20 @@ pub fn Controller.decide(edit self, now: Moment, rested: Duration) -> Bool {
   // No stuck gate makes it aim for less than the minimum, or more than the maximum.
   claim rules.minimum_flow <= @decision.wanted <= rules.maximum_flow
 
-  // An outflow that a new site file has left above the maximum comes down, even with no level.
+  // With no level, it still aims to bring back an outflow that's outside a new site file's limits.
   claim if @decision.level is none and @decision.command is none {
     @decision.wanted
       == rules.nearest_passable(before.outflow.clamp(rules.minimum_flow, rules.maximum_flow))
   }
 
   // The outflow moves toward what's wanted and never past it. After a full rest it gets there, or
-  // goes as far as the ramp allows.
+  // goes as far as the ramp allows, unless the deadband holds it.
   claim min(before.outflow, @decision.wanted)
     <= @order.outflow
     <= max(before.outflow, @decision.wanted)
-  claim if old @reply is :confirmed and rested >= rules.interval() {
+  claim if @decision.command is none and rules.deadband_holds(before.outflow, @decision.wanted) {
+    @order.outflow == before.outflow
+  } else if old @reply is :confirmed and rested >= rules.interval() {
     @order.outflow == @decision.wanted or rules.is_full_step(before.outflow, @order.outflow)
   }
 
@@ -275,7 +277,11 @@ pub fn Controller.decide(edit self, now: Moment, rested: Duration) -> Bool {
   @decision = @assess(now)
   if @reply is not :confirmed { return false }
 
-  outflow = @site.release.ramp(@order.outflow, @decision.wanted, rested)
+  // An outflow that's held may still have to be shared differently among the gates.
+  is_held =
+    @decision.command is none and @site.release.deadband_holds(@order.outflow, @decision.wanted)
+  goal = if is_held { @order.outflow } else { @decision.wanted }
+  outflow = @site.release.ramp(@order.outflow, goal, rested)
   if not @site.release.can_pass(outflow) { return false }  // A full rest will reach one that can.
 
   settings = @site.release.settings_for(outflow)

@@ -192,3 +192,58 @@ test "an order that a jam stops during a manual release is replaced as any other
   expect controller.step() == 13 and controller.decision.reason is :manual
   expect controller.order.settings.map(setting => setting.flow) == [11, 2]
 }
+
+fn banded(take site: Site, deadband: Flow = 0.4) -> Site {
+  site.release.deadband = deadband
+  site
+}
+
+test "a deadband that's wider than a step doesn't make the steps larger" {
+  var controller = Controller.new(banded(example_site(), 2.5), 10, noon)
+  controller.hear(1, 100.06)
+  for _ in 0..5 { expect controller.step() == 10 }
+
+  controller.hear(2, 100.1)
+  for expected in [11, 12, 12] { expect controller.step() == Flow(expected) }
+}
+
+test "the deadband doesn't leave the river short of a raised minimum" {
+  var site = banded(example_site())
+  var controller = Controller.new(site, 5.9, noon)
+  (level, expected) = each((Level(120), Flow(6)), (95, 6), (99.905, 6.2))
+  controller.hear(1, level)
+  site.release.minimum_flow = 6
+  controller.resume(site)
+  expect controller.step() == expected
+}
+
+test "an outflow above a lowered maximum only comes down to within the deadband" {
+  var site = banded(example_site())
+  var controller = Controller.new(site, 21.4, noon)
+  site.release.maximum_flow = 20
+  controller.resume(site)
+  expect controller.step() == 20.4 and controller.step() == 20.4
+}
+
+test "an outflow that the deadband holds is still shared out by a new site file" {
+  var controller = Controller.new(banded(example_site()), 10, noon)
+  controller.hear(1, 100.01)
+  spillway = Gate { name: "spillway", capacity: 200 }
+  lowered = site_with([Gate { name: "outlet", capacity: 9.5 }, spillway])
+  controller.resume(banded(each(lowered, site_stuck_at(9.5, none))))
+  expect controller.step() == 10 and controller.decision.wanted == 10.4
+  expect controller.order.settings.map(setting => setting.flow) == [9.5, 0.5]
+}
+
+test "the deadband doesn't hold an outflow that a stuck gate rules out" {
+  var controller = Controller.new(banded(example_site()), 13, noon)
+  controller.hear(1, 109)
+  controller.resume(banded(site_stuck_at(none, 0.8)))
+  expect controller.step() == 12.8
+}
+
+test "the deadband holds an outflow that's near the most that a stuck gate allows" {
+  var controller = Controller.new(banded(site_stuck_at(none, 0)), 11.7, noon)
+  controller.hear(1, 109)
+  expect controller.step() == 11.7 and controller.decision.wanted == 12
+}

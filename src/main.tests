@@ -373,6 +373,8 @@ test "a site file that makes no sense is refused, with the reason" {
     (`"capacity": 200`, `"capacity": 200, "stuck_at": 150.001`, "more than maximum_flow"),
     (`"spillway"`, `"outlet"`, "a gate is listed twice"),
     (`"ramp_per_hour": 360`, `"ramp_per_hour": 0.3`, "could never move"),
+    (`"minimum_flow"`, `"deadband": -1, "minimum_flow"`, "deadband"),
+    (`"minimum_flow"`, `"deadband": 0.0001, "minimum_flow"`, "deadband"),
   )
   scenarios.run(
     main,

@@ -18,6 +18,7 @@ pub data Rules {
   flow_per_meter: Flow,  // How much is added for each meter above the target, or taken off below.
   ramp_per_hour: Flow,  // The most that the outflow may change in an hour.
   interval_seconds: Seconds,  // How long the gates rest between decisions.
+  deadband: Flow = 0,  // The largest change that isn't worth moving the gates for.
 }
   where minimum_flow <= normal_flow <= maximum_flow,
     "normal_flow must be from minimum_flow to maximum_flow",
@@ -77,6 +78,19 @@ pub fn Rules.wanted_flow(self, level: Level, target: Level) -> Flow {
 
   extra = CubicMetersPerSecond.units(@flow_per_meter.units * (level - target).units / 1000)
   @within_limits(@normal_flow + extra)
+}
+
+// Whether the deadband keeps the outflow from moving to `wanted`.
+pub fn Rules.deadband_holds(self, outflow: Flow, wanted: Flow) -> Bool {
+  // A new site file can leave the outflow where it mustn't stay, however small the change is.
+  if outflow < @minimum_flow or not @can_pass(outflow) { return false }
+
+  // In a drought or a flood, every bit counts.
+  if wanted < outflow {
+    return outflow - wanted <= @deadband and wanted != @minimum_flow
+  }
+
+  wanted > outflow and wanted - outflow <= @deadband and wanted != @maximum_flow
 }
 
 // Whether a change of outflow is within the ramp-rate limit times `time`, with no rounding.

@@ -54,3 +54,13 @@ test "the gates can pass from the stuck flows to those plus the other gates' cap
   expect stuck(none, 3).nearest_passable(9) == 9
   expect stuck(none, 3).nearest_passable(15.001) == 15
 }
+
+test "the deadband holds a change of up to its own size, except one out to a limit" {
+  banded = Rules { ..rules, deadband: 0.4 }
+  expect banded.deadband_holds(10, 10.4) and banded.deadband_holds(10, 9.6)
+  expect not banded.deadband_holds(10, 10.401) and not banded.deadband_holds(10, 9.599)
+  expect not banded.deadband_holds(10, 10) and not rules.deadband_holds(10, 10.001)
+  expect banded.deadband_holds(5.3, 5.001) and not banded.deadband_holds(5.3, 5)
+  expect banded.deadband_holds(149.7, 149.999) and not banded.deadband_holds(149.7, 150)
+  expect banded.deadband_holds(5, 5.3) and banded.deadband_holds(150, 149.7)
+}
