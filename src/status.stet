@@ -86,6 +86,10 @@ fn release_sentence(controller: Controller, manual: Release?) -> Text {
     return "The gates aren't answering the order for {outflow} m3/s."
   }
 
+  if manual is none and controller.site.release.deadband_holds(outflow, wanted) {
+    return "Releasing {outflow} m3/s, since the {wanted} that's wanted is within the deadband."
+  }
+
   detail = if outflow < wanted {
     ", rising to {wanted} at the ramp limit"
   } else if outflow > wanted {

@@ -142,3 +142,29 @@ test "a replacement is explained during a manual release too" {
   expect Status.of(controller, noon).summary
     .contains("couldn't carry out. {by_hand} The lake calls")
 }
+
+fn banded_site() -> Site {
+  var site = site_stuck_at(none, none)
+  site.release.deadband = 0.4
+  site
+}
+
+test "the summary gives what's wanted when the deadband holds it back, even at a ramp's end" {
+  held = "that's wanted is within the deadband."
+  (outflow, level, begins): (Flow, Level, Text) = each(
+    (10, 100.01, "10.000 m3/s, since the 10.400 {held} The lake is at 100.010 m, above"),
+    (10, 99.99, "10.000 m3/s, since the 9.600 {held} The lake is at 99.990 m, below"),
+    (11, 100.06, "12.000 m3/s, since the 12.400 {held}"),
+    (10, 100, "10.000 m3/s. The lake"),
+    (10, 100.06, "11.000 m3/s, rising to 12.400"),
+    (6.3, 95, "5.300 m3/s, falling to 5.000"),
+    (148.7, 109, "149.700 m3/s, rising to 150.000"),
+  )
+  expect Status.of(decided(banded_site(), outflow, level), noon).summary
+    .starts_with("Releasing {begins}")
+}
+
+test "the summary doesn't say that the deadband holds back a manual release" {
+  expect Status.of(released(banded_site(), none, flow: 11.1), noon).summary
+    .starts_with("Releasing 11.000 m3/s, rising to 11.100 at the ramp limit.")
+}
