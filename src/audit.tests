@@ -94,9 +94,20 @@ pub fn step_size(site: Site) -> Int {
   site.release.ramp_per_hour.units * site.release.interval_seconds / 3600
 }
 
-pub fn one_step(site: Site, from: Int, wanted: Int) -> Int {
+fn one_step(site: Site, from: Int, wanted: Int) -> Int {
   step = step_size(site)
   if wanted > from { min(from + step, wanted) } else { max(from - step, wanted) }
+}
+
+// The outflow after a full rest, when no manual release is in force.
+pub fn automatic_step(site: Site, from: Int, wanted: Int) -> Int {
+  rules = site.release
+  is_near = (wanted - from).abs() <= rules.deadband.units
+  is_drought = wanted == rules.minimum_flow.units and wanted < from
+  is_flood = wanted == rules.maximum_flow.units and wanted > from
+  can_stay = from >= rules.minimum_flow.units and passable(site, from) == from
+  if is_near and can_stay and not is_drought and not is_flood { return from }
+  one_step(site, from, wanted)
 }
 
 fn word(text: Str, at: Int) -> Str { text.words().get(at) else "" }
@@ -162,7 +173,13 @@ fn check_decision(site: Site, found: Findings, last: Ordered, next: Ordered, now
       and next.decision.wanted.units == passable(site, last.order.outflow.units)
   }
 
-  outflow = one_step(site, last.order.outflow.units, next.decision.wanted.units)
+  (from, wanted) = (last.order.outflow.units, next.decision.wanted.units)
+  outflow = if found.release is none {
+    automatic_step(site, from, wanted)
+  } else {
+    one_step(site, from, wanted)
+  }
+
   expect next.order.outflow.units == outflow and next.order.settings != last.order.settings
 }
 

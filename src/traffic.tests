@@ -7,7 +7,7 @@ import server/scenarios {
   checkpoint, kill, move_clock, power_loss, send_sigterm, start, udp_connect_to, wait, write_bytes,
   write_file, close,
 }
-import ./audit { audit, can_meet_limits, one_step, step_size, stuck_difference, wanted_at }
+import ./audit { audit, automatic_step, can_meet_limits, step_size, stuck_difference, wanted_at }
 import ./curve { Point }
 import ./fake_gates { FakeGates, Fate, Gates, has_kept_to, run_gates }
 import ./gauges
@@ -55,6 +55,7 @@ fn draw_site() -> Site {
       flow_per_meter: liters(sim.one_of([40_000, 3333])),
       ramp_per_hour: liters(sim.one_of([360_000, 3600, 1_234_567, 50_000_000])),
       interval_seconds: sim.one_of([2, 1, 7, 10]),
+      deadband: liters(sim.one_of([0, 0, 400, 3000])),
     },
   }
 }
@@ -148,7 +149,8 @@ fn restart() {
 
 fn outflows() -> List<Int> { Gates.all_moves().map(move => move.outflow()) }
 
-// Once all is well again, each interval takes the outflow a full step toward what's wanted.
+// Once all is well again, each interval takes the outflow a full step toward what's wanted,
+// until the deadband holds it.
 fn Traffic.check_recovery(edit self, site: Site) {
   Gates.set_fates([])
   move_clock(1h)  // No station has sent a time this late, and nothing older is still fresh.
@@ -161,9 +163,10 @@ fn Traffic.check_recovery(edit self, site: Site) {
   }
 
   seen = outflows()
-  expect seen.size >= expected.size + 2 or seen.last() == wanted_at(site, level)
+  (last, wanted) = (seen[seen.size - 1], wanted_at(site, level))
+  expect seen.size >= expected.size + 2 or automatic_step(site, last, wanted) == last
   while expected.size < seen.size {
-    expected.push(one_step(site, expected[expected.size - 1], wanted_at(site, level)))
+    expected.push(automatic_step(site, expected[expected.size - 1], wanted))
   }
 
   expect seen == expected
