@@ -23,7 +23,7 @@
 - The interval counts from when the gates confirm an order, and begins again after a restart. The screens show that the gates are silent five seconds after the order is next sent.
 - An order that asks a stuck gate to move is replaced even if the gates had confirmed it before the start. The trail marks them as silent first, however short the interval is.
 - Such an order is sent for one interval. If its replacement has the same total, that follows at once. Otherwise nothing is sent for a minute, which is the longest that a copy can be on its way, and then for one more interval. It comes within two intervals and two minutes of the start.
-- If the server restarts or the disk fails before the replacement is saved, all of that begins again.
+- If the server restarts or the disk fails before the replacement is saved, all of that begins again. The minute doesn't begin while no socket to the gates can be opened.
 - If the gates do confirm such an order after the start, even while nothing is being sent, it isn't replaced, and the next ordinary order gives the stuck gate its flow.
 - A stuck gate that the last order doesn't name counts as having had a flow of 0.
 - The server won't start if a site file marks a gate as stuck and cuts the other gates' capacities, so that the nearest flow they could pass is more than one interval's share of the ramp from the last order.

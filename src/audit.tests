@@ -62,7 +62,7 @@ fn free_capacity(gates: [Gate]) -> Int {
   gates.filter(gate => gate.stuck_at is none).sum(gate => gate.capacity.units)
 }
 
-fn passable(site: Site, outflow: Int) -> Int {
+pub fn passable(site: Site, outflow: Int) -> Int {
   stuck = stuck_sum(site.release.gates)
   min(max(outflow, stuck), stuck + free_capacity(site.release.gates))
 }
@@ -185,8 +185,13 @@ fn check_decision(site: Site, found: Findings, last: Ordered, next: Ordered, now
 
 fn check_replacement(site: Site, last: Ordered, next: Ordered, since_start: Duration) {
   expect stuck_difference(site.release.gates, last.order) > 0
-  expect since_start >= 1s * site.release.interval_seconds
   expect next.order.outflow.units == passable(site, last.order.outflow.units)
+  interval = 1s * site.release.interval_seconds
+  if next.order.outflow == last.order.outflow {
+    expect interval <= since_start < interval + 1s
+  } else {
+    expect interval + 1m <= since_start <= interval * 2 + 2m
+  }
 }
 
 fn check_settings(site: Site, ordered: Ordered) {

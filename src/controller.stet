@@ -293,7 +293,8 @@ pub fn Controller.decide(edit self, now: Moment, rested: Duration) -> Bool {
 }
 
 // Replaces an order that a stuck gate keeps from being confirmed, and returns whether it did.
-// `waited` is how long that has been sent for since the start.
+// `waited` counts as the gates' rest. If the total stays the same, it's how long that order has
+// been sent for since the start. Otherwise it's the time since its last copy could have arrived.
 pub fn Controller.replace_order(edit self, now: Moment, waited: Duration) -> Bool {
   spec rules = old @site.release
   spec before = old @order

@@ -7,10 +7,13 @@ import ./units { CubicMetersPerSecond }
 // Two of these make a round trip of just under the minute that README.md allows.
 pub type DelayMs = Int where 0 <= it <= 29_900
 
+// An order may take nearly all of that minute by itself, if the reply doesn't.
+pub type ArrivalMs = Int where 0 <= it <= 59_900
+
 // What becomes of one datagram from the controller.
 pub data Fate {
   is_lost: Bool = false,
-  arrives_after: DelayMs = 0,
+  arrives_after: ArrivalMs = 0,
   moves_for: DelayMs = 0,  // How long the gates take, if it's a new order.
   confirms_after: Confirmations = [0],
 }
@@ -24,7 +27,8 @@ pub fn Move.outflow(self) -> Int { @flows.sum(((_, flow)) => flow) }
 
 pub type FakeGates {
   moves: List<Move> = [],
-  sent: List<Move> = [],  // Each order, timed by when it first left the controller.
+  sent: List<Move> = [],     // Each order, timed by when it first left the controller.
+  replaced: List<Int> = [],  // The orders that were jammed when the next one was sent.
   fates: List<Fate> = [],
   received: Int = 0,
   jams: List<(Text, Int)> = [],
@@ -37,6 +41,7 @@ pub shared port Gates = FakeGates {
   note_sent,
   obey,
   all_moves,
+  all_sent,
   received_count,
 }
 
@@ -56,30 +61,28 @@ fn FakeGates.next_fate(edit self) -> Fate {
 
 fn FakeGates.is_jammed(self, move: Move) -> Bool { not @jams.all(jam => move.flows.has(jam)) }
 
-// An order that's replaced for a jam is never confirmed, so the controller can't know when it
-// arrived, or whether it did. That one counts from when it was sent. See NOTES.md.
 fn FakeGates.note_sent(edit self, move: Move) {
-  if move.number <= @sent.size { return }
-  if @sent.last() is some(replaced) and @is_jammed(replaced) {
-    @moves.truncate(replaced.number - 1)
-    @moves.push(replaced)
+  if move.number > @sent.size {
+    if @sent.last() is some(last) and @is_jammed(last) { @replaced.push(last.number) }
+    @sent.push(move)
   }
 
-  @sent.push(move)
+  // An order that's sent again is unchanged.
+  expect move.flows == @sent[move.number - 1].flows
 }
 
 // Returns when the gates are set, or none if one is jammed or they've had a later order.
 fn FakeGates.obey(edit self, move: Move) -> MonotonicTime? {
-  // No order is skipped, and one that's sent again is unchanged.
-  expect move.number <= @moves.size + 1
-  if move.number > @moves.size { @moves.push(move) }
-  first = @moves[move.number - 1]
-  expect move.flows == first.flows
-  if @is_jammed(move) { return none }
-  if move.number == @moves.size { max(first.ended, move.began) } else { none }
+  // No order is skipped, unless it was replaced for a jam before any copy got through.
+  highest = @moves.last()?.number else 0
+  for skipped in (highest + 1)..move.number { expect @replaced.has(skipped) }
+  if move.number > highest { @moves.push(move) }
+  if move.number < highest or @is_jammed(move) { return none }
+  max(@moves[@moves.size - 1].ended, move.began)
 }
 
 fn FakeGates.all_moves(self) -> List<Move> { @moves }
+fn FakeGates.all_sent(self) -> List<Move> { @sent }
 fn FakeGates.received_count(self) -> Int { @received }
 
 // Whether the gates have kept to both limits, which are in liters a second. The ramp is timed from

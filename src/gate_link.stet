@@ -16,6 +16,9 @@ const attempts_per_socket = 60
 const retry_delay = 1s
 const max_datagram_size = 65_535
 
+// README.md promises a shorter round trip, so no copy of an order arrives later than this.
+const max_link_delay = 1m
+
 pub type GateLink { pub address: settings.Peer, pub key: Key }
 
 // Runs until it's canceled.
@@ -31,6 +34,13 @@ pub fn GateLink.run(self, rules: Rules) {
   }
 }
 
+// Whether two readings of the steady clock are at least this far apart.
+spec fn has_timed(time: Duration) -> Bool {
+  any Clock.monotonic() returned began {
+    any Clock.monotonic() returned ended { time <= ended - began }
+  }
+}
+
 // The order is sent even if it was confirmed before, since the gates may have lost power too. Their
 // rest is timed on the steady clock, so neither a restart nor a change of date can shorten it.
 // `waited` is how long the link has been running without a failure.
@@ -42,32 +52,40 @@ fn GateLink.take_turn(self, rules: Rules, waited: Duration) {
 
   claim before engine.execute(action) {
     if action is :note_reply(number, :confirmed) {
-      any GateLink.deliver(_, _, sent) returned true { sent.number == number }
+      any GateLink.listen(_, _, sent, _) returned true { sent.number == number }
     }
   }
 
   // The rest that's reported is between two readings of the clock, both after the confirmation.
-  claim before Clock.monotonic() { GateLink.deliver returned true }
   claim before engine.execute(action) {
     if action is :decide(rested) and rested != 0s {
-      any Clock.monotonic() returned began {
-        any Clock.monotonic() returned ended { rested <= ended - began }
-      }
+      GateLink.listen returned true and after GateLink.listen returned true { has_timed(rested) }
     }
   }
 
+  // **No surge, whichever copies were late or lost.** If a replacement changes the total, its rest
+  // only counts from a minute after the last copy was sent.
   claim before engine.execute(action) {
-    if action is :replace_order(told) { told <= waited }
+    if action is :replace_order(told) {
+      last engine.latest_order returned jammed
+        and if rules.can_pass(jammed.outflow) {
+          told <= waited
+        } else {
+          has_timed(told + 60s) and after Udp.write(_, _) returned _ { has_timed(told + 60s) }
+        }
+    }
   }
 
   order = engine.latest_order()
-  var attempts = attempts_per_socket
+  var attempts = attempts_per_socket, ends_in_wait = false
 
   // Only an order from before the start can ask a stuck gate to move. It's given one interval.
   if rules.moves_stuck_gate(order.settings) {
     left = rules.interval() - waited
-    if left <= 0s { return replace_order(order, waited) }
+    keeps_total = rules.can_pass(order.outflow)
+    if left <= 0s and keeps_total { return replace_order(order, waited) }
     attempts = min(attempts, left.micros().ceil_div(retry_delay.micros()))
+    ends_in_wait = not keeps_total and left <= retry_delay * attempts_per_socket
   }
 
   // A new socket can't hear the last turn's spare confirmations.
@@ -79,6 +97,22 @@ fn GateLink.take_turn(self, rules: Rules, waited: Duration) {
   for attempt in 1..=attempts {
     if @deliver(socket, order) { return rest_and_decide(order, rules.interval()) }
     if attempt % attempts_per_round == 0 { note_silence(order) }
+  }
+
+  if ends_in_wait { @wait_and_replace(socket, order, rules.interval()) }
+}
+
+// The last copy may be the only one that gets through, so the gates' rest only begins once that
+// can't still be on its way. Nothing is sent meanwhile, but a confirmation still counts.
+fn GateLink.wait_and_replace(self, socket: net.Socket, jammed: Order, interval: Duration) {
+  stopped_at = Clock.monotonic()
+  while not tasks.is_canceled() {
+    rested = Clock.monotonic() - stopped_at - max_link_delay
+    if rested >= interval { return replace_order(jammed, rested) }
+    note_silence(jammed)
+    if @listen(socket, jammed, retry_delay * attempts_per_round) {
+      return rest_and_decide(jammed, interval)
+    }
   }
 }
 
@@ -102,12 +136,21 @@ fn rest_and_decide(confirmed: Order, interval: Duration) {
 
 // Sends it once, and returns whether the gates confirmed it before the next attempt is due.
 fn GateLink.deliver(self, socket: net.Socket, order: Order) -> Bool {
+  datagram = signing.signed(@key, "ORDER {terms(order)}")
+  _ = Udp.write(socket, datagram)  // A write that fails is as good as lost, and is tried again.
+  @listen(socket, order, retry_delay)
+}
+
+// Returns whether the gates confirmed it within that time.
+fn GateLink.listen(self, socket: net.Socket, order: Order, time: Duration) -> Bool {
   claim if succeeds and result { GateLink.wait_for returned true }
 
-  terms = "{order.number} {order.settings.map(each => "{each.gate}={each.flow}").join(" ")}"
-  datagram = signing.signed(@key, "ORDER {terms}")
-  _ = Udp.write(socket, datagram)  // A write that fails is as good as lost, and is tried again.
-  tasks.limit_waits(retry_delay, () => @wait_for(socket, "CONFIRM {terms}"))
+  expected = "CONFIRM {terms(order)}"
+  tasks.limit_waits(time, () => @wait_for(socket, expected))
+}
+
+fn terms(order: Order) -> Text {
+  "{order.number} {order.settings.map(each => "{each.gate}={each.flow}").join(" ")}"
 }
 
 // Skips everything else, such as a late confirmation of an earlier order.

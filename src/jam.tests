@@ -82,19 +82,20 @@ fn order_after_ignoring(terms: Str) -> Text? {
   since = checkpoint()
   while checkpoint().at - since.at < 120_000 {
     sent = next_order()
-    if sent != terms { return sent }
+    if sent != terms and not sent.is_empty() { return sent }
   }
 
   none
 }
 
-// Restarts on `site`, and expects `jammed` to be sent for one interval and then replaced.
-fn expect_replacement(site: Str, jammed: Str, replacement: Str) {
+// Restarts on `site`, and expects `jammed` to be sent for one interval, and then replaced once
+// nothing has been sent for `pause`.
+fn expect_replacement(site: Str, jammed: Str, replacement: Str, pause: Duration = 0s) {
   since = checkpoint()
   restart(site)
   expect next_order() == jammed
   expect order_after_ignoring(jammed) == replacement
-  expect 10_000 <= checkpoint().at - since.at < 11_000
+  expect 10_000 <= checkpoint().at - since.at - pause.ms() < 11_000
 }
 
 fn expect_no_order_after(terms: Str) {
@@ -160,12 +161,12 @@ test "a replacement waits for its confirmation, even after another restart" {
     jammed = "2 outlet=11.000 spillway=0.000"
     expect next_order(next_order()) == jammed
     replacement = "3 outlet=12.000 spillway=0.000"
-    expect_replacement(stuck_site(outlet: "12"), jammed, replacement)
+    expect_replacement(stuck_site(outlet: "12"), jammed, replacement, pause: 70s)
 
     report_level(2, "109")
-    expect order_after_ignoring(replacement) is none
+    for _ in 0..140 { expect next_order() == replacement }
     restart(stuck_site(outlet: "12"))
-    expect order_after_ignoring(replacement) is none
+    for _ in 0..140 { expect next_order() == replacement }
   })
 }
 
@@ -176,7 +177,7 @@ test "a spillway that's stuck shut holds the outflow to the outlet's capacity" {
     jammed = "2 outlet=12.000 spillway=1.000"
     expect next_order(next_order()) == jammed
     replacement = "3 outlet=12.000 spillway=0.000"
-    expect_replacement(stuck_site(spillway: "0"), jammed, replacement)
+    expect_replacement(stuck_site(spillway: "0"), jammed, replacement, pause: 70s)
     expect screen().summary.contains("replaces an order which a stuck gate couldn't carry out")
     expect_no_order_after(replacement)
     expect screen().decision.wanted == 12
@@ -215,5 +216,17 @@ test "a replacement is only sent once it's saved" {
     expect scenarios.becomes_true(1m, () => next_order() == replacement)
     wait(2s)
     expect filed_reasons() == ["first_start", "above_target", "above_target", "gate_stuck"]
+  })
+}
+
+test "a replacement with the same total comes one interval after the start" {
+  with_server(initial_outflow: "11", () => {
+    report_level(1, "109")
+    udp_listen_at("gates", 9000)
+    jammed = "2 outlet=12.000 spillway=0.000"
+    expect next_order(next_order()) == jammed
+    expect_replacement(stuck_site(outlet: "11"), jammed, "3 outlet=11.000 spillway=1.000")
+    wait(2s)
+    expect filed_reasons() == ["first_start", "above_target", "gate_stuck"]
   })
 }

@@ -106,21 +106,46 @@ test "gates that keep to the protocol get to the wanted outflow, however slow th
   }))
 }
 
-test "a jammed order that's slow to arrive is replaced a full interval after it was sent" {
+// Runs the scene from a start that says the spillway is stuck shut. Order 2, for 13, has been sent
+// once before that, and each copy meets `fate`.
+fn with_jammed_rise(fate: Fate, scene: fn()) {
   with_server(initial_outflow: "12", beside: run_gates, () => always(is_river_safe, () => {
-    play([Measurement { sequence: 1, second: 0, level: "105" }])
+    play([Measurement { sequence: 1, second: 0, level: "109" }])
     wait(2s)
-    Gates.set_fates([Fate { arrives_after: 8000 }])
+    Gates.set_fates([fate])
     wait(8500ms)
     kill()
+    expect Gates.all_sent().size == 2
     write_file("site.json", site_json.replace(`"capacity": 200`, `"capacity": 200, "stuck_at": 0`))
     Gates.set_jams([("spillway", 0)])
     start([])
+    scene()
+  }))
+}
+
+test "a jammed order that's slow to arrive is replaced a full interval after the gates get it" {
+  with_jammed_rise(Fate { arrives_after: 8000 }, () => {
     wait(9500ms)
     Gates.set_fates([])
-    wait(5s)
+    wait(130s)
     expect outflows() == [12_000, 13_000, 12_000]
-  }))
+  })
+}
+
+test "a replacement waits for the last copy of a jammed order, however late, or even if it's lost" {
+  last =
+    each(Fate { arrives_after: 50_000 }, Fate { arrives_after: 59_900 }, Fate { is_lost: true })
+  with_jammed_rise(Fate { is_lost: true }, () => {
+    wait(8500ms)
+    Gates.set_fates([last])
+    received = Gates.received_count()
+    wait(1s)
+    Gates.set_fates([])
+    wait(1m)
+    expect Gates.received_count() == received + 1
+    wait(70s)
+    expect outflows() == if last.is_lost { [12_000, 12_000] } else { [12_000, 13_000, 12_000] }
+  })
 }
 
 test "whatever fails, the river is safe and the trail has all that happened" {

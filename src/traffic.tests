@@ -7,7 +7,9 @@ import server/scenarios {
   checkpoint, kill, move_clock, power_loss, send_sigterm, start, udp_connect_to, wait, write_bytes,
   write_file, close,
 }
-import ./audit { audit, automatic_step, can_meet_limits, step_size, stuck_difference, wanted_at }
+import ./audit {
+  audit, automatic_step, can_meet_limits, passable, step_size, stuck_difference, wanted_at,
+}
 import ./curve { Point }
 import ./fake_gates { FakeGates, Fate, Gates, has_kept_to, run_gates }
 import ./gauges
@@ -149,10 +151,23 @@ fn restart() {
 
 fn outflows() -> List<Int> { Gates.all_moves().map(move => move.outflow()) }
 
+fn last_order_received() -> Int { Gates.all_moves().last()?.number else 0 }
+
+// Waits as long as it may take to replace a jammed order, which is longer if the total changes.
+fn wait_for_replacement(site: Site) {
+  if site.release.gates.all(gate => gate.stuck_at is none) { return }
+  interval = 1s * site.release.interval_seconds
+  wait(interval + 1s)
+  if Gates.all_sent().last() is some(sent) and passable(site, sent.outflow()) != sent.outflow() {
+    wait(interval + 2m - 1s)
+  }
+}
+
 // Once all is well again, each interval takes the outflow a full step toward what's wanted,
 // until the deadband holds it.
 fn Traffic.check_recovery(edit self, site: Site) {
   Gates.set_fates([])
+  wait_for_replacement(site)  // The audit times it by the date, which is about to change.
   move_clock(1h)  // No station has sent a time this late, and nothing older is still fresh.
   wait(40s)
   var expected = outflows()
@@ -303,7 +318,7 @@ test "whichever gates jam, and however often the server restarts, the sound ones
         traffic.check_recovery(site)
         send_sigterm()
         found = audit(sites, filed_entries())
-        expect Gates.all_moves().size <= found.orders.size <= Gates.all_moves().size + 1
+        expect 0 <= found.orders.size - last_order_received() <= 1
       },
     ),
   )
@@ -398,7 +413,7 @@ test "whatever the operators send, the river is safe, and the trail shows who as
         send_sigterm()
         found = audit(sites, filed_entries())
         expect found.commands.map(each => (each.text, Text(each.verdict.name))) == desk.answered
-        expect Gates.all_moves().size <= found.orders.size <= Gates.all_moves().size + 1
+        expect 0 <= found.orders.size - last_order_received() <= 1
       },
     ),
   )
