@@ -4,11 +4,11 @@ import sim
 import test_peers
 import time
 import server/scenarios {
-  becomes_true, checkpoint, kill, write_file, move_clock, power_loss, start, udp_connect_to, wait,
-  write_bytes,
+  becomes_true, checkpoint, send_sigterm, set_disk_fault, kill, write_file, move_clock, power_loss,
+  start, udp_connect_to, wait, write_bytes,
 }
-import ./fake_gates { DelayMs, FakeGates, Fate, Gates, has_kept_to, run_gates }
-import ./harness { filed_entries, signed, site_json, station_key, with_server }
+import ./fake_gates { ArrivalMs, DelayMs, FakeGates, Fate, Gates, has_kept_to, run_gates }
+import ./harness { filed_entries, signed, site_json, station_key, status_on, with_server }
 
 with scenarios, Gates = FakeGates.new()
 
@@ -145,6 +145,91 @@ test "a replacement waits for the last copy of a jammed order, however late, or 
     expect Gates.received_count() == received + 1
     wait(70s)
     expect outflows() == if last.is_lost { [12_000, 12_000] } else { [12_000, 13_000, 12_000] }
+  })
+}
+
+test "whichever copies of a jammed order are late or lost, its replacement is safe and on time" (
+  delays: [ArrivalMs?; 10],
+) {
+  set_time_limit(120s)
+  with_jammed_rise(Fate { is_lost: true }, () => {
+    Gates.set_fates(delays.map(delay => Fate {
+      is_lost: delay is none,
+      arrives_after: delay else 0,
+    }))
+
+    wait(1m)
+    Gates.set_fates([])
+    wait(80s)
+    expect Gates.all_moves().last() is some(last) and last.number == 3 and last.outflow() == 12_000
+  })
+}
+
+table Interruption {
+  kill
+  power_loss
+  shutdown
+  full_disk
+  failing_disk
+  later_date
+}
+
+fn suffer(interruption: Interruption) {
+  since = checkpoint()
+  match interruption {
+    :kill => kill()
+    :power_loss => power_loss()
+    :shutdown => {
+      send_sigterm()
+      expect since.exit_codes() == [0] and checkpoint().at - since.at < 1000
+    }
+    :full_disk | :failing_disk => {
+      set_disk_fault(if interruption is :full_disk { :full } else { :error })
+      wait(12s)
+      set_disk_fault(:ok)
+    }
+    :later_date => move_clock(1h)
+  }
+
+  if not scenarios.program_is_running() { start([]) }
+}
+
+test "nothing that interrupts a replacement's wait cuts it short" {
+  (interruption, after) = (each(Interruption.all), each(15s, 78s))
+  with_jammed_rise(Fate { is_lost: true }, () => {
+    wait(after)
+    Gates.set_fates([Fate { arrives_after: 59_900 }])
+    suffer(interruption)
+    wait(40s)
+    Gates.set_fates([])
+    wait(100s)
+    expect Gates.all_moves().last() is some(last) and last.number == 3 and last.outflow() == 12_000
+  })
+}
+
+test "the screens keep up with the lake while a replacement waits" {
+  with_jammed_rise(Fate { is_lost: true }, () => {
+    wait(1m)
+    play([Measurement { sequence: 2, second: 0, level: "108" }])
+    wait(6s)
+    status = status_on()
+    expect status.order.number == 2 and status.gates is :silent
+    expect status.decision.level == 108 and not status.is_out_of_date
+  })
+}
+
+test "a jammed order that's confirmed during the wait isn't replaced" {
+  with_jammed_rise(Fate { arrives_after: 40_000 }, () => {
+    wait(30s)
+    Gates.set_jams([])
+    Gates.set_fates([])
+    wait(30s)
+    expect outflows() == [12_000, 13_000, 12_000]
+    wait(80s)
+    expect filed_entries().filter_map(entry => match entry.event.value {
+      :order(ordered) => ordered.decision.reason
+      else => none
+    }) == [:first_start, :above_target, :above_target]
   })
 }
 

@@ -234,6 +234,7 @@ table JamStep {
   mend
   measure
   lose_confirmations
+  change_gates
   restart
 }
 
@@ -309,6 +310,7 @@ test "whichever gates jam, and however often the server restarts, the sound ones
             :jam | :mend => site = change_jams(site, is_jam: step is :jam)
             :measure => traffic.measure(draw_level())
             :lose_confirmations => Gates.set_fates([Fate { confirms_after: [] }])
+            :change_gates => Gates.set_fates(draw_fates())
             :restart => restart()
           }
 
