@@ -199,6 +199,16 @@ pub fn Controller.note_reply(edit self, order_number: Int, reply: GateReply) -> 
   true
 }
 
+// Whether the outflow is one for the deadband to hold.
+spec fn is_within_deadband(rules: release.Rules, outflow: Flow, decision: Decision) -> Bool {
+  (decision.wanted - outflow).abs() <= rules.deadband
+    and decision.command is none
+    and not (decision.wanted == rules.minimum_flow and outflow > rules.minimum_flow)
+    and not (decision.wanted == rules.maximum_flow and outflow < rules.maximum_flow)
+    and outflow >= rules.minimum_flow
+    and rules.can_pass(outflow)
+}
+
 // Returns whether it made a new order. `rested` is the time since the gates confirmed the last one.
 // Until they have, there's no other, or gates that had missed several would take them in one step.
 pub fn Controller.decide(edit self, now: Moment, rested: Duration) -> Bool {
@@ -263,10 +273,19 @@ pub fn Controller.decide(edit self, now: Moment, rested: Duration) -> Bool {
   claim min(before.outflow, @decision.wanted)
     <= @order.outflow
     <= max(before.outflow, @decision.wanted)
-  claim if @decision.command is none and rules.deadband_holds(before.outflow, @decision.wanted) {
+  claim if is_within_deadband(rules, before.outflow, @decision) {
     @order.outflow == before.outflow
   } else if old @reply is :confirmed and rested >= rules.interval() {
     @order.outflow == @decision.wanted or rules.is_full_step(before.outflow, @order.outflow)
+  }
+
+  // **A change within the deadband is all that the band ever holds back.** It doesn't keep the
+  // gates from a new site file's capacities and stuck flows, or from following an operator.
+  claim if old @reply is :confirmed and rested >= rules.interval() {
+    rules.fits_gates(@order.settings)
+      and (rules.is_full_step(before.outflow, @order.outflow)
+        or (@decision.wanted - @order.outflow).abs()
+          <= if @decision.command is none { rules.deadband } else { 0 })
   }
 
   // The gates go by an order's number, so a new one has the next, and they can carry it out.
