@@ -76,7 +76,15 @@ fn FakeGates.obey(edit self, move: Move) -> MonotonicTime? {
   // No order is skipped, unless it was replaced for a jam before any copy got through.
   highest = @moves.last()?.number else 0
   for skipped in (highest + 1)..move.number { expect @replaced.has(skipped) }
-  if move.number > highest { @moves.push(move) }
+  if move.number > highest {
+    // Gates that are still moving for a replaced order leave off, and have then had no rest.
+    if @replaced.has(highest) and edit @moves.last() is some(last) {
+      last.ended = min(last.ended, move.began)
+    }
+
+    @moves.push(move)
+  }
+
   if move.number < highest or @is_jammed(move) { return none }
   max(@moves[@moves.size - 1].ended, move.began)
 }

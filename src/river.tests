@@ -165,6 +165,21 @@ test "whichever copies of a jammed order are late or lost, its replacement is sa
   })
 }
 
+test "a replacement with the same total may reach gates that are still moving" {
+  with_server(initial_outflow: "11", beside: run_gates, () => always(is_river_safe, () => {
+    play([Measurement { sequence: 1, second: 0, level: "109" }])
+    wait(2s)
+    Gates.set_fates([Fate { moves_for: 20_000 }])
+    wait(8500ms)
+    kill()
+    write_file("site.json", site_json.replace(`"capacity": 12`, `"capacity": 12, "stuck_at": 11`))
+    Gates.set_jams([("outlet", 11_000)])
+    start([])
+    wait(11s)
+    expect outflows() == [11_000, 12_000, 12_000]
+  }))
+}
+
 table Interruption {
   kill
   power_loss
