@@ -136,6 +136,8 @@ fn rest_and_decide(confirmed: Order, interval: Duration) {
 
 // Sends it once, and returns whether the gates confirmed it before the next attempt is due.
 fn GateLink.deliver(self, socket: net.Socket, order: Order) -> Bool {
+  claim if succeeds and result { GateLink.wait_for returned true }
+
   datagram = signing.signed(@key, "ORDER {terms(order)}")
   _ = Udp.write(socket, datagram)  // A write that fails is as good as lost, and is tried again.
   @listen(socket, order, retry_delay)
