@@ -3,7 +3,7 @@ import codec
 import json
 import sha256
 import time
-import server/scenarios { checkpoint, read_file, udp_connect_to, write_bytes }
+import server/scenarios { checkpoint, read_file, udp_connect_to, wait, write_bytes }
 import ./main
 import ./status { Status }
 import ./trail { Entry }
@@ -26,6 +26,13 @@ pub fn key_of(operator: Str) -> Text { "the secret key of {operator}" }
 
 pub fn site_listing(operators: [Text] = ["ann", "bob"]) -> Text {
   site_json.replace(`"gauges"`, `"operators": ` + json.encode(operators) + `, "gauges"`)
+}
+
+// The example site, with a rule curve that's flat at 100.
+pub fn flat_site(operators: [Text] = ["ann"], deadband: Str? = none) -> Text {
+  flat = site_listing(operators).replace(`"level": 104`, `"level": 100`)
+  band = deadband else return flat
+  flat.replace(`"minimum_flow"`, `"deadband": ` + band + `, "minimum_flow"`)
 }
 
 pub fn signed(message: Str, key: Str) -> Text {
@@ -62,6 +69,15 @@ pub fn report_level(sequence: Int, level: Str) {
   for station in ["north", "south"] {
     expect send("REPORT {station} {sequence} {now} {level}").contains("accepted")
   }
+}
+
+// All three stations report the level, and it stands for `lasts`.
+pub fn lake_at(sequence: Int, level: Str, lasts: Duration = 35s) {
+  for station in ["north", "south", "east"] {
+    expect send("REPORT {station} {sequence} {time_in(0s)} {level}").contains("accepted")
+  }
+
+  wait(lasts)
 }
 
 // The server's time after this long, as a command gives it.

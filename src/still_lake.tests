@@ -3,37 +3,21 @@ import sim
 import server/scenarios { becomes_true, close, kill, start, wait }
 import ./fake_gates { FakeGates, Gates, has_kept_to, run_gates }
 import ./harness {
-  command, filed_entries, release_text, send, site_listing, status_on, time_in, with_server,
+  command, filed_entries, flat_site, lake_at, release_text, status_on, time_in, with_server,
 }
 import ./status { Status }
 
 with scenarios, Gates = FakeGates.new()
 
-// Its rule curve is flat at 100.
-fn site_with(deadband: Str?) -> Text {
-  flat = site_listing(["ann"]).replace(`"level": 104`, `"level": 100`)
-  band = deadband else return flat
-  flat.replace(`"minimum_flow"`, `"deadband": ` + band + `, "minimum_flow"`)
-}
-
 fn with_dam(deadband: Str? = "0.4", initial_outflow: Str = "10", scene: fn()) {
   with_server(
-    site: site_with(deadband),
+    site: flat_site(deadband: deadband),
     initial_outflow: initial_outflow,
     beside: run_gates,
     () => {
       always(() => has_kept_to(minimum_flow: 5000, ramp_per_hour: 360_000), scene)
     },
   )
-}
-
-// All three stations report the level, and it stands for `lasts`.
-fn lake_at(sequence: Int, level: Str, lasts: Duration = 35s) {
-  for station in ["north", "south", "east"] {
-    expect send("REPORT {station} {sequence} {time_in(0s)} {level}").contains("accepted")
-  }
-
-  wait(lasts)
 }
 
 fn screen() -> Status {
