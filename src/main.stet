@@ -33,6 +33,11 @@ claim never uses engine.execute except [
 claim never uses engine.execute_all except [intake.run, screens.record]
 claim never uses engine.obey except [screens.answer_command]
 
+// **A start that can't listen changes nothing.** Every address is taken in one place, which `serve`
+// gets through before the start is saved.
+claim never uses net.Net.listen except [open_sockets]
+claim never uses net.Udp.listen except [open_sockets]
+
 data Options is cli.Cli {
   site: cli.File,          // the JSON file that describes the dam
   data: cli.File,          // the folder for what has to survive a restart
@@ -42,6 +47,12 @@ data Options is cli.Cli {
   initial_outflow: Flow?,  // what the gates are passing at the very first start, in m3/s
 }
 
+data Sockets { stations: net.Socket }
+
+fn open_sockets(options: Options) -> Sockets {
+  Sockets { stations: net.listen_udp(options.stations.host, options.stations.port) }
+}
+
 fn serve(
   options: Options,
   site: Site,
@@ -49,11 +60,11 @@ fn serve(
   operator_keys: OperatorKeys,
   gates: GateLink,
 ) {
-  claim before engine.start(_, _) { archive.refuse_older_state returned _ }
+  claim before engine.start(_, _) { open_sockets returned _ and archive.refuse_older_state returned _ }
 
   _serving = serving.begin()
   trail_folder: Path = "{options.data.path()}/trail"
-  socket = net.listen_udp(options.stations.host, options.stations.port)
+  sockets = open_sockets(options)
   archive.refuse_older_state(trail_folder)
   engine.start(site, options.initial_outflow)
 
@@ -61,7 +72,7 @@ fn serve(
   tasks.cancel_when(
     () => {
       _ = tasks.all(
-        () => intake.run(socket, station_key),
+        () => intake.run(sockets.stations, station_key),
         () => gates.run(site.release),
         () => archive.run(trail_folder),
         () => if not site.operators.is_empty() { expiry.run() },

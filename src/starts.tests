@@ -1,6 +1,7 @@
 // What a start that fails leaves behind, on the example site.
 import server/scenarios {
-  checkpoint, close, listen_at, run_command, send_sigterm, start, wait, write_file,
+  checkpoint, close, kill, listen_at, move_clock, run_command, send_sigterm, start, udp_listen_at,
+  wait, write_file,
 }
 import ./fake_gates { FakeGates, Gates, run_gates }
 import ./harness {
@@ -77,5 +78,49 @@ test "a restart that can't listen doesn't end the release of an operator that it
     expect status_on("screen").manual?.flow == 15
     send_sigterm()
     expect not filed_entries().any(entry => entry.event.value is :manual_ended(_))
+  })
+}
+
+table Obstacle  | exit_code: Int {
+  screens_port  | 1
+  stations_port | 1
+  bad_site      | 2
+  misfit        | 2
+}
+
+// The start has settings and a date that would each leave a mark if it went ahead.
+fn fail_to_start(obstacle: Obstacle) {
+  var site = flat_site(operators: [])
+  match obstacle {
+    :screens_port => listen_at("squatter", 8090)
+    :stations_port => udp_listen_at("squatter", 8091)
+    :bad_site => site = site.replace(`"quorum": 2`, `"quorum": 4`)
+    :misfit => site = site.replace(`"capacity": 200`, `"capacity": 200, "stuck_at": 101`)
+  }
+
+  write_file("site.json", site)
+  move_clock(2h)
+  expect run_command("{arguments} --initial-outflow 100").exit_code == obstacle.exit_code
+  move_clock(-2h)
+  write_file("site.json", flat_site())
+  close("squatter")
+}
+
+test "however a start fails, the gates are later ordered just as if it had never been tried" {
+  (obstacle, is_killed) = (each(Obstacle.all), each(true, false))
+  with_new_dam(() => {
+    fail_to_start(obstacle)
+    start_at("10")
+    expect command(release_text("ann 1", "13 Storm due")) == "accepted"
+    wait(15s)
+    if is_killed { kill() } else { send_sigterm() }
+
+    received = Gates.received_count()
+    fail_to_start(obstacle)
+    expect Gates.received_count() == received
+    start([])
+    wait(1m)
+    expect Gates.all_sent().map(sent => sent.outflow()) == [10_000, 11_000, 12_000, 13_000]
+    expect filed_entries().count(entry => entry.event.value is :start(_) | :manual_ended(_)) == 2
   })
 }
