@@ -18,6 +18,7 @@
 11. **Regulators can tell who asked for every manual order, and why.**
 12. **A change within the deadband is all that the band ever holds back,** and holding saves up no ramp. It never holds back a manual release, a fall when `minimum_flow` is wanted, or a rise when `maximum_flow` is.
 13. **Older site files and saved data still work,** and give the same outflows. With no `deadband`, it's 0.
+14. **A start that's refused, or can't listen, never changes what the gates are later ordered.** It saves no order and ends no release.
 
 ## Other rules
 - The interval counts from when the gates confirm an order, and begins again after a restart. The screens show that the gates are silent five seconds after the order is next sent.
@@ -41,7 +42,8 @@
 - The stations share one key, so whoever takes it from one station can speak for all of them.
 - A signed datagram that begins with `REPORT`, a name and a number is a report, however garbled the rest is. If its time is missing or can't be read, it's a `bad_time`.
 - A level that's missing, is followed by more words or is finer than a millimeter is a `bad_level`. It isn't rounded.
-- A first start needs no step of its own: with nothing saved, `--initial-outflow` is sent as order 1. Once anything is saved, it's ignored.
+- A first start needs no step of its own: with nothing saved, `--initial-outflow` is sent as order 1. Once an order is saved, the log says that it's ignored, even if it's the same as the saved outflow, or the site file then doesn't fit.
+- A start that fails because the disk does may have been saved all the same.
 - If a new site file lowers a gate's capacity, the last order is still sent as it was. The next one fits the new capacity.
 - The server won't start if the site file leaves out a gate that's open, or if its gates can't pass the last order. To retire a gate, lower `maximum_flow` if need be, then give the gate a capacity of 0 until it has closed.
 - A trail file that can't be read is logged at a start, and doesn't stop it. Only files that end in `.jsonl` are compared with the state.

@@ -31,7 +31,22 @@ pub fn execute(action: Action) {
   for entry in state_machine.execute(Engine, Command { at: Clock.now(), action }) { log(entry) }
 }
 
-pub fn start(site: Site, initial_outflow: Flow?) { execute(:start(site, initial_outflow)) }
+pub fn start(site: Site, initial_outflow: Flow?) {
+  if initial_outflow is some(given) and saved_outflow() is some(saved) {
+    logging.warn("--initial-outflow is ignored, since an order is saved", [
+      ("given", "{given}"),
+      ("saved_outflow", "{saved}"),
+    ])
+  }
+
+  execute(:start(site, initial_outflow))
+}
+
+// It's none before the first start.
+fn saved_outflow() -> Flow? {
+  :outflow(outflow) = state_machine.look_up(Engine, :outflow) else panic("a view matches its query")
+  outflow
+}
 
 // Has a signed command judged, and obeyed if it's accepted. A failure's `effect` says whether it
 // may have been saved all the same.

@@ -47,10 +47,13 @@ data Options is cli.Cli {
   initial_outflow: Flow?,  // what the gates are passing at the very first start, in m3/s
 }
 
-data Sockets { stations: net.Socket }
+data Sockets { stations: net.Socket, screens: net.Conn }
 
 fn open_sockets(options: Options) -> Sockets {
-  Sockets { stations: net.listen_udp(options.stations.host, options.stations.port) }
+  Sockets {
+    stations: net.listen_udp(options.stations.host, options.stations.port),
+    screens: net.listen(options.screens.host, options.screens.port),
+  }
 }
 
 fn serve(
@@ -60,7 +63,9 @@ fn serve(
   operator_keys: OperatorKeys,
   gates: GateLink,
 ) {
-  claim before engine.start(_, _) { open_sockets returned _ and archive.refuse_older_state returned _ }
+  claim before engine.start(_, _) {
+    open_sockets returned _ and archive.refuse_older_state returned _
+  }
 
   _serving = serving.begin()
   trail_folder: Path = "{options.data.path()}/trail"
@@ -78,7 +83,7 @@ fn serve(
         () => if not site.operators.is_empty() { expiry.run() },
       )
     },
-    () => if not screens.run(options.screens, operator_keys) { tasks.quit(1) },
+    () => screens.run(sockets.screens, operator_keys),
   )
   archive.catch_up(trail_folder)
 }

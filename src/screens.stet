@@ -31,17 +31,17 @@ fn Tally.add(edit self) -> Int {
 
 fn Tally.reset(edit self) -> Int { replace(edit @count, 0) }
 
-// Runs until SIGTERM. Returns false if it couldn't listen.
-pub fn run(address: net.Address, keys: OperatorKeys) -> Bool {
+// Runs until SIGTERM.
+pub fn run(socket: net.Conn, keys: OperatorKeys) {
   with Unsigned = Tally {} {
     tasks.cancel_when(
-      () => listener.serve(
-        address.host,
-        address.port,
+      () => listener.serve_on(
+        socket,
         options,
-        _ => Console.line("ready"),
+        () => Net.accept(socket),
         connection => handle_connection(edit connection, keys),
         send_goodbye,
+        background: () => Console.line("ready"),  // By then, SIGTERM is a clean stop.
       ),
       record_floods,
     )

@@ -103,7 +103,7 @@ fn fail_to_start(obstacle: Obstacle) {
   expect run_command("{arguments} --initial-outflow 100").exit_code == obstacle.exit_code
   move_clock(-2h)
   write_file("site.json", flat_site())
-  close("squatter")
+  if obstacle is :screens_port | :stations_port { close("squatter") }
 }
 
 test "however a start fails, the gates are later ordered just as if it had never been tried" {

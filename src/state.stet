@@ -48,7 +48,7 @@ pub type Action =
 
 pub data Command { at: Moment, action: Action }
 
-pub type Query = order | status(now: Moment) | unfiled | last_entry_number | release
+pub type Query = order | status(now: Moment) | unfiled | last_entry_number | release | outflow
 
 pub type View =
   | order(Order)
@@ -56,6 +56,7 @@ pub type View =
   | unfiled(List<Entry>)
   | last_entry_number(Int)
   | release(Release?)
+  | outflow(Flow?)
 
 pub State is Bytes
 pub Command is Bytes
@@ -377,5 +378,6 @@ pub fn State.look_up(self, query: Query) -> View {
     :unfiled => :unfiled(copy @trail.unfiled.first_items(max_entries_per_look))
     :last_entry_number => :last_entry_number(@trail.last_number)
     :release => :release(@running().manual.release)
+    :outflow => :outflow(@controller?.order.outflow)
   }
 }
