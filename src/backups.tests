@@ -111,3 +111,15 @@ test "the server runs on the newest state, and on no older one, however the trai
     expect program_is_running() and whole_trail().size > filed.size
   })
 }
+
+const readme: Str = embed "../README.md"
+
+// The gates obey any signed order with a high enough number, so once their count is reset, only a
+// new key tells the old orders from the new.
+test "README.md's steps for lost data change the gates' key before they reset the count" {
+  section = readme.cut_text("## Lost data").1 else panic("the refusals point to it")
+  steps = section.cut_text("\n## ").0.lines().filter(line => line.get(1) == '.')
+  reset =
+    steps.find_where(step => step.contains("Reset the gates' count")) else panic("it's a step")
+  expect steps[..reset].any(step => step.contains("new `GATE_KEY`"))
+}
