@@ -192,6 +192,23 @@ test "an order is repeated until it's confirmed, and only then comes the next" {
   })
 }
 
+test "with a new GATE_KEY, orders are signed with that, and an old confirmation doesn't count" {
+  with_server(() => {
+    report_level(1, "101")
+    new_key = "the gates' next secret key"
+    start(["GATE_KEY={new_key}"])
+    udp_listen_at("gates", 9000)
+    first = "1 outlet=10.000 spillway=0.000"
+    expect gates_reply("") == signed("ORDER {first}", new_key)
+    for _ in 0..15 {
+      expect gates_reply(confirmation(first)) == signed("ORDER {first}", new_key)
+    }
+
+    expect gates_reply(signed("CONFIRM {first}", new_key))
+      == signed("ORDER 2 outlet=11.000 spillway=0.000", new_key)
+  })
+}
+
 test "after a power cut the last order is sent again, and the ramp goes on from it" {
   with_server(() => {
     report_level(1, "101")
