@@ -35,6 +35,12 @@ pub fn flat_site(operators: [Text] = ["ann"], deadband: Str? = none) -> Text {
   flat.replace(`"minimum_flow"`, `"deadband": ` + band + `, "minimum_flow"`)
 }
 
+pub fn stuck_site(site: Str = site_json, outlet: Str = "null", spillway: Str = "null") -> Text {
+  site
+    .replace(`"capacity": 12`, `"capacity": 12, "stuck_at": ` + outlet)
+    .replace(`"capacity": 200`, `"capacity": 200, "stuck_at": ` + spillway)
+}
+
 pub fn signed(message: Str, key: Str) -> Text {
   "{message} {codec.hex(sha256.hmac_bytes(key, message))}"
 }

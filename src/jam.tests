@@ -5,19 +5,13 @@ import server/scenarios {
   write_bytes, write_file,
 }
 import ./harness {
-  arguments, environment, filed_entries, gate_key, report_level, signed, site_json, trail_lines,
+  arguments, environment, filed_entries, gate_key, report_level, signed, site_json, stuck_site, trail_lines,
   with_server,
 }
 import ./main
 import ./status { Status }
 
 with scenarios
-
-fn stuck_site(outlet: Str = "null", spillway: Str = "null") -> Text {
-  site_json
-    .replace(`"capacity": 12`, `"capacity": 12, "stuck_at": ` + outlet)
-    .replace(`"capacity": 200`, `"capacity": 200, "stuck_at": ` + spillway)
-}
 
 // Confirms `terms`, unless that's empty, and returns the terms of the next order that's sent.
 fn next_order(terms: Str = "") -> Text {

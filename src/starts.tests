@@ -5,7 +5,7 @@ import server/scenarios {
 }
 import ./fake_gates { FakeGates, Gates, run_gates }
 import ./harness {
-  arguments, command, environment, filed_entries, flat_site, lake_at, release_text, status_on,
+  arguments, command, environment, filed_entries, flat_site, lake_at, release_text, status_on, stuck_site,
 }
 import ./main
 
@@ -95,7 +95,7 @@ fn fail_to_start(obstacle: Obstacle) {
     :screens_port => listen_at("squatter", 8090)
     :stations_port => udp_listen_at("squatter", 8091)
     :bad_site => site = site.replace(`"quorum": 2`, `"quorum": 4`)
-    :misfit => site = site.replace(`"capacity": 200`, `"capacity": 200, "stuck_at": 101`)
+    :misfit => site = stuck_site(site, spillway: "101")
   }
 
   write_file("site.json", site)

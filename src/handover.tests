@@ -1,0 +1,116 @@
+// Follows the flow from gate to gate on the example site, after a new site file shares it anew.
+import sim
+import server/scenarios { becomes_true, kill, program_is_running, start, wait, write_file }
+import ./fake_gates { FakeGates, Gates, has_kept_to, run_gates }
+import ./harness { filed_entries, flat_site, lake_at, stuck_site, with_server }
+import ./units { CubicMetersPerSecond }
+
+with scenarios, Gates = FakeGates.new()
+
+fn with_dam(site: Str, initial_outflow: Str, scene: fn()) {
+  with_server(site: site, initial_outflow: initial_outflow, beside: run_gates, () => {
+    always(() => has_kept_to(minimum_flow: 5000, ramp_per_hour: 360_000), scene)
+  })
+}
+
+fn restart(site: Str) {
+  kill()
+  write_file("site.json", site)
+  start([])
+  expect program_is_running()
+}
+
+// Each order after the first, as the gates were sent it.
+fn orders() -> List<Text> {
+  Gates.all_sent()[1..].map(sent => {
+    sent.flows.map(((gate, flow)) => "{gate}={CubicMetersPerSecond.units(flow)}").join(" ")
+  })
+}
+
+fn wait_for_order(number: Int) {
+  expect becomes_true(1m, () => Gates.all_sent().size == number)
+}
+
+table Twist {
+  plain
+  deadband
+  silent_stations
+  restart
+}
+
+test "a mended gate takes the flow back a step at a time, while the total holds" {
+  twist = each(Twist.all)
+  mended = if twist is :deadband { flat_site(deadband: "0.4") } else { flat_site() }
+  with_dam(stuck_site(mended, outlet: "0"), "5", () => {
+    if twist is not :silent_stations { lake_at(1, "95") }
+    restart(mended)
+    if twist is :restart {
+      wait_for_order(3)
+      restart(mended)
+    }
+
+    wait(90s)
+    expect orders() == [
+      "outlet=1.000 spillway=4.000",
+      "outlet=2.000 spillway=3.000",
+      "outlet=3.000 spillway=2.000",
+      "outlet=4.000 spillway=1.000",
+      "outlet=5.000 spillway=0.000",
+    ]
+    sent = Gates.all_sent()
+    expect every i in 1..sent.size { sent[i].began - sent[i - 1].began >= 10s }
+  })
+}
+
+test "a gate that was only taken for mended can be marked as stuck again" {
+  stuck = stuck_site(flat_site(), outlet: "0")
+  with_dam(stuck, "5", () => {
+    Gates.set_jams([("outlet", 0)])
+    lake_at(1, "95")
+    restart(flat_site())
+    wait(1m)
+    restart(stuck)
+    wait(9s)
+    expect orders() == ["outlet=1.000 spillway=4.000"]
+    wait(3s)
+    expect orders() == ["outlet=1.000 spillway=4.000", "outlet=0.000 spillway=5.000"]
+    expect filed_entries().any(entry => {
+      entry.event.value is :order(ordered)
+        and ordered.order.number == 3
+        and ordered.decision.reason is :gate_stuck
+    })
+  })
+}
+
+test "the total ramps as ever while a mended gate comes back" {
+  (level, expected): (Text, List<Text>) = each(
+    ("109", ["outlet=1.000 spillway=20.000", "outlet=2.000 spillway=20.000"]),
+    ("95", ["outlet=0.000 spillway=19.000", "outlet=0.000 spillway=18.000"]),
+  )
+  with_dam(stuck_site(flat_site(), outlet: "0"), "20", () => {
+    lake_at(1, level, lasts: 1s)
+    restart(flat_site())
+    wait_for_order(3)
+    expect orders() == expected
+  })
+}
+
+test "gates that are listed in a new order trade the flow a step at a time" {
+  outlet = `{"name": "outlet", "capacity": 12}`
+  spillway = `{"name": "spillway", "capacity": 200}`
+  with_dam(flat_site(), "10", () => {
+    lake_at(1, "100")
+    restart(flat_site().replace("{outlet}, {spillway}", "{spillway}, {outlet}"))
+    wait(2m)
+    expect orders() == List.filled_by(10, i => "spillway={i + 1}.000 outlet={9 - i}.000")
+  })
+}
+
+test "a lowered capacity is met at once" {
+  with_dam(flat_site(), "10", () => {
+    lake_at(1, "100")
+    restart(flat_site().replace(`"capacity": 12`, `"capacity": 4`))
+    wait(1m)
+    expect orders() == ["outlet=4.000 spillway=6.000"]
+  })
+}
