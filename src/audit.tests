@@ -194,14 +194,45 @@ fn check_replacement(site: Site, last: Ordered, next: Ordered, since_start: Dura
   }
 }
 
-fn check_settings(site: Site, ordered: Ordered) {
+pub fn check_usual_shares(site: Site, order: Order) {
   gates = site.release.gates
-  expect ordered.order.settings.size == gates.size
-  for i, setting in ordered.order.settings {
-    left = ordered.order.outflow.units - stuck_sum(gates) - free_capacity(gates[..i])
+  expect order.settings.size == gates.size
+  for i, setting in order.settings {
+    left = order.outflow.units - stuck_sum(gates) - free_capacity(gates[..i])
     expect setting.gate == gates[i].name
     expect setting.flow.units
       == (gates[i].stuck_at?.units else min(max(left, 0), gates[i].capacity.units))
+  }
+}
+
+// How much more than a step it is from the gate's flow in the last order to `flow`.
+fn overshoot(site: Site, last: Order, gate: Gate, flow: Int) -> Int {
+  was = last.settings.filter(each => each.gate == gate.name).sum(each => each.flow.units)
+  max((flow - was).abs() - step_size(site), 0)
+}
+
+// No liter could go to another gate so that the gates overshoot by less, nor to a gate that's
+// listed earlier unless they'd overshoot by more. That leaves just one way to share the total.
+pub fn check_handover(site: Site, last: Order, next: Order) {
+  gates = site.release.gates
+  flows = next.settings.map(each => Int(each.flow.units))
+  expect next.settings.map(each => each.gate) == gates.map(gate => gate.name)
+  expect flows.sum() == next.outflow.units
+  for from, giver in gates {
+    expect flows[from] <= giver.capacity.units
+    if giver.stuck_at is some(stuck_at) {
+      expect flows[from] == stuck_at.units
+      continue
+    }
+
+    for to, taker in gates {
+      has_room = taker.stuck_at is none and flows[to] < taker.capacity.units
+      if to == from or flows[from] == 0 or not has_room { continue }
+      now = overshoot(site, last, giver, flows[from]) + overshoot(site, last, taker, flows[to])
+      moved =
+        overshoot(site, last, giver, flows[from] - 1) + overshoot(site, last, taker, flows[to] + 1)
+      expect moved > now or (moved == now and to > from)
+    }
   }
 }
 
@@ -242,14 +273,16 @@ pub fn audit(sites: [Site], entries: [Entry]) -> Findings {
       }
       :order(ordered) => {
         expect ordered.order.number == found.orders.size + 1 and ordered.order.at == entry.at
-        check_settings(site, ordered)
         if found.orders.last() is some(last) {
+          check_handover(site, last.order, ordered.order)
           expect is_confirmed == (ordered.decision.reason.name != "gate_stuck")
           if is_confirmed {
             check_decision(site, found, last, ordered, entry.at)
           } else {
             check_replacement(site, last, ordered, entry.at - starts[starts.size - 1])
           }
+        } else {
+          check_usual_shares(site, ordered.order)
         }
 
         found.orders.push(ordered)

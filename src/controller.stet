@@ -64,6 +64,10 @@ pub type Controller {
 }
   claim @order.outflow <= @site.release.gates.sum(gate => gate.capacity)
 
+  // allow(slow-guard): a site has at most 100 gates.
+  claim release.names_each_gate_once(@order.settings)
+    and @site.release.lists_open_gates(@order.settings)
+
   // Whichever gates are stuck, the ramp allows a next order that they can carry out.
   claim @site.release.is_one_step(@site.release.nearest_passable(@order.outflow) - @order.outflow)
 
@@ -145,9 +149,7 @@ pub fn Controller.resume(edit self, site: Site) {
         site.release.nearest_passable(@order.outflow),
         site.release.interval(),
       )
-      and every setting in @order.settings {
-        setting.flow == 0 or site.release.gates.any(gate => gate.name == setting.gate)
-      })
+      and site.release.lists_open_gates(@order.settings))
 
   rules = site.release
   is_open_gate_missing = @order.settings.any(setting => {
@@ -219,6 +221,9 @@ pub fn Controller.decide(edit self, now: Moment, rested: Duration) -> Bool {
   claim rules.allows_change(before.outflow, @order.outflow, rested)
   claim rules.allows_change(before.outflow, @order.outflow, rules.interval())
   claim if result { old @reply is :confirmed and @reply is :awaited } else { @order == before }
+
+  // **Flow passes from gate to gate gradually,** in case the one that gains it is jammed.
+  claim if result { rules.is_gradual(before.settings, @order.settings) }
 
   // **The river never runs short.** If a raised minimum has left it short, it rises.
   claim @order.outflow >= min(before.outflow, rules.minimum_flow)
@@ -328,6 +333,7 @@ pub fn Controller.replace_order(edit self, now: Moment, waited: Duration) -> Boo
       and @order.at == now
       and @order.outflow == rules.nearest_passable(before.outflow)
       and rules.fits_gates(@order.settings)
+      and rules.is_gradual(before.settings, @order.settings)
       and @reply is :awaited
       and @decision.reason is :gate_stuck
   }

@@ -1,9 +1,14 @@
-// Follows the flow from gate to gate on the example site, after a new site file shares it anew.
+// Follows the flow from gate to gate after a new site file shares it anew.
+import json
 import sim
 import server/scenarios { becomes_true, kill, program_is_running, start, wait, write_file }
+import ./audit { check_handover, check_usual_shares }
+import ./controller { Controller }
 import ./fake_gates { FakeGates, Gates, has_kept_to, run_gates }
 import ./harness { filed_entries, flat_site, lake_at, stuck_site, with_server }
-import ./units { CubicMetersPerSecond }
+import ./release { Gate, Rules, Setting }
+import ./site { Site }
+import ./units { CubicMetersPerSecond, Flow }
 
 with scenarios, Gates = FakeGates.new()
 
@@ -113,4 +118,68 @@ test "a lowered capacity is met at once" {
     wait(1m)
     expect orders() == ["outlet=4.000 spillway=6.000"]
   })
+}
+
+const noon = Moment.from_seconds(1_800_000_000)
+
+fn liters(count: Int) -> Flow { CubicMetersPerSecond.units(count) }
+
+// Its gates are some of five, in any order, and may be stuck near their flows in `settings`. A step
+// is 3 liters. Its limits leave just one outflow, which is wanted with no level.
+fn draw_site(settings: [Setting]) -> Site {
+  var gates = List<Gate>()
+  for name in ["a", "b", "c", "d", "e"] {
+    flow = settings.filter(each => each.gate == name).sum(each => each.flow.units)
+    if flow == 0 and not gates.is_empty() and Sim.below(4) == 0 { continue }
+    capacity = sim.one_of([20, 20, 9, 4, 0])
+    slipped = (flow + sim.one_of([0, 1, -1, 3, -3])).clamp(0, capacity)
+    gates.insert(Sim.below(gates.size + 1), Gate {
+      name,
+      capacity: liters(capacity),
+      stuck_at: if Sim.below(5) == 0 { liters(slipped) } else { none },
+    })
+  }
+
+  least = gates.sum(gate => gate.stuck_at?.units else 0)
+  most = gates.sum(gate => (gate.stuck_at else gate.capacity).units)
+  wanted = liters(least + Sim.below(most - least + 1))
+  Site {
+    ..json.decode<Site>(flat_site()),
+    release: Rules {
+      gates,
+      minimum_flow: wanted,
+      normal_flow: wanted,
+      maximum_flow: wanted,
+      flow_per_meter: 0,
+      ramp_per_hour: 1.08,
+      interval_seconds: 10,
+    },
+  }
+}
+
+// Has a jammed order replaced, or else confirmed and followed. Returns whether there's a new one.
+fn next_order(edit dam: Controller, is_confirmed: Bool) -> Bool {
+  last = dam.order
+  _ = dam.note_reply(last.number, if is_confirmed { :confirmed } else { :silent })
+  is_new = dam.replace_order(noon, 10s) or dam.decide(noon, 10s)
+  if is_new { check_handover(dam.site, last, dam.order) }
+  is_new
+}
+
+test "whatever site files do to the gates, flow passes gradually and ends in the usual shares" (
+  runs: [[Bool?; 3]; 12],
+) {
+  first = draw_site([])
+  var dam = Controller.new(first, first.release.normal_flow, noon)
+  for turns in runs {
+    dam.resume(draw_site(dam.order.settings)) catch _ { continue }
+    for turn in turns {
+      if turn is some(is_confirmed) { _ = next_order(edit dam, is_confirmed) }
+    }
+  }
+
+  for _ in 0..100 { _ = next_order(edit dam, is_confirmed: true) }
+  expect not next_order(edit dam, is_confirmed: true)
+  expect dam.order.outflow == dam.site.release.normal_flow
+  check_usual_shares(dam.site, dam.order)
 }

@@ -5,8 +5,8 @@ import server/scenarios {
   write_bytes, write_file,
 }
 import ./harness {
-  arguments, environment, filed_entries, gate_key, report_level, signed, site_json, stuck_site, trail_lines,
-  with_server,
+  arguments, environment, filed_entries, gate_key, report_level, signed, site_json, stuck_site,
+  trail_lines, with_server,
 }
 import ./main
 import ./status { Status }

@@ -132,9 +132,40 @@ pub spec fn Rules.fits_gates(self, settings: [Setting]) -> Bool {
   }
 }
 
+pub spec fn names_each_gate_once(settings: [Setting]) -> Bool {
+  every i in 0..settings.size {
+    every j in 0..i { settings[i].gate != settings[j].gate }
+  }
+}
+
+pub spec fn Rules.lists_open_gates(self, settings: [Setting]) -> Bool {
+  every setting in settings {
+    setting.flow == 0 or @gates.any(gate => gate.name == setting.gate)
+  }
+}
+
 // A gate that the settings leave out is shut.
 fn flow_of(gate: Gate, settings: [Setting]) -> Flow {
   settings.first_where(setting => setting.gate == gate.name)?.flow else 0
+}
+
+// How far the gate has to move from those settings, because it's stuck or its capacity is lower.
+spec fn forced_move(gate: Gate, settings: [Setting]) -> CubicMetersPerSecond {
+  flow = flow_of(gate, settings)
+  if gate.stuck_at is some(stuck_at) {
+    (flow - stuck_at).abs()
+  } else {
+    max(flow - gate.capacity, 0)
+  }
+}
+
+// Whether no gate moves by more than a step, plus all that the gates are forced to move.
+pub spec fn Rules.is_gradual(self, from: [Setting], to: [Setting]) -> Bool {
+  forced = @gates.sum(gate => forced_move(gate, from))
+  to.size == @gates.size and every i, gate in @gates {
+    ((to[i].flow - flow_of(gate, from)).abs() - forced).units * 3600
+      <= @ramp_per_hour.units * @interval_seconds
+  }
 }
 
 // How far the settings are from the stuck gates' flows, in all.

@@ -5,7 +5,8 @@ import server/scenarios {
 }
 import ./fake_gates { FakeGates, Gates, run_gates }
 import ./harness {
-  arguments, command, environment, filed_entries, flat_site, lake_at, release_text, status_on, stuck_site,
+  arguments, command, environment, filed_entries, flat_site, lake_at, release_text, status_on,
+  stuck_site,
 }
 import ./main
 

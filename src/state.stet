@@ -82,14 +82,16 @@ spec fn is_safe_change(before: Controller, action: Action, after: Controller) ->
   }
 
   // **A power cut changes nothing,** since a start makes no order, and only a report changes the
-  // gauges. **No surge,** **the river never runs short,** and **no stuck gate is asked to move.**
+  // gauges. **No surge,** **the river never runs short,** **no stuck gate is asked to move,** and
+  // **flow passes from gate to gate gradually.**
   is_order_safe = after.order == before.order
     or (is_order_due
       and after.reply is :awaited
       and after.order.number == before.order.number + 1
       and rules.allows_change(from, to, rules.interval())
       and to >= min(from, rules.minimum_flow)
-      and rules.fits_gates(after.order.settings))
+      and rules.fits_gates(after.order.settings)
+      and rules.is_gradual(before.order.settings, after.order.settings))
 
   is_order_safe
     and (identical(after.gauges, before.gauges) or action is :receive(_, _))
