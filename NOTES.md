@@ -19,6 +19,7 @@
 12. **A change within the deadband is all that the band ever holds back,** and holding saves up no ramp. It never holds back a manual release, a fall when `minimum_flow` is wanted, or a rise when `maximum_flow` is.
 13. **Older site files and saved data still work,** and give the same outflows. With no `deadband`, it's 0.
 14. **A start that's refused, or can't listen, never changes what the gates are later ordered.** It saves no order and ends no release.
+15. **No order moves a gate by more than a step,** which is one interval's share of the ramp, except as far as a lowered capacity or a stuck gate forces it. The total moves as it would without this rule.
 
 ## Other rules
 - The interval counts from when the gates confirm an order, and begins again after a restart. The screens show that the gates are silent five seconds after the order is next sent.
@@ -26,11 +27,13 @@
 - Such an order is sent for one interval. If its replacement has the same total, that follows at once. Otherwise nothing is sent for a minute, which is the longest that a copy can be on its way, and then for one more interval. It comes within two intervals and two minutes of the start.
 - If the server restarts or the disk fails before the replacement is saved, all of that begins again. The minute doesn't begin while no socket to the gates can be opened.
 - If the gates do confirm such an order after the start, even while nothing is being sent, it isn't replaced, and the next ordinary order gives the stuck gate its flow.
-- A stuck gate that the last order doesn't name counts as having had a flow of 0.
+- A gate that the last order doesn't name counts as having had a flow of 0.
+- If a lowered capacity or a stuck gate forces the others to move by more than a step, each of them first goes a whole step, or as far as it can. The rest is added in the order that they're listed, or taken from the last first.
+- While flow is passing between gates, they fill in order at each step, so one whose usual share is 0 may open for a while. Those orders have the reason that any decision would have then.
 - The server won't start if a site file marks a gate as stuck and cuts the other gates' capacities, so that the nearest flow they could pass is more than one interval's share of the ramp from the last order.
 - The gates hold when no level can be trusted, even in a flood that silences the gauges, unless a manual release is in force.
 - If the minimum flow is raised above the present outflow, the ramp limit wins, and the outflow climbs to the new minimum as fast as that allows, even within the deadband.
-- The deadband only holds the total. If a new site file shares that differently among the gates, there's still an order for it. If a stuck gate keeps the gates from passing that total, the order is what it would be with no band.
+- The deadband only holds the total. If a new site file shares that differently among the gates, there are still orders for it. If a stuck gate keeps the gates from passing that total, the order is what it would be with no band.
 - The summary says that the wanted outflow is within the deadband as soon as the last order of a ramp is made, unless the gates are silent or the decision is out of date.
 - Days, for the rule curve and the trail's files, are in UTC. The curve counts them as in a leap year, so a date has the same target every year.
 - With an even number of readings, the median is the lower of the middle two.

@@ -308,7 +308,7 @@ pub fn Controller.decide(edit self, now: Moment, rested: Duration) -> Bool {
   outflow = @site.release.ramp(@order.outflow, goal, rested)
   if not @site.release.can_pass(outflow) { return false }  // A full rest will reach one that can.
 
-  settings = @site.release.settings_for(outflow)
+  settings = @site.release.settings_after(@order.settings, outflow)
   if settings == @order.settings { return false }
 
   @order = Order { number: @order.number + 1, at: now, outflow, settings }
@@ -351,7 +351,7 @@ pub fn Controller.replace_order(edit self, now: Moment, waited: Duration) -> Boo
 
   @decision = Decision { ..@assess(now), reason: :gate_stuck }
   outflow = @site.release.nearest_passable(@order.outflow)
-  settings = @site.release.settings_for(outflow)
+  settings = @site.release.settings_after(@order.settings, outflow)
   proof release.fitting_settings_move_no_stuck_gate(@site.release, settings)
   @order = Order { number: @order.number + 1, at: now, outflow, settings }
   @reply = :awaited

@@ -104,10 +104,13 @@ pub spec fn Rules.is_full_step(self, from: Flow, to: Flow) -> Bool {
   ((to.units - from.units).abs() + 1) * 3600 > @ramp_per_hour.units * @interval_seconds
 }
 
-// Whether a change of this size, up or down, is within one interval's share of the ramp.
-pub fn Rules.is_one_step(self, change: CubicMetersPerSecond) -> Bool {
-  change.units.abs() <= @ramp_per_hour.units * @interval_seconds / 3600
+// One interval's share of the ramp.
+fn Rules.step(self) -> CubicMetersPerSecond {
+  CubicMetersPerSecond.units(@ramp_per_hour.units * @interval_seconds / 3600)
 }
+
+// Whether a change of this size, up or down, is within a step.
+pub fn Rules.is_one_step(self, change: CubicMetersPerSecond) -> Bool { change.abs() <= @step() }
 
 // Moves from `current` toward `wanted`, as far as the ramp allows once the gates have rested for
 // that long. Rest beyond one interval isn't saved up, or a quiet week would permit a surge.
@@ -191,26 +194,140 @@ pub proof fn fitting_settings_move_no_stuck_gate(rules: Rules, settings: [Settin
   prove rules.gates.map(gate => gate.name).all_distinct(name => name)
 }
 
-// Shares an outflow among the gates. The stuck ones keep their flows, and each of the others is
+// The least and the most that an order may give a gate.
+data Share { gate: Name, least: Flow, most: Flow } where least <= most
+
+fn Gate.share(self, least: Flow, most: Flow) -> Share { Share { gate: @name, least, most } }
+
+// Gives each gate its least, and then fills one after another.
+fn fill(shares: [Share], outflow: Flow) -> List<Setting> {
+  require shares.sum(share => share.least) <= outflow <= shares.sum(share => share.most)
+  claim result.sum(setting => setting.flow) == outflow
+  claim result.size == shares.size and every i, share in shares {
+    result[i].gate == share.gate and share.least <= result[i].flow <= share.most
+  }
+
+  // No gate is further from either end of its share than the total is.
+  claim every i, share in shares {
+    result[i].flow - share.least <= outflow - shares.sum(each => each.least)
+      and share.most - result[i].flow <= shares.sum(each => each.most) - outflow
+  }
+
+  var settings = List<Setting>(), left = outflow - shares.sum(share => share.least)
+  for done, share in shares {
+    invariant settings.sum(setting => setting.flow) + left + shares[done..].sum(rest => rest.least)
+      == outflow
+    invariant 0 <= left
+    invariant left + shares[done..].sum(rest => rest.least) <= shares[done..].sum(rest => rest.most)
+
+    extra = min(left, share.most - share.least)
+    settings.push(Setting { gate: share.gate, flow: share.least + extra })
+    left -= extra
+  }
+
+  settings
+}
+
+// The gates' usual shares of an outflow. The stuck ones keep their flows, and each of the others is
 // filled before the next one opens.
 pub fn Rules.settings_for(self, outflow: Flow) -> List<Setting> {
   require @can_pass(outflow)
   claim result.sum(setting => setting.flow) == outflow
   claim @fits_gates(result)
 
-  var settings = List<Setting>(), left = outflow - @least_flow()
-  for done, gate in @gates {
-    invariant settings.sum(setting => setting.flow)
-        + left
-        + @gates[done..].sum(rest => rest.least_flow())
-      == outflow
-    invariant 0 <= left
-    invariant left + @gates[done..].sum(rest => rest.least_flow())
-      <= @gates[done..].sum(rest => rest.most_flow())
+  fill(@gates.map(gate => gate.share(gate.least_flow(), gate.most_flow())), outflow)
+}
 
-    share = min(left, gate.most_flow() - gate.least_flow())
-    settings.push(Setting { gate: gate.name, flow: gate.least_flow() + share })
-    left -= share
+// The nearest that the gate can get to moving that far from its flow in `settings`.
+fn Gate.moved(self, settings: [Setting], change: CubicMetersPerSecond) -> Flow {
+  (flow_of(self, settings) + change).clamp(@least_flow(), @most_flow())
+}
+
+// Looking each gate up by name finds all of the flow, in whatever order the gates are listed.
+proof fn flows_add_up(gates: [Gate], settings: [Setting]) {
+  require gates.all_distinct(gate => gate.name) and names_each_gate_once(settings)
+  require settings.size <= 1 << 48
+  require every setting in settings {
+    setting.flow == 0 or gates.any(gate => gate.name == setting.gate)
+  }
+
+  claim gates.sum(gate => flow_of(gate, settings).units)
+    == settings.sum(setting => setting.flow.units)
+
+  if settings.size > 0 {
+    (first, rest) = (settings[0], settings[1..])
+    flows_add_up(gates, rest)
+    if gates.find_where(gate => gate.name == first.gate) is some(at) {
+      prove flow_of(gates[at], rest) == 0
+      sum_differs_at(
+        gates,
+        at,
+        gate => flow_of(gate, settings).units,
+        gate => flow_of(gate, rest).units,
+      )
+    } else {
+      sum_same(gates, gate => flow_of(gate, settings).units, gate => flow_of(gate, rest).units)
+    }
+  }
+}
+
+// What one gate could give or take, the others can't undo by more than they're forced to move.
+proof fn room_for_a_step(gates: [Gate], last: [Setting], step: CubicMetersPerSecond, at: Int) {
+  require 0 <= at < gates.size and 0 <= step <= 24_000_000 and last.size <= 1 << 48
+
+  spec total = gates.sum(gate => flow_of(gate, last).units)
+  spec forced = gates.sum(gate => forced_move(gate, last).units)
+  spec one = gates[at]
+  claim forced >= forced_move(one, last).units
+  claim gates.sum(gate => gate.moved(last, step).units) - one.moved(last, step).units
+    >= total - flow_of(one, last).units - forced
+  claim gates.sum(gate => gate.moved(last, -step).units) - one.moved(last, -step).units
+    <= total - flow_of(one, last).units + forced
+}
+
+// Shares an outflow as nearly as usual, while keeping each gate within a step of `last`. If a
+// lowered capacity or a stuck gate rules that out, every gate goes a whole step before any goes
+// further.
+pub fn Rules.settings_after(self, last: [Setting], outflow: Flow) -> List<Setting> {
+  require @can_pass(outflow)
+  claim result.sum(setting => setting.flow) == outflow
+  claim @fits_gates(result)
+  spec is_sound = names_each_gate_once(last) and @lists_open_gates(last)
+  claim if is_sound and (outflow - last.sum(setting => setting.flow)).abs() <= @step() {
+    @is_gradual(last, result)
+  }
+
+  step = @step()
+  must_fall_further = outflow < @gates.sum(gate => gate.moved(last, -step))
+  must_rise_further = outflow > @gates.sum(gate => gate.moved(last, step))
+  shares = if must_fall_further {
+    @gates.map(gate => gate.share(gate.least_flow(), gate.moved(last, -step)))
+  } else if must_rise_further {
+    @gates.map(gate => gate.share(gate.moved(last, step), gate.most_flow()))
+  } else {
+    @gates.map(gate => gate.share(gate.moved(last, -step), gate.moved(last, step)))
+  }
+
+  prove @gates.map(gate => gate.name).all_distinct(name => name)
+  proof if is_sound { flows_add_up(@gates, last) }
+
+  spec total = @gates.sum(gate => flow_of(gate, last))
+  spec forced = @gates.sum(gate => forced_move(gate, last))
+  prove if must_fall_further {
+    shares.sum(share => share.most) == @gates.sum(gate => gate.moved(last, -step))
+  }
+
+  prove if must_rise_further and not must_fall_further {
+    shares.sum(share => share.least) == @gates.sum(gate => gate.moved(last, step))
+  }
+
+  settings = fill(shares, outflow)
+  prove every i in 0..@gates.size {
+    if (outflow - total).abs() <= step {
+      (settings[i].flow - flow_of(@gates[i], last)).abs() <= step + forced
+    }
+  } by {
+    room_for_a_step(@gates, last, step, i)
   }
 
   settings
