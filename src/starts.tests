@@ -1,7 +1,7 @@
 // What a start that fails leaves behind, on the example site.
 import server/scenarios {
-  checkpoint, close, kill, listen_at, move_clock, run_command, send_sigterm, start, udp_listen_at,
-  wait, write_file,
+  checkpoint, close, kill, listen_at, move_clock, remove_file, run_command, send_sigterm, start,
+  udp_listen_at, wait, write_file,
 }
 import ./fake_gates { FakeGates, Gates, run_gates }
 import ./harness {
@@ -9,6 +9,7 @@ import ./harness {
   stuck_site,
 }
 import ./main
+import ./units { Flow }
 
 with scenarios, Gates = FakeGates.new()
 
@@ -123,5 +124,51 @@ test "however a start fails, the gates are later ordered just as if it had never
     wait(1m)
     expect Gates.all_sent().map(sent => sent.outflow()) == [10_000, 11_000, 12_000, 13_000]
     expect filed_entries().count(entry => entry.event.value is :start(_) | :manual_ended(_)) == 2
+  })
+}
+
+// Kills the server before it has filed order 3, which the gates have.
+fn kill_at_third_order() {
+  start_at("20")
+  lake_at(1, "109", lasts: 19s)
+  while Gates.all_moves().size < 3 { wait(1ms) }
+  kill()
+  expect Gates.all_moves()[2].flows == [("outlet", 12_000), ("spillway", 10_000)]
+  expect filed_outflows() == [20, 21]
+}
+
+fn filed_outflows() -> List<Flow> {
+  filed_entries().filter_map(entry => match entry.event.value {
+    :order(ordered) => ordered.order.outflow
+    else => none
+  })
+}
+
+test "a start that's refused files the last order, which a crash had kept from the trail" {
+  with_new_dam(() => {
+    kill_at_third_order()
+    received = Gates.received_count()
+    write_file("site.json", stuck_site(flat_site(), spillway: "7"))
+    refused = run_command(arguments)
+    expect refused.exit_code == 2 and Gates.received_count() == received
+    expect filed_outflows() == [20, 21, 22] and not refused.stderr.contains("can't be filed")
+
+    write_file("site.json", flat_site())
+    start([])
+    wait(1s)
+    expect Gates.received_count() == received + 1 and Gates.all_sent().size == 3
+  })
+}
+
+test "a start that's refused says so if it can't file the trail" {
+  with_new_dam(() => {
+    kill_at_third_order()
+    path = "data/trail/2027-03-01.jsonl"
+    remove_file(path)
+    write_file("{path}/in the way", "")
+    write_file("site.json", stuck_site(flat_site(), spillway: "7"))
+    refused = run_command(arguments)
+    expect refused.exit_code == 2 and refused.stderr.contains("further from the last order")
+    expect refused.stderr.contains("the trail can't be filed")
   })
 }
