@@ -1,12 +1,13 @@
 // What a start that fails leaves behind, on the example site.
+import sim
 import server/scenarios {
-  checkpoint, close, kill, listen_at, move_clock, remove_file, run_command, send_sigterm, start,
-  udp_listen_at, wait, write_file,
+  checkpoint, close, kill, listen_at, move_clock, power_loss, remove_file, run_command,
+  send_sigterm, start, udp_listen_at, wait, write_file,
 }
 import ./fake_gates { FakeGates, Gates, run_gates }
 import ./harness {
   arguments, command, environment, filed_entries, flat_site, lake_at, release_text, status_on,
-  stuck_site,
+  stuck_site, trail_lines,
 }
 import ./main
 import ./units { Flow }
@@ -170,5 +171,49 @@ test "a start that's refused says so if it can't file the trail" {
     refused = run_command(arguments)
     expect refused.exit_code == 2 and refused.stderr.contains("further from the last order")
     expect refused.stderr.contains("the trail can't be filed")
+  })
+}
+
+// Each of these site files is sound, but doesn't fit an order for 12 at the outlet and 8 or more at
+// the spillway.
+fn misfits() -> List<Text> {
+  site = flat_site(operators: []).replace(`"maximum_flow": 150`, `"maximum_flow": 12`)
+  [
+    site.replace("outlet", "sluice"),
+    site.replace(`"capacity": 200`, `"capacity": 1`),
+    stuck_site(site, spillway: "0"),
+    stuck_site(site, spillway: "8").replace(`"capacity": 12`, `"capacity": 1`),
+  ]
+}
+
+type StopMs = Int where 0 <= it <= 12_000
+
+test "however the server stopped, a refusal leaves each saved entry in the trail, and adds none" (
+  stops_after: StopMs,
+  has_release_expired: Bool,
+) {
+  set_time_limit(120s)
+  with_new_dam(() => {
+    since = checkpoint()
+    start_at("20")
+    expect command(release_text("ann 1", "30 Storm due")) == "accepted"
+    wait(1ms * stops_after)
+    lake_at(1, "109", lasts: 0s)
+    match Sim.below(3) {
+      0 => kill()
+      1 => power_loss()
+      else => send_sigterm()
+    }
+
+    // An entry is logged once it's saved.
+    saved = since.log_lines().count(line => line.contains(" entry="))
+    if has_release_expired { move_clock(2h) }
+    write_file("site.json", sim.one_of(misfits()))
+    expect run_command(arguments).exit_code == 2
+    expect filed_entries().size == saved
+
+    // Trying again, as a supervisor does, doesn't repeat them.
+    lines = trail_lines()
+    expect run_command(arguments).exit_code == 2 and trail_lines() == lines
   })
 }

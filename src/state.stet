@@ -243,6 +243,11 @@ pub fn State.execute(edit self, command: Command) -> List<Entry> {
     after.manual.has_used(heard.operator, number)
   }
 
+  // The trail is filed even after a start is refused, so filing mustn't change anything else.
+  claim if command.action is :mark_filed(_) {
+    identical(@controller, old @controller) and @trail.last_number == old @trail.last_number
+  }
+
   // One jammed gate doesn't freeze the rest.
   claim if command.action is :replace_order(waited)
       and old @controller is some(before)
