@@ -46,6 +46,7 @@
 - A signed datagram that begins with `REPORT`, a name and a number is a report, however garbled the rest is. If its time is missing or can't be read, it's a `bad_time`.
 - A level that's missing, is followed by more words or is finer than a millimeter is a `bad_level`. It isn't rounded.
 - A first start needs no step of its own: with nothing saved, `--initial-outflow` is sent as order 1. Once an order is saved, the log says that it's ignored, even if it's the same as the saved outflow, or the site file then doesn't fit.
+- A start that's refused for not fitting the last order waits five seconds for a lock on a trail file, and then says that it can't be filed. One that's refused for a fault in the site file itself, or fails in any other way, files nothing.
 - A start that fails because the disk does may have been saved all the same.
 - If a new site file lowers a gate's capacity, the last order is still sent as it was. The next one fits the new capacity.
 - The server won't start if the site file leaves out a gate that's open, or if its gates can't pass the last order. To retire a gate, lower `maximum_flow` if need be, then give the gate a capacity of 0 until it has closed.

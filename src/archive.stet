@@ -25,9 +25,9 @@ pub fn run(folder: Path) {
 }
 
 // Files all that's waiting. If that fails, the entries stay in the saved state for the next try.
-pub fn catch_up(folder: Path) {
+pub fn catch_up(folder: Path, lock_wait: Duration = forever) {
   loop {
-    has_filed = file_oldest(folder) catch e {
+    has_filed = file_oldest(folder, lock_wait) catch e {
       if not tasks.is_canceled() {
         logging.error("the trail can't be filed", [("reason", "{e}")])
       }
@@ -40,7 +40,7 @@ pub fn catch_up(folder: Path) {
 }
 
 // Returns false if there was nothing to file.
-fn file_oldest(folder: Path) -> Bool {
+fn file_oldest(folder: Path, lock_wait: Duration) -> Bool {
   // Entries are only marked as filed after the last write, and only if none failed.
   claim before io.append_lines(_, _) { engine.execute never called }
   claim before engine.execute(action) { action is :mark_filed(_) and io.append_lines never failed }
@@ -59,6 +59,7 @@ fn file_oldest(folder: Path) -> Bool {
     io.append_lines(
       "{folder}/{day.text()}.jsonl",
       day_entries.map(entry => "{json.encode(entry)}\n").join(""),
+      wait: lock_wait,
     )
   }
 

@@ -26,13 +26,13 @@ fn restart(site: Str) {
   start([])
 }
 
-// The server has to be stopped.
-fn expect_refusal(site: Str, reason: Str) {
+// The server has to be stopped. `unfiled` is how many entries a crash has kept from the files.
+fn expect_refusal(site: Str, reason: Str, unfiled: Int = 0) {
   filed = trail_lines()
   write_file("site.json", site)
   outcome = run_command("{arguments} --initial-outflow 10")
   expect outcome.exit_code == 2 and outcome.stderr.contains(reason)
-  expect trail_lines() == filed
+  expect trail_lines().size == filed.size + unfiled and trail_lines()[..filed.size] == filed
 }
 
 test "a first start gives a stuck gate its flow, if the gates can pass the initial outflow" {
@@ -141,7 +141,7 @@ test "a start that's refused for its stuck_at changes nothing" {
   with_server(() => {
     jammed = jam_outlet()
     kill()
-    expect_refusal(stuck_site(outlet: "10.999"), "further from the last order")
+    expect_refusal(stuck_site(outlet: "10.999"), "further from the last order", unfiled: 1)
     expect_refusal(stuck_site(outlet: "12.001"), "can't be more than the gate's capacity")
     expect_replacement(stuck_site(outlet: "11"), jammed, "4 outlet=11.000 spillway=1.000")
     expect filed_entries().count(entry => entry.event.value is :start(_)) == 2

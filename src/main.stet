@@ -16,6 +16,7 @@ import ./intake
 import ./screens
 import ./signing { OperatorKeys }
 import ./site { Site }
+import ./state
 import ./units { Flow }
 
 // These are the only ways to send to the gates or to change the state, and each has its own claims.
@@ -37,6 +38,10 @@ claim never uses engine.obey except [screens.answer_command]
 // gets through before the start is saved.
 claim never uses net.Net.listen except [open_sockets]
 claim never uses net.Udp.listen except [open_sockets]
+
+// A refused start files the trail, since the operator may go on to check it and move the data
+// aside. It can't wait long for a reader's lock, since no other start can run until it has exited.
+const refusal_lock_wait = 5s
 
 data Options is cli.Cli {
   site: cli.File,          // the JSON file that describes the dam
@@ -71,7 +76,14 @@ fn serve(
   trail_folder: Path = "{options.data.path()}/trail"
   sockets = open_sockets(options)
   archive.refuse_older_state(trail_folder)
-  engine.start(site, options.initial_outflow)
+  engine.start(site, options.initial_outflow) catch e {
+    // After any other failure, what the state holds may not be on the disk.
+    if e.exit_code() == state.refusal_exit_code {
+      archive.catch_up(trail_folder, refusal_lock_wait)
+    }
+
+    fail e
+  }
 
   // The screens' listener is what waits for SIGTERM, so the rest stops when it does.
   tasks.cancel_when(

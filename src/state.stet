@@ -14,6 +14,8 @@ import ./units { Flow }
 
 const max_entries_per_look = 10_000
 
+pub const refusal_exit_code: u8 = 2
+
 // There's no controller until the first `start`.
 pub type State { controller: Controller? = none, trail: Trail = Trail.new() }
   // No command, not even a second `start`, makes it forget what the stations have sent.
@@ -109,6 +111,7 @@ spec fn accepted_instruction(before: Controller, command: Command) -> Instructio
 
 // Why the command has to end the manual release, if it does. Replacing one doesn't count.
 spec fn cause_to_end(before: Controller?, command: Command) -> Cause? {
+  if command.action is :mark_filed(_) { return none }
   was = try before
   release = try was.manual.release
   if release.until <= command.at or command.action == :expire(release) {
@@ -297,10 +300,16 @@ pub fn State.execute(edit self, command: Command) -> List<Entry> {
   }
 
   // A release's end is saved before anything goes by it, so setting the date back can't undo it. A
-  // start sees to that itself, since one that's refused must change nothing.
-  var events = if command.action is :start(_, _) { [] } else { @end_lapsed_release(command.at) }
+  // start sees to that itself, since one that's refused must change nothing, even as it files the
+  // trail.
+  var events = if command.action is :start(_, _) | :mark_filed(_) {
+    []
+  } else {
+    @end_lapsed_release(command.at)
+  }
+
   events += @apply(command.action, command.at) catch refusal {
-    fail config.exit_error(2, refusal.message)
+    fail config.exit_error(refusal_exit_code, refusal.message)
   }
 
   // Each action has its own events. Taking them one at a time makes this ten times as quick.

@@ -36,7 +36,7 @@ fn released() -> State {
 test "whatever comes first after UNTIL ends the release, and an earlier date doesn't undo that" {
   (action, entries): (Action, List<Text>) = each(
     (:decide(10s), ["expired"]),
-    (:mark_filed(99), ["expired"]),
+    (:check_disk, ["expired"]),
     (command("AUTO bob 1 2027-01-15T09:00:00Z Passed"), ["expired", "not_manual"]),
     (start_listing(["ann"]), ["start", "expired"]),
     (start_listing([]), ["start", "expired"]),
@@ -54,10 +54,12 @@ test "a release that follows an expired one has the old one's end before it" {
   expect state.run(1h, :decide(10s)) == ["manual"]
 }
 
-test "a start that's refused doesn't end a release" {
+test "a start that's refused doesn't end a release, even as it files the trail" {
   var state = released()
   site = json.decode<Site>(site_json.replace("outlet", "sluice"))
-  expect state.run(each(0s, 1h), :start(site, none)) fails _
+  after = each(0s, 1h)
+  expect state.run(after, :start(site, none)) fails _
+  expect state.run(after, :mark_filed(99)) == []
   expect state.run(0s, :decide(10s)) == ["manual"]
 }
 

@@ -1,6 +1,6 @@
 #!/usr/bin/env python3
 """Runs the built server on real sockets, with the largest site, a flood, a kill, a jam and commands."""
-import glob, hmac, json, os, socket, subprocess, threading, time
+import fcntl, glob, hmac, json, os, socket, subprocess, threading, time
 from concurrent.futures import ThreadPoolExecutor
 from datetime import datetime, timedelta, timezone
 from decimal import Decimal
@@ -104,6 +104,10 @@ def filed_entries():
     return entries
 
 
+def filed_orders():
+    return {each["order"]["number"] for each in filed_entries().values() if "order" in each}
+
+
 with open("site.json", "w") as file:
     json.dump(SITE, file)
 
@@ -127,8 +131,25 @@ try:
     second = subprocess.run(COMMAND, env=KEYS, capture_output=True, timeout=30)
     assert second.returncode == 3, second
 
+    # A reader's lock keeps the latest orders from the files, until a refused start can file them.
+    reader = open(max(glob.glob("data/trail/*.jsonl")))
+    fcntl.flock(reader, fcntl.LOCK_SH)
+    moves_before_lock = len(moves)
+    flood(lambda: len(moves) >= moves_before_lock + 2)
     server.kill()
     server.wait()
+    with open("site.json", "w") as file:
+        file.write(json.dumps(SITE).replace(f'"name": "{0:064}"', '"name": "renamed"'))
+
+    locked = subprocess.run(COMMAND, env=KEYS, capture_output=True, timeout=30)
+    assert locked.returncode == 2 and b"leaves out a gate" in locked.stderr, locked
+    assert b"the trail can't be filed" in locked.stderr or set(moves) <= filed_orders(), locked
+    reader.close()
+    refused = subprocess.run(COMMAND, env=KEYS, capture_output=True, timeout=30)
+    assert refused.returncode == 2 and set(moves) <= filed_orders(), refused
+    with open("site.json", "w") as file:
+        json.dump(SITE, file)
+
     moves_before_kill = len(moves)
     server = start()
     wait_until(lambda: len(moves) >= moves_before_kill + 2)
@@ -142,7 +163,7 @@ try:
     with open("site.json", "w") as file:
         json.dump(SITE, file)
 
-    jammed = max(each["order"]["number"] for each in filed_entries().values() if "order" in each)
+    jammed = max(filed_orders())
     server = start()
     garbled = f"REPORT {STATIONS[0]} 500 ".ljust(65507 - 65, "?")
     gates.sendto(signed(garbled, "STATION_KEY"), ("127.0.0.1", PORT))
@@ -176,7 +197,7 @@ for number in range(2, len(moves) + 1):
 
 entries = filed_entries()
 assert sorted(entries) == list(range(1, len(entries) + 1))
-assert set(moves) <= {each["order"]["number"] for each in entries.values() if "order" in each}
+assert set(moves) <= filed_orders()
 reasons = {each["order"]["number"]: each["decision"]["reason"] for each in entries.values() if "order" in each}
 assert [number for number in reasons if reasons[number] == "gate_stuck"] == [jammed + 1]
 assert [each["begins"] for each in entries.values() if each.get("verdict") == "bad_time"] == [garbled[:200]]
