@@ -1,23 +1,21 @@
 // Follows the example site with a deadband, order by order, as the gates and the screens see it.
 import sim
-import server/scenarios { becomes_true, close, kill, start, wait }
+import server/scenarios { becomes_true, close, kill, start, wait, write_file }
 import ./fake_gates { FakeGates, Gates, has_kept_to, run_gates }
 import ./harness {
-  command, filed_entries, flat_site, lake_at, release_text, status_on, time_in, with_server,
+  command, filed_entries, flat_site, lake_at, release_text, status_on, stuck_site, time_in,
+  with_server,
 }
 import ./status { Status }
 
 with scenarios, Gates = FakeGates.new()
 
-fn with_dam(deadband: Str? = "0.4", initial_outflow: Str = "10", scene: fn()) {
-  with_server(
-    site: flat_site(deadband: deadband),
-    initial_outflow: initial_outflow,
-    beside: run_gates,
-    () => {
-      always(() => has_kept_to(minimum_flow: 5000, ramp_per_hour: 360_000), scene)
-    },
-  )
+fn banded_site() -> Text { flat_site(deadband: "0.4") }
+
+fn with_dam(site: Str = banded_site(), initial_outflow: Str = "10", scene: fn()) {
+  with_server(site: site, initial_outflow: initial_outflow, beside: run_gates, () => {
+    always(() => has_kept_to(minimum_flow: 5000, ramp_per_hour: 360_000), scene)
+  })
 }
 
 fn screen() -> Status {
@@ -105,9 +103,44 @@ test "the deadband doesn't stop the last bit of a fall to the minimum or a rise 
   })
 }
 
+test "the deadband doesn't hold the outflow above a lowered maximum" {
+  (maximum, level, orders): (Text, Text?, List<Text>) = each(
+    ("147.7", "109", ["149.000 above_target", "148.000 above_target", "147.700 above_target"]),
+    ("149.8", "109", ["149.800 above_target"]),
+    ("149.8", none, ["149.800 no_trusted_level"]),
+  )
+  with_dam(initial_outflow: "150", () => {
+    if level is some(reported) { lake_at(1, reported) }
+    write_file(
+      "site.json",
+      banded_site().replace(`"maximum_flow": 150`, `"maximum_flow": ` + maximum),
+    )
+    start([])
+    wait(55s)
+    expect story() == orders
+  })
+}
+
+test "the deadband doesn't stop a rise to the most that a stuck gate allows, if that's wanted" {
+  (level, last): (Text, List<Text>) =
+    each(("109", ["12.000 above_target"]), ("101", ["12.000 above_target"]), ("100.049", []))
+  with_dam(stuck_site(banded_site(), spillway: "0"), initial_outflow: "9.7", () => {
+    lake_at(1, level, lasts: 55s)
+    expect story() == ["10.700 above_target", "11.700 above_target"] + last
+    if last.is_empty() { expect_held_from("11.960") }
+  })
+}
+
+test "the deadband doesn't stop a fall to the least that a stuck gate allows" {
+  with_dam(stuck_site(banded_site(), outlet: "7"), initial_outflow: "9.3", () => {
+    lake_at(1, "95", lasts: 55s)
+    expect story() == ["8.300 below_target", "7.300 below_target", "7.000 below_target"]
+  })
+}
+
 test "with no deadband, the smallest change is ordered" {
   deadband: Str? = each(none, "0")
-  with_dam(deadband: deadband, () => {
+  with_dam(site: flat_site(deadband: deadband), () => {
     lake_at(1, "100.001")
     expect story() == ["10.040 above_target"]
   })
