@@ -103,9 +103,11 @@ fn one_step(site: Site, from: Int, wanted: Int) -> Int {
 pub fn automatic_step(site: Site, from: Int, wanted: Int) -> Int {
   rules = site.release
   is_near = (wanted - from).abs() <= rules.deadband.units
-  is_drought = wanted == rules.minimum_flow.units and wanted < from
-  is_flood = wanted == rules.maximum_flow.units and wanted > from
-  can_stay = from >= rules.minimum_flow.units and passable(site, from) == from
+  least = max(rules.minimum_flow.units, stuck_sum(rules.gates))
+  most = min(rules.maximum_flow.units, stuck_sum(rules.gates) + free_capacity(rules.gates))
+  is_drought = wanted == least and wanted < from
+  is_flood = wanted == most and wanted > from
+  can_stay = least <= from <= most
   if is_near and can_stay and not is_drought and not is_flood { return from }
   one_step(site, from, wanted)
 }

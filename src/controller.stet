@@ -201,14 +201,14 @@ pub fn Controller.note_reply(edit self, order_number: Int, reply: GateReply) -> 
   true
 }
 
-// Whether the outflow is one for the deadband to hold.
+// Whether the outflow is one for the deadband to hold. It never holds back a move to the very end
+// of what's allowed.
 spec fn is_within_deadband(rules: release.Rules, outflow: Flow, decision: Decision) -> Bool {
   (decision.wanted - outflow).abs() <= rules.deadband
     and decision.command is none
-    and not (decision.wanted == rules.minimum_flow and outflow > rules.minimum_flow)
-    and not (decision.wanted == rules.maximum_flow and outflow < rules.maximum_flow)
-    and outflow >= rules.minimum_flow
-    and rules.can_pass(outflow)
+    and rules.allows_flow(outflow)
+    and (decision.wanted >= outflow or rules.allows_flow(decision.wanted - 0.001))
+    and (decision.wanted <= outflow or rules.allows_flow(decision.wanted + 0.001))
 }
 
 // Returns whether it made a new order. `rested` is the time since the gates confirmed the last one.
@@ -291,6 +291,11 @@ pub fn Controller.decide(edit self, now: Moment, rested: Duration) -> Bool {
       and (rules.is_full_step(before.outflow, @order.outflow)
         or (@decision.wanted - @order.outflow).abs()
           <= if @decision.command is none { rules.deadband } else { 0 })
+  }
+
+  // Nothing but the ramp keeps the outflow outside the limits.
+  claim if old @reply is :confirmed and rested >= rules.interval() {
+    @is_within_limits() or rules.is_full_step(before.outflow, @order.outflow)
   }
 
   // The gates go by an order's number, so a new one has the next, and they can carry it out.

@@ -63,6 +63,13 @@ pub fn Rules.within_limits(self, flow: CubicMetersPerSecond) -> Flow {
 // The nearest flow that's within the limits, and that the gates can pass.
 pub fn Rules.nearest_allowed(self, flow: Flow) -> Flow { @nearest_passable(@within_limits(flow)) }
 
+// Whether the limits and the gates both allow this outflow.
+pub spec fn Rules.allows_flow(self, flow: CubicMetersPerSecond) -> Bool {
+  stuck = @gates.sum(gate => gate.stuck_at else 0)
+  free = @gates.sum(gate => if gate.stuck_at is none { gate.capacity } else { 0 })
+  @minimum_flow <= flow <= @maximum_flow and stuck <= flow <= stuck + free
+}
+
 // The outflow that would steer the lake to its target.
 pub fn Rules.wanted_flow(self, level: Level, target: Level) -> Flow {
   claim @minimum_flow <= result <= @maximum_flow
