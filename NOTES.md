@@ -1,8 +1,7 @@
 # Notes
 
 ## Open questions
-- **Should the deadband hold an outflow that's above a lowered `maximum_flow`?** The ticket only lets a rise to the maximum through, so for now the outflow can stay up to `deadband` above it. One that's below a raised minimum is never held, because of rule 2.
-- **Should the deadband give way in a flood or a drought when a stuck gate keeps the limit out of reach?** What's wanted is then the nearest flow that the gates can pass, and not `maximum_flow` or `minimum_flow`. So for now the outflow can stop up to `deadband` short of that.
+None.
 
 ## Rules that must always hold
 1. **No surge downstream.** Between two gate orders, as the gates receive them, the total outflow never changes by more than the ramp-rate limit times the time between them, whichever gates are stuck, whichever copies are late or lost, and however often the server restarts.
@@ -16,8 +15,8 @@
 9. **Only a listed operator's own fresh command starts a manual release.** One that has ended never comes back, whether by a replay, a restart or the date being set back.
 10. **No command breaks rule 1, 2 or 7.**
 11. **Regulators can tell who asked for every manual order, and why.**
-12. **A change within the deadband is all that the band ever holds back,** and holding saves up no ramp. It never holds back a manual release, a fall when `minimum_flow` is wanted, or a rise when `maximum_flow` is.
-13. **Older site files and saved data still work,** and give the same outflows. With no `deadband`, it's 0.
+12. **A change within the deadband is all that the band ever holds back,** and holding saves up no ramp. It never holds an outflow that's outside the limits. Nor does it hold back a manual release, a rise when the most that the limits and the gates allow is wanted, or a fall when the least is.
+13. **Older site files and saved data still work.** With no `deadband`, they give the same outflows as before there was one, since it's then 0.
 14. **A start that's refused, or can't listen, never changes what the gates are later ordered.** It saves no order and ends no release.
 15. **No order moves a gate by more than a step,** which is one interval's share of the ramp, except as far as a lowered capacity or a stuck gate forces it. The total moves as it would without this rule.
 

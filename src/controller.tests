@@ -217,12 +217,12 @@ test "the deadband doesn't leave the river short of a raised minimum" {
   expect controller.step() == expected
 }
 
-test "an outflow above a lowered maximum only comes down to within the deadband" {
+test "an outflow above a lowered maximum comes all the way down, despite the deadband" {
   var site = banded(example_site())
   var controller = Controller.new(site, 21.4, noon)
   site.release.maximum_flow = 20
   controller.resume(site)
-  expect controller.step() == 20.4 and controller.step() == 20.4
+  expect controller.step() == 20.4 and controller.step() == 20
 }
 
 test "an outflow that the deadband holds is still shared out by a new site file" {
@@ -242,8 +242,8 @@ test "the deadband doesn't hold an outflow that a stuck gate rules out" {
   expect controller.step() == 12.8
 }
 
-test "the deadband holds an outflow that's near the most that a stuck gate allows" {
+test "the deadband doesn't hold an outflow back from the most that a stuck gate allows" {
   var controller = Controller.new(banded(site_stuck_at(none, 0)), 11.7, noon)
   controller.hear(1, 109)
-  expect controller.step() == 11.7 and controller.decision.wanted == 12
+  expect controller.step() == 12 and controller.decision.wanted == 12
 }

@@ -90,14 +90,14 @@ pub fn Rules.wanted_flow(self, level: Level, target: Level) -> Flow {
 // Whether the deadband keeps the outflow from moving to `wanted`.
 pub fn Rules.deadband_holds(self, outflow: Flow, wanted: Flow) -> Bool {
   // A new site file can leave the outflow where it mustn't stay, however small the change is.
-  if outflow < @minimum_flow or not @can_pass(outflow) { return false }
+  if @nearest_allowed(outflow) != outflow { return false }
 
   // In a drought or a flood, every bit counts.
   if wanted < outflow {
-    return outflow - wanted <= @deadband and wanted != @minimum_flow
+    return outflow - wanted <= @deadband and wanted != @nearest_allowed(@minimum_flow)
   }
 
-  wanted > outflow and wanted - outflow <= @deadband and wanted != @maximum_flow
+  wanted > outflow and wanted - outflow <= @deadband and wanted != @nearest_allowed(@maximum_flow)
 }
 
 // Whether a change of outflow is within the ramp-rate limit times `time`, with no rounding.
