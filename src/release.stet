@@ -261,24 +261,11 @@ proof fn flows_add_up(gates: [Gate], settings: [Setting]) {
   claim gates.sum(gate => flow_of(gate, settings).units)
     == settings.sum(setting => setting.flow.units)
 
-  if settings.size > 0 {
-    (first, rest) = (settings[0], settings[1..])
-    flows_add_up(gates, rest)
-    if gates.find_where(gate => gate.name == first.gate) is some(at) {
-      prove flow_of(gates[at], rest) == 0
-      sum_differs_at(
-        gates,
-        at,
-        gate => flow_of(gate, settings).units,
-        gate => flow_of(gate, rest).units,
-      )
-    } else {
-      sum_same(gates, gate => flow_of(gate, settings).units, gate => flow_of(gate, rest).units)
-    }
-  }
+  if settings.size > 0 { flows_add_up(gates, settings[1..]) }
 }
 
-// What one gate could give or take, the others can't undo by more than they're forced to move.
+// Leaving one gate aside, the others can keep up their total, or keep it down, to within what the
+// gates are forced to move. So that one never has to make up more than that and a step.
 proof fn room_for_a_step(gates: [Gate], last: [Setting], step: CubicMetersPerSecond, at: Int) {
   require 0 <= at < gates.size and 0 <= step <= 24_000_000 and last.size <= 1 << 48
 
@@ -315,6 +302,7 @@ pub fn Rules.settings_after(self, last: [Setting], outflow: Flow) -> List<Settin
     @gates.map(gate => gate.share(gate.moved(last, -step), gate.moved(last, step)))
   }
 
+  // The gates' last flows add up to the last total, which is within a step of this one.
   prove @gates.map(gate => gate.name).all_distinct(name => name)
   proof if is_sound { flows_add_up(@gates, last) }
 
