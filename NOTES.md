@@ -27,7 +27,8 @@ None.
 - If the server restarts or the disk fails before the replacement is saved, all of that begins again. The minute doesn't begin while no socket to the gates can be opened.
 - If the gates do confirm such an order after the start, even while nothing is being sent, it isn't replaced, and the next ordinary order gives the stuck gate its flow.
 - A gate that the last order doesn't name counts as having had a flow of 0.
-- If a lowered capacity or a stuck gate forces the others to move by more than a step, each of them first goes a whole step, or as far as it can. The rest is added in the order that they're listed, or taken from the last first.
+- If a lowered capacity or a stuck gate forces the others to move by more than a step, each of them first goes a whole step, or as far as it can. The rest of a rise goes to the gates that are listed first, and the rest of a fall comes from those that are listed last.
+- Rules 1 and 2 go by the site file's word on which gates are stuck. A gate that's wrongly taken for mended can leave the river a step off, even below the minimum.
 - While flow is passing between gates, they fill in order at each step, so one whose usual share is 0 may open for a while. Those orders have the reason that any decision would have then.
 - The server won't start if a site file marks a gate as stuck and cuts the other gates' capacities, so that the nearest flow they could pass is more than one interval's share of the ramp from the last order.
 - The gates hold when no level can be trusted, even in a flood that silences the gauges, unless a manual release is in force.
