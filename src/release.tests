@@ -49,6 +49,23 @@ test "a stuck gate keeps its flow, wherever it's listed, and the others take the
   expect stuck(4, 3).settings_for(7).map(setting => setting.flow) == [4, 3]
 }
 
+// The flows of `first` and two more gates, after an order that gave each of them 5. A step is 1.
+fn after_fives(first: Gate, outflow: Flow) -> List<Flow> {
+  gates: List<Gate> = [first, Gate { name: "b", capacity: 100 }, Gate { name: "c", capacity: 100 }]
+  last = gates.map(gate => Setting { gate: gate.name, flow: 5 })
+  Rules { ..rules, gates }.settings_after(last, outflow).map(setting => setting.flow)
+}
+
+test "a lowered capacity has each other gate rise a step before the first goes further" {
+  expect after_fives(Gate { name: "a", capacity: 3.5 }, 15) == [3.5, 6, 5.5]
+  expect after_fives(Gate { name: "a", capacity: 0 }, 15) == [0, 9, 6]
+}
+
+test "a gate that's stuck further open has each other fall a step before the last goes further" {
+  expect after_fives(Gate { name: "a", capacity: 12, stuck_at: 5.5 }, 14) == [5.5, 4.5, 4]
+  expect after_fives(Gate { name: "a", capacity: 12, stuck_at: 7 }, 14) == [7, 4, 3]
+}
+
 test "the gates can pass from the stuck flows to those plus the other gates' capacities" {
   expect stuck(none, 3).nearest_passable(2.999) == 3
   expect stuck(none, 3).nearest_passable(9) == 9
