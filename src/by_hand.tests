@@ -1,9 +1,10 @@
 // Follows manual releases on the example site, order by order, as the gates and the trail see them.
 import sim
 import server/scenarios { becomes_true, kill, power_loss, start, wait, write_file }
+import ./example { site_listing, stuck_site }
 import ./fake_gates { FakeGates, Fate, Gates, has_kept_to, run_gates }
 import ./harness {
-  command, filed_entries, release_text, report_level, site_listing, status_on, time_in, with_server,
+  command, filed_entries, release_text, report_level, status_on, time_in, with_server,
 }
 
 with scenarios, Gates = FakeGates.new()
@@ -100,8 +101,7 @@ test "a release survives a restart, but not one that leaves out its operator" {
 }
 
 test "a release goes as far as a stuck gate, and then a new maximum, allow" {
-  stuck = site_listing().replace(`"capacity": 200`, `"capacity": 200, "stuck_at": 0`)
-  with_dam(site: stuck, () => {
+  with_dam(site: stuck_site(site_listing(), spillway: "0"), () => {
     expect command(release_text("ann 1", "40 Storm due")) == "accepted"
     wait(45s)
     expect outflows() == [10_000, 11_000, 12_000] and status_on().decision.wanted == 12

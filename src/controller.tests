@@ -1,12 +1,6 @@
-import json
+import ./example { banded, example_site, noon, site_stuck_at }
 import ./instruction { Mode, Request }
 import ./release { Gate }
-
-// Its target on this day is 100 m, and its ramp allows 1 m³/s in each interval of 10 s.
-const site_json: Str = embed "../example/site.json"
-const noon = Moment.from_seconds(1_800_000_000)
-
-fn example_site() -> Site { Site { ..json.decode<Site>(site_json), operators: ["ann"] } }
 
 fn Controller.hear(edit self, sequence: u64, level: Level) {
   for station in @site.gauges.stations.sorted() {
@@ -100,15 +94,6 @@ test "the gates can't shrink below the outflow" {
   expect controller.resume(site_with(gates)) fails :too_little_capacity
 }
 
-fn site_stuck_at(outlet: Flow?, spillway: Flow?) -> Site {
-  var site = example_site()
-  site.release.gates = [
-    Gate { name: "outlet", capacity: 12, stuck_at: outlet },
-    Gate { name: "spillway", capacity: 200, stuck_at: spillway },
-  ]
-  site
-}
-
 test "the stuck gates' differences from the last order don't cancel out" {
   var controller = Controller.new(example_site(), 20, noon)
   expect controller.resume(site_stuck_at(11.5, 8.501)) fails :stuck_too_far
@@ -191,11 +176,6 @@ test "an order that a jam stops during a manual release is replaced as any other
   expect controller.replace_order(noon, 10s) and controller.decision.reason is :gate_stuck
   expect controller.step() == 13 and controller.decision.reason is :manual
   expect controller.order.settings.map(setting => setting.flow) == [11, 2]
-}
-
-fn banded(take site: Site, deadband: Flow = 0.4) -> Site {
-  site.release.deadband = deadband
-  site
 }
 
 test "a deadband that's wider than a step doesn't make the steps larger" {

@@ -1,7 +1,8 @@
 // A release ends at its UNTIL, and never comes back.
 import server/scenarios { kill, move_clock, power_loss, set_disk_fault, start, wait }
+import ./example { site_listing }
 import ./fake_gates { FakeGates, Gates, run_gates }
-import ./harness { command, filed_entries, release_text, site_listing, status_on, with_server }
+import ./harness { command, filed_entries, release_text, status_on, with_server }
 
 with scenarios, Gates = FakeGates.new()
 

@@ -1,4 +1,4 @@
-const noon = Moment.from_seconds(1_800_000_000)
+import ./example { noon }
 
 const rules = Rules {
   stations: ["north", "south", "east", "west"],

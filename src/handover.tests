@@ -4,11 +4,12 @@ import sim
 import server/scenarios { becomes_true, kill, program_is_running, start, wait, write_file }
 import ./audit { check_handover, check_usual_shares }
 import ./controller { Controller }
+import ./example { flat_site, liters, noon, stuck_site }
 import ./fake_gates { FakeGates, Gates, has_kept_to, run_gates }
-import ./harness { filed_entries, flat_site, lake_at, stuck_site, with_server }
+import ./harness { filed_entries, lake_at, with_server }
 import ./release { Gate, Rules, Setting }
 import ./site { Site }
-import ./units { CubicMetersPerSecond, Flow }
+import ./units { CubicMetersPerSecond }
 
 with scenarios, Gates = FakeGates.new()
 
@@ -119,10 +120,6 @@ test "a lowered capacity is met at once" {
     expect orders() == ["outlet=4.000 spillway=6.000"]
   })
 }
-
-const noon = Moment.from_seconds(1_800_000_000)
-
-fn liters(count: Int) -> Flow { CubicMetersPerSecond.units(count) }
 
 // Its gates are some of five, in any order, and may be stuck near their flows in `settings`. A step
 // is 3 liters. Its limits leave just one outflow, which is wanted with no level.

@@ -4,11 +4,11 @@ import json
 import sha256
 import time
 import server/scenarios { checkpoint, read_file, udp_connect_to, wait, write_bytes }
+import ./example { site_json }
 import ./main
 import ./status { Status }
 import ./trail { Entry }
 
-pub const site_json: Str = embed "../example/site.json"
 pub const station_key = "the stations' secret key"
 pub const gate_key = "the gates' secret key"
 
@@ -23,23 +23,6 @@ pub const arguments = "--site site.json --data data --screens 127.0.0.1:8090"
   + " --stations 127.0.0.1:8091 --gates 127.0.0.1:9000"
 
 pub fn key_of(operator: Str) -> Text { "the secret key of {operator}" }
-
-pub fn site_listing(operators: [Text] = ["ann", "bob"]) -> Text {
-  site_json.replace(`"gauges"`, `"operators": ` + json.encode(operators) + `, "gauges"`)
-}
-
-// The example site, with a rule curve that's flat at 100.
-pub fn flat_site(operators: [Text] = ["ann"], deadband: Str? = none) -> Text {
-  flat = site_listing(operators).replace(`"level": 104`, `"level": 100`)
-  band = deadband else return flat
-  flat.replace(`"minimum_flow"`, `"deadband": ` + band + `, "minimum_flow"`)
-}
-
-pub fn stuck_site(site: Str = site_json, outlet: Str = "null", spillway: Str = "null") -> Text {
-  site
-    .replace(`"capacity": 12`, `"capacity": 12, "stuck_at": ` + outlet)
-    .replace(`"capacity": 200`, `"capacity": 200, "stuck_at": ` + spillway)
-}
 
 pub fn signed(message: Str, key: Str) -> Text {
   "{message} {codec.hex(sha256.hmac_bytes(key, message))}"

@@ -1,4 +1,5 @@
-const noon = Moment.from_seconds(1_800_000_000)
+import ./example { noon }
+
 const sent = "2027-01-15T08:00:00Z"
 const until = "2027-01-15T10:00:00+01:00"
 

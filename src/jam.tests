@@ -4,9 +4,9 @@ import server/scenarios {
   checkpoint, kill, run_command, send_sigterm, set_disk_fault, start, udp_listen_at, wait,
   write_bytes, write_file,
 }
+import ./example { site_json, stuck_site }
 import ./harness {
-  arguments, environment, filed_entries, gate_key, report_level, signed, site_json, stuck_site,
-  trail_lines, with_server,
+  arguments, environment, filed_entries, gate_key, report_level, signed, trail_lines, with_server,
 }
 import ./main
 import ./status { Status }

@@ -5,8 +5,9 @@ import server/scenarios {
   becomes_true, checkpoint, move_clock, power_loss, run_command, send_sigterm, set_disk_fault,
   start, udp_connect_to, udp_listen_at, wait, write_bytes, write_file,
 }
+import ./example { site_json }
 import ./harness {
-  arguments, environment, filed_entries, gate_key, report_level, send, send_raw, signed, site_json,
+  arguments, environment, filed_entries, gate_key, report_level, send, send_raw, signed,
   station_key, trail_lines, with_server,
 }
 import ./status { Status }

@@ -1,11 +1,5 @@
+import ./example { example_site, noon }
 import ./instruction { Mode, Request }
-
-const site_json: Str = embed "../example/site.json"
-const noon = Moment.from_seconds(1_800_000_000)
-
-fn site_listing(operators: List<Name> = ["ann", "bob"]) -> Site {
-  Site { ..json.decode<Site>(site_json), operators }
-}
 
 fn Manual.hear(
   edit self,
@@ -15,7 +9,7 @@ fn Manual.hear(
   sent: Moment = noon,
 ) -> Verdict {
   request = mode.map(asked => Request { sent, mode: asked, reason: "Storm due" })
-  @obey(site_listing(), Instruction { operator, number, request, text: "" }, noon)
+  @obey(example_site(["ann", "bob"]), Instruction { operator, number, request, text: "" }, noon)
 }
 
 test "a release's times and flow may reach their limits, but not pass them" {
@@ -69,7 +63,7 @@ test "a release lapses at its UNTIL or with its operator, and only once" {
   )
   var manual = Manual.new()
   _ = manual.hear("ann", 1, :manual(noon + 1h, 20))
-  expect manual.end_if_lapsed(site_listing(operators), noon + after)?.cause == cause
-  expect manual.end_if_lapsed(site_listing(operators), noon + after) is none
+  expect manual.end_if_lapsed(example_site(operators), noon + after)?.cause == cause
+  expect manual.end_if_lapsed(example_site(operators), noon + after) is none
   expect (manual.in_force(noon) is none) == (cause is not none)
 }

@@ -4,11 +4,12 @@ import sim
 import test_peers
 import time
 import server/scenarios {
-  becomes_true, checkpoint, send_sigterm, set_disk_fault, kill, write_file, move_clock, power_loss,
-  start, udp_connect_to, wait, write_bytes,
+  becomes_true, checkpoint, kill, move_clock, power_loss, send_sigterm, set_disk_fault, start,
+  udp_connect_to, wait, write_bytes, write_file,
 }
+import ./example { stuck_site }
 import ./fake_gates { ArrivalMs, DelayMs, FakeGates, Fate, Gates, has_kept_to, run_gates }
-import ./harness { filed_entries, signed, site_json, station_key, status_on, with_server }
+import ./harness { filed_entries, signed, station_key, status_on, with_server }
 
 with scenarios, Gates = FakeGates.new()
 
@@ -116,7 +117,7 @@ fn with_jammed_rise(fate: Fate, scene: fn()) {
     wait(8500ms)
     kill()
     expect Gates.all_sent().size == 2
-    write_file("site.json", site_json.replace(`"capacity": 200`, `"capacity": 200, "stuck_at": 0`))
+    write_file("site.json", stuck_site(spillway: "0"))
     Gates.set_jams([("spillway", 0)])
     start([])
     scene()
@@ -172,7 +173,7 @@ test "a replacement with the same total may reach gates that are still moving" {
     Gates.set_fates([Fate { moves_for: 20_000 }])
     wait(8500ms)
     kill()
-    write_file("site.json", site_json.replace(`"capacity": 12`, `"capacity": 12, "stuck_at": 11`))
+    write_file("site.json", stuck_site(outlet: "11"))
     Gates.set_jams([("outlet", 11_000)])
     start([])
     wait(11s)

@@ -1,11 +1,12 @@
 // How the real server answers the operators' commands.
 import server/scenarios {
-  power_loss, start, send_sigterm, set_disk_fault, wait, write_bytes, checkpoint,
+  checkpoint, power_loss, send_sigterm, set_disk_fault, start, wait, write_bytes,
 }
+import ./example { site_listing }
 import ./fake_gates { FakeGates, Gates, run_gates }
 import ./harness {
-  command, filed_entries, gate_key, key_of, release_text, signed, signed_line, site_listing,
-  station_key, status_on, time_in, trail_lines, with_server, send_raw,
+  command, filed_entries, gate_key, key_of, release_text, send_raw, signed, signed_line,
+  station_key, status_on, time_in, trail_lines, with_server,
 }
 import ./trail { Commanded }
 

@@ -1,6 +1,7 @@
 // The server only starts if each operator has a key of their own.
 import server/scenarios { checkpoint, start }
-import ./harness { arguments, gate_key, key_of, site_listing, station_key }
+import ./example { site_listing }
+import ./harness { arguments, gate_key, key_of, station_key }
 import ./main
 
 with scenarios

@@ -4,10 +4,10 @@ import server/scenarios {
   checkpoint, close, kill, listen_at, move_clock, power_loss, remove_file, run_command,
   send_sigterm, start, udp_listen_at, wait, write_file,
 }
+import ./example { flat_site, stuck_site }
 import ./fake_gates { FakeGates, Gates, run_gates }
 import ./harness {
-  arguments, command, environment, filed_entries, flat_site, lake_at, release_text, status_on,
-  stuck_site, trail_lines,
+  arguments, command, environment, filed_entries, lake_at, release_text, status_on, trail_lines,
 }
 import ./main
 import ./units { Flow }

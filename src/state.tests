@@ -1,12 +1,8 @@
 import json
+import ./example { example_site, noon, site_json }
 import ./units { Name }
 
-const site_json: Str = embed "../example/site.json"
-const noon = Moment.from_seconds(1_800_000_000)
-
-fn start_listing(operators: List<Name>) -> Action {
-  :start(Site { ..json.decode<Site>(site_json), operators }, 10)
-}
+fn start_listing(operators: List<Name>) -> Action { :start(example_site(operators), 10) }
 
 fn command(message: Str) -> Action {
   :obey("192.0.2.1", instruction.parse(message) else panic("it's a command"))

@@ -1,21 +1,8 @@
+import ./example { banded, example_site, noon, site_stuck_at }
 import ./instruction { Instruction, Request }
-import ./release { Gate }
 import ./report { Report }
 import ./site { Site }
 import ./units { Flow, Level }
-
-const site_json: Str = embed "../example/site.json"
-const noon = Moment.from_seconds(1_800_000_000)
-
-fn site_stuck_at(outlet: Flow?, spillway: Flow?) -> Site {
-  var site = json.decode<Site>(site_json)
-  site.operators = ["ann"]
-  site.release.gates = [
-    Gate { name: "outlet", capacity: 12, stuck_at: outlet },
-    Gate { name: "spillway", capacity: 200, stuck_at: spillway },
-  ]
-  site
-}
 
 // The controller after one decision, in which two stations have reported `level`.
 fn decided(site: Site, outflow: Flow, level: Level?) -> Controller {
@@ -44,7 +31,7 @@ test "the summary says what holds the outflow where it is" {
 }
 
 test "a decision is out of date 30 seconds after the next was due" {
-  controller = Controller.new(json.decode<Site>(site_json), 10, noon)
+  controller = Controller.new(example_site([]), 10, noon)
   expect not Status.of(controller, noon + each(40s, -30s)).is_out_of_date
 
   late = Status.of(controller, noon + each(40s + 1ms, -30s - 1ms))
@@ -68,7 +55,7 @@ test "the summary names each stuck gate, and only blames it when it's in the way
 }
 
 test "a stuck gate is named from the start, and while the gates are silent or decisions overdue" {
-  var controller = decided(site_stuck_at(none, none), 11, 109)
+  var controller = decided(example_site(), 11, 109)
   controller.resume(site_stuck_at(none, 0))
   fresh = Status.of(controller, noon).summary
   expect fresh.starts_with("Releasing 12.000 m3/s.") and fresh.contains("spillway is stuck")
@@ -92,7 +79,7 @@ fn released(site: Site, level: Level?, flow: Flow = 40) -> Controller {
 
 test "a manual release is shown at once, with what the lake calls for if that's known" {
   rising = "m3/s, rising to 40.000 at the ramp limit. {by_hand}"
-  site = site_stuck_at(none, none)
+  site = example_site()
   expect Status.of(released(site, none), noon).summary == "Releasing 11.000 {rising}"
 
   status = Status.of(released(site, 95), noon)
@@ -127,7 +114,7 @@ test "the summary says what's in the way of a manual release, and not of the lak
 }
 
 test "once a manual release has ended, the summary doesn't say that the outflow is rising to it" {
-  var controller = released(site_stuck_at(none, none), none)
+  var controller = released(example_site(), none)
   _ = controller.decide(noon + 1h - 1s, 10s)
   status = Status.of(controller, noon + 1h)
   expect status.manual is none and not json.encode(status).contains(`"manual":`)
@@ -136,17 +123,11 @@ test "once a manual release has ended, the summary doesn't say that the outflow 
 }
 
 test "a replacement is explained during a manual release too" {
-  var controller = released(site_stuck_at(none, none), 109)
+  var controller = released(example_site(), 109)
   controller.resume(site_stuck_at(11, none))
   _ = controller.replace_order(noon, 10s)
   expect Status.of(controller, noon).summary
     .contains("couldn't carry out. {by_hand} The lake calls")
-}
-
-fn banded_site() -> Site {
-  var site = site_stuck_at(none, none)
-  site.release.deadband = 0.4
-  site
 }
 
 test "the summary gives what's wanted when the deadband holds it back, even at a ramp's end" {
@@ -160,11 +141,11 @@ test "the summary gives what's wanted when the deadband holds it back, even at a
     (6.3, 95, "5.300 m3/s, falling to 5.000"),
     (148.7, 109, "149.700 m3/s, rising to 150.000"),
   )
-  expect Status.of(decided(banded_site(), outflow, level), noon).summary
+  expect Status.of(decided(banded(example_site()), outflow, level), noon).summary
     .starts_with("Releasing {begins}")
 }
 
 test "the summary doesn't say that the deadband holds back a manual release" {
-  expect Status.of(released(banded_site(), none, flow: 11.1), noon).summary
+  expect Status.of(released(banded(example_site()), none, flow: 11.1), noon).summary
     .starts_with("Releasing 11.000 m3/s, rising to 11.100 at the ramp limit.")
 }

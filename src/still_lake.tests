@@ -1,11 +1,9 @@
 // Follows the example site with a deadband, order by order, as the gates and the screens see it.
 import sim
 import server/scenarios { becomes_true, close, kill, start, wait, write_file }
+import ./example { flat_site, stuck_site }
 import ./fake_gates { FakeGates, Gates, has_kept_to, run_gates }
-import ./harness {
-  command, filed_entries, flat_site, lake_at, release_text, status_on, stuck_site, time_in,
-  with_server,
-}
+import ./harness { command, filed_entries, lake_at, release_text, status_on, time_in, with_server }
 import ./status { Status }
 
 with scenarios, Gates = FakeGates.new()

@@ -4,27 +4,27 @@ import json
 import sim
 import time
 import server/scenarios {
-  checkpoint, kill, move_clock, power_loss, send_sigterm, start, udp_connect_to, wait, write_bytes,
-  write_file, close,
+  checkpoint, close, kill, move_clock, power_loss, send_sigterm, start, udp_connect_to, wait,
+  write_bytes, write_file,
 }
 import ./audit {
   audit, automatic_step, can_meet_limits, passable, step_size, stuck_difference, wanted_at,
 }
 import ./curve { Point }
+import ./example { liters }
 import ./fake_gates { FakeGates, Fate, Gates, has_kept_to, run_gates }
 import ./gauges
 import ./harness { command, filed_entries, signed, station_key, time_in, with_server }
 import ./release { Gate }
 import ./report { Report }
 import ./site { Site }
-import ./units { CubicMetersPerSecond, Flow, Level, Meters, Name }
+import ./units { Level, Meters, Name }
 
 with scenarios, Gates = FakeGates.new()
 
 const stations: List<Name> = ["north", "south", "east", "west", "pond"]
 
 fn between(low: Int, high: Int) -> Int { low + Sim.below(high - low + 1) }
-fn liters(count: Int) -> Flow { CubicMetersPerSecond.units(count) }
 fn millimeters(count: Int) -> Level { Meters.units(count) }
 
 // Its target is always 100 m, and "pond" is never listed.
