@@ -1,29 +1,10 @@
 // Follows manual releases on the example site, order by order, as the gates and the trail see them.
-import sim
-import server/scenarios { becomes_true, kill, power_loss, start, wait, write_file }
+import server/scenarios { kill, power_loss, start, wait }
 import ./example { site_listing, stuck_site }
-import ./fake_gates { FakeGates, Fate, Gates, has_kept_to, run_gates }
-import ./harness {
-  command, filed_entries, release_text, report_level, status_on, time_in, with_server,
-}
+import ./fake_gates { FakeGates, Fate, Gates, outflows, wait_for_order, with_dam }
+import ./harness { command, filed_entries, release_text, report_level, restart, status_on, time_in }
 
 with scenarios, Gates = FakeGates.new()
-
-fn with_dam(site: Str = site_listing(), scene: fn()) {
-  with_server(site: site, beside: run_gates, () => {
-    always(() => has_kept_to(minimum_flow: 5000, ramp_per_hour: 360_000), scene)
-  })
-}
-
-fn outflows() -> List<Int> { Gates.all_moves().map(move => move.outflow()) }
-
-fn wait_for_order(number: Int) { expect becomes_true(1m, () => outflows().size == number) }
-
-fn restart(site: Str = site_listing()) {
-  kill()
-  write_file("site.json", site)
-  start([])
-}
 
 // Each order after the first, with who asked for it, and each end of a release.
 fn story() -> List<Text> {
@@ -39,7 +20,7 @@ fn story() -> List<Text> {
 }
 
 test "a release is ramped to whatever the lake does, until another operator ends it for good" {
-  with_dam(() => {
+  with_dam(site_listing(), () => {
     text = release_text("ann 1", "12.5 Storm due")
     expect command(text) == "accepted"
     expect status_on().manual is some(shown)
@@ -65,7 +46,7 @@ test "a release is ramped to whatever the lake does, until another operator ends
 
 test "a release holds back a flood until its UNTIL, which may pass while the server is down" {
   is_killed = each(false, true)
-  with_dam(() => {
+  with_dam(site_listing(), () => {
     expect command(release_text("ann 1", "10 Rescue downstream", lasts: 25s)) == "accepted"
     report_level(1, "109")
     if is_killed { kill() }
@@ -78,7 +59,7 @@ test "a release holds back a flood until its UNTIL, which may pass while the ser
 }
 
 test "a release survives a restart, but not one that leaves out its operator" {
-  with_dam(() => {
+  with_dam(site_listing(), () => {
     text = release_text("ann 1", "20 Storm due")
     expect command(text) == "accepted"
     wait_for_order(3)
@@ -92,7 +73,7 @@ test "a release survives a restart, but not one that leaves out its operator" {
     restart(site_listing(["bob"]))
     expect command(release_text("ann 2", "20 Storm due"), "unlisted") == "unsigned"
     wait(30s)
-    restart()
+    restart(site_listing())
     expect command(text, "listed") == "old_number" and status_on("listed").manual is none
     wait(30s)
     expect story()
@@ -101,7 +82,7 @@ test "a release survives a restart, but not one that leaves out its operator" {
 }
 
 test "a release goes as far as a stuck gate, and then a new maximum, allow" {
-  with_dam(site: stuck_site(site_listing(), spillway: "0"), () => {
+  with_dam(stuck_site(site_listing(), spillway: "0"), () => {
     expect command(release_text("ann 1", "40 Storm due")) == "accepted"
     wait(45s)
     expect outflows() == [10_000, 11_000, 12_000] and status_on().decision.wanted == 12
@@ -116,7 +97,7 @@ test "a release goes as far as a stuck gate, and then a new maximum, allow" {
 }
 
 test "a second release doesn't hurry gates that haven't confirmed the first one's order" {
-  with_dam(() => {
+  with_dam(site_listing(), () => {
     expect command(release_text("ann 1", "20 Storm due")) == "accepted"
     wait(3s)
     Gates.set_fates([Fate { confirms_after: [] }])

@@ -1,7 +1,10 @@
 // Gates that keep to README.md's protocol, however slowly, and remember each move that they made.
 import net
+import sim
 import tasks
-import ./harness { gate_key, signed }
+import server/scenarios { becomes_true }
+import ./example { site_json }
+import ./harness { gate_key, signed, with_server }
 import ./units { CubicMetersPerSecond }
 
 // Two of these make a round trip of just under the minute that README.md allows.
@@ -102,6 +105,18 @@ pub fn has_kept_to(minimum_flow: Int, ramp_per_hour: Int) -> Bool {
       <= ramp_per_hour * (moves[i].began - moves[i - 1].ended).ms()
   }
 }
+
+// Runs the real server beside these gates, and checks the example site's limits at every step.
+pub fn with_dam(site: Str = site_json, initial_outflow: Str = "10", scene: fn()) {
+  with_server(site: site, initial_outflow: initial_outflow, beside: run_gates, () => {
+    always(() => has_kept_to(minimum_flow: 5000, ramp_per_hour: 360_000), scene)
+  })
+}
+
+// The total of each move so far, in liters a second.
+pub fn outflows() -> List<Int> { Gates.all_moves().map(move => move.outflow()) }
+
+pub fn wait_for_order(number: Int) { expect becomes_true(1m, () => outflows().size == number) }
 
 type Stage = arrive(Fate) | confirm
 data Pending { due: MonotonicTime, stage: Stage, order: Text, sender: net.Peer }

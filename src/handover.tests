@@ -1,40 +1,23 @@
 // Follows the flow from gate to gate after a new site file shares it anew.
 import json
 import sim
-import server/scenarios { becomes_true, kill, program_is_running, start, wait, write_file }
+import server/scenarios { wait }
 import ./audit { check_handover, check_usual_shares }
 import ./controller { Controller }
 import ./example { flat_site, liters, noon, stuck_site }
-import ./fake_gates { FakeGates, Gates, has_kept_to, run_gates }
-import ./harness { filed_entries, lake_at, with_server }
+import ./fake_gates { FakeGates, Gates, wait_for_order, with_dam }
+import ./harness { filed_entries, lake_at, restart }
 import ./release { Gate, Rules, Setting }
 import ./site { Site }
 import ./units { CubicMetersPerSecond }
 
 with scenarios, Gates = FakeGates.new()
 
-fn with_dam(site: Str, initial_outflow: Str, scene: fn()) {
-  with_server(site: site, initial_outflow: initial_outflow, beside: run_gates, () => {
-    always(() => has_kept_to(minimum_flow: 5000, ramp_per_hour: 360_000), scene)
-  })
-}
-
-fn restart(site: Str) {
-  kill()
-  write_file("site.json", site)
-  start([])
-  expect program_is_running()
-}
-
 // Each order after the first, as the gates were sent it.
 fn orders() -> List<Text> {
   Gates.all_sent()[1..].map(sent => {
     sent.flows.map(((gate, flow)) => "{gate}={CubicMetersPerSecond.units(flow)}").join(" ")
   })
-}
-
-fn wait_for_order(number: Int) {
-  expect becomes_true(1m, () => Gates.all_sent().size == number)
 }
 
 table Twist {
@@ -47,7 +30,7 @@ table Twist {
 test "a mended gate takes the flow back a step at a time, while the total holds" {
   twist = each(Twist.all)
   mended = if twist is :deadband { flat_site(deadband: "0.4") } else { flat_site() }
-  with_dam(stuck_site(mended, outlet: "0"), "5", () => {
+  with_dam(stuck_site(mended, outlet: "0"), initial_outflow: "5", () => {
     if twist is not :silent_stations { lake_at(1, "95") }
     restart(mended)
     if twist is :restart {
@@ -70,7 +53,7 @@ test "a mended gate takes the flow back a step at a time, while the total holds"
 
 test "a gate that was only taken for mended can be marked as stuck again" {
   stuck = stuck_site(flat_site(), outlet: "0")
-  with_dam(stuck, "5", () => {
+  with_dam(stuck, initial_outflow: "5", () => {
     Gates.set_jams([("outlet", 0)])
     lake_at(1, "95")
     restart(flat_site())
@@ -93,7 +76,7 @@ test "the total ramps as ever while a mended gate comes back" {
     ("109", ["outlet=1.000 spillway=20.000", "outlet=2.000 spillway=20.000"]),
     ("95", ["outlet=0.000 spillway=19.000", "outlet=0.000 spillway=18.000"]),
   )
-  with_dam(stuck_site(flat_site(), outlet: "0"), "20", () => {
+  with_dam(stuck_site(flat_site(), outlet: "0"), initial_outflow: "20", () => {
     lake_at(1, level, lasts: 1s)
     restart(flat_site())
     wait_for_order(3)
@@ -104,7 +87,7 @@ test "the total ramps as ever while a mended gate comes back" {
 test "gates that are listed in a new order trade the flow a step at a time" {
   outlet = `{"name": "outlet", "capacity": 12}`
   spillway = `{"name": "spillway", "capacity": 200}`
-  with_dam(flat_site(), "10", () => {
+  with_dam(flat_site(), () => {
     lake_at(1, "100")
     restart(flat_site().replace("{outlet}, {spillway}", "{spillway}, {outlet}"))
     wait(2m)
@@ -113,7 +96,7 @@ test "gates that are listed in a new order trade the flow a step at a time" {
 }
 
 test "a lowered capacity is met at once" {
-  with_dam(flat_site(), "10", () => {
+  with_dam(flat_site(), () => {
     lake_at(1, "100")
     restart(flat_site().replace(`"capacity": 12`, `"capacity": 4`))
     wait(1m)

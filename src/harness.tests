@@ -2,8 +2,12 @@
 import codec
 import json
 import sha256
+import sim
 import time
-import server/scenarios { checkpoint, read_file, udp_connect_to, wait, write_bytes }
+import server/scenarios {
+  checkpoint, kill, power_loss, program_is_running, read_file, send_sigterm, start, udp_connect_to,
+  wait, write_bytes, write_file,
+}
 import ./example { site_json }
 import ./main
 import ./status { Status }
@@ -12,7 +16,7 @@ import ./trail { Entry }
 pub const station_key = "the stations' secret key"
 pub const gate_key = "the gates' secret key"
 
-pub const environment = [
+const environment: List<Text> = [
   "STATION_KEY={station_key}",
   "GATE_KEY={gate_key}",
   "OPERATOR_KEY_ann={key_of("ann")}",
@@ -36,11 +40,51 @@ pub fn with_server(
 ) {
   scenarios.run(
     main.main,
-    settings: environment[..] + arguments.words().list() + ["--initial-outflow", initial_outflow],
+    settings: environment.map(variable => variable[..])
+      + arguments.words().list()
+      + ["--initial-outflow", initial_outflow],
     files: [("site.json", site)],
     beside: beside,
     scene,
   )
+}
+
+// Runs the scene with nothing saved, and the server not yet started.
+pub fn with_new_site(
+  site: Str = site_json,
+  variables: List<Text> = environment,
+  beside: concurrent fn() = scenarios.no_service,
+  scene: fn(),
+) {
+  scenarios.run(
+    main.main,
+    autostart: false,
+    settings: variables.map(variable => variable[..]),
+    files: [("site.json", site)],
+    beside: beside,
+    scene,
+  )
+}
+
+pub fn start_at(initial_outflow: Str) {
+  start("{arguments} --initial-outflow {initial_outflow}".words().map(word => Text(word)))
+}
+
+// Kills the server unless it has stopped, and starts it again, on a new site file if one is given.
+pub fn restart(site: Str? = none) {
+  if program_is_running() { kill() }
+  if site is some(text) { write_file("site.json", text) }
+  start([])
+  expect program_is_running()
+}
+
+// It's for a test with generated inputs, which draws the way that the server stops.
+pub fn stop_somehow() {
+  match Sim.below(3) {
+    0 => power_loss()
+    1 => kill()
+    else => send_sigterm()
+  }
 }
 
 // Sends a datagram, and returns what the server logged about it.

@@ -1,14 +1,14 @@
 // What the real server does on the example site when its site file says that a gate is stuck.
 import json
 import server/scenarios {
-  checkpoint, kill, run_command, send_sigterm, set_disk_fault, start, udp_listen_at, wait,
+  becomes_true, checkpoint, kill, run_command, send_sigterm, set_disk_fault, udp_listen_at, wait,
   write_bytes, write_file,
 }
 import ./example { site_json, stuck_site }
 import ./harness {
-  arguments, environment, filed_entries, gate_key, report_level, signed, trail_lines, with_server,
+  arguments, filed_entries, gate_key, report_level, restart, signed, start_at, trail_lines,
+  with_new_site, with_server,
 }
-import ./main
 import ./status { Status }
 
 with scenarios
@@ -18,12 +18,6 @@ fn next_order(terms: Str = "") -> Text {
   reply = if terms.is_empty() { "" } else { signed("CONFIRM {terms}", gate_key) }
   datagram = write_bytes("gates", reply, 12s).bytes().utf8_lossy()
   Text(datagram.cut_last(' ').0.trim_prefix("ORDER "))
-}
-
-fn restart(site: Str) {
-  if scenarios.program_is_running() { kill() }
-  write_file("site.json", site)
-  start([])
 }
 
 // The server has to be stopped. `unfiled` is how many entries a crash has kept from the files.
@@ -36,11 +30,11 @@ fn expect_refusal(site: Str, reason: Str, unfiled: Int = 0) {
 }
 
 test "a first start gives a stuck gate its flow, if the gates can pass the initial outflow" {
-  scenarios.run(main.main, autostart: false, settings: environment, () => {
+  with_new_site(() => {
     expect_refusal(stuck_site(outlet: "11"), "can't pass --initial-outflow")
     write_file("site.json", stuck_site(outlet: "4"))
     udp_listen_at("gates", 9000)
-    start(arguments.words().map(word => Text(word)) + ["--initial-outflow", "10"])
+    start_at("10")
     expect next_order() == "1 outlet=4.000 spillway=6.000"
   })
 }
@@ -207,7 +201,7 @@ test "a replacement is only sent once it's saved" {
 
     set_disk_fault(:ok)
     replacement = "4 outlet=11.000 spillway=1.000"
-    expect scenarios.becomes_true(1m, () => next_order() == replacement)
+    expect becomes_true(1m, () => next_order() == replacement)
     wait(2s)
     expect filed_reasons() == ["first_start", "above_target", "above_target", "gate_stuck"]
   })

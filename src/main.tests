@@ -2,13 +2,13 @@
 import json
 import tasks
 import server/scenarios {
-  becomes_true, checkpoint, move_clock, power_loss, run_command, send_sigterm, set_disk_fault,
-  start, udp_connect_to, udp_listen_at, wait, write_bytes, write_file,
+  becomes_true, checkpoint, move_clock, power_loss, program_is_running, run_command, send_sigterm,
+  set_disk_fault, start, udp_connect_to, udp_listen_at, wait, write_bytes, write_file,
 }
 import ./example { site_json }
 import ./harness {
-  arguments, environment, filed_entries, gate_key, report_level, send, send_raw, signed,
-  station_key, trail_lines, with_server,
+  arguments, filed_entries, gate_key, report_level, send, send_raw, signed, start_at, station_key,
+  trail_lines, with_new_site, with_server,
 }
 import ./status { Status }
 import ./trail { Entry }
@@ -239,7 +239,7 @@ test "a new site file, or one that's refused, keeps the saved order and the stat
     expect refused.exit_code == 2 and refused.stderr.contains("leaves out a gate that's open")
 
     write_file("site.json", site_json.replace(`"ramp_per_hour": 360`, `"ramp_per_hour": 180`))
-    start(arguments.words().map(word => Text(word)) + ["--initial-outflow", "100"])
+    start_at("100")
     expect gates_reply("") == order(second)
     expect gates_reply(confirmation(second)) == order("3 outlet=11.500 spillway=0.000")
     expect send("REPORT north 5 2027-03-01T09:00:00Z 90").contains("repeated")
@@ -316,36 +316,24 @@ test "a shutdown doesn't wait for a screen, or for the gates" {
 }
 
 test "the first start has to be told the outflow" {
-  scenarios.run(
-    main,
-    autostart: false,
-    settings: environment,
-    files: [("site.json", site_json)],
-    () => {
-      outcome = run_command(arguments)
-      expect outcome.exit_code == 2 and outcome.stderr.contains("--initial-outflow")
-    },
-  )
+  with_new_site(() => {
+    outcome = run_command(arguments)
+    expect outcome.exit_code == 2 and outcome.stderr.contains("--initial-outflow")
+  })
 }
 
 test "the server doesn't start without its keys" {
-  scenarios.run(main, autostart: false, files: [("site.json", site_json)], () => {
+  with_new_site(variables: [], () => {
     outcome = run_command(arguments)
     expect outcome.exit_code == 2 and outcome.stderr.contains("STATION_KEY")
   })
 }
 
 test "the server doesn't start if the stations have the gates' key" {
-  scenarios.run(
-    main,
-    autostart: false,
-    settings: ["STATION_KEY={gate_key}", "GATE_KEY={gate_key}"],
-    files: [("site.json", site_json)],
-    () => {
-      outcome = run_command(arguments)
-      expect outcome.exit_code == 2 and outcome.stderr.contains("GATE_KEY")
-    },
-  )
+  with_new_site(variables: ["STATION_KEY={gate_key}", "GATE_KEY={gate_key}"], () => {
+    outcome = run_command(arguments)
+    expect outcome.exit_code == 2 and outcome.stderr.contains("GATE_KEY")
+  })
 }
 
 test "however the keys are written, a server that runs has a gate key that no station can use" {
@@ -356,22 +344,16 @@ test "however the keys are written, a server that runs has a gate key that no st
     ("{gate_key}2", true),
     (gate_key.upper_ascii(), true),
   )
-  scenarios.run(
-    main,
-    autostart: false,
-    settings: ["STATION_KEY={stations_have}", "GATE_KEY={gate_key}"],
-    files: [("site.json", site_json)],
-    () => {
-      since = checkpoint()
-      start(arguments.words().map(word => Text(word)) + ["--initial-outflow", "10"])
-      if scenarios.program_is_running() {
-        udp_listen_at("gates", 9000)
-        expect send_raw(gates_reply("")).contains("bad signature")
-      }
+  with_new_site(variables: ["STATION_KEY={stations_have}", "GATE_KEY={gate_key}"], () => {
+    since = checkpoint()
+    start_at("10")
+    if program_is_running() {
+      udp_listen_at("gates", 9000)
+      expect send_raw(gates_reply("")).contains("bad signature")
+    }
 
-      expect since.exit_codes() == if is_usable { [] } else { [2] }
-    },
-  )
+    expect since.exit_codes() == if is_usable { [] } else { [2] }
+  })
 }
 
 test "a site file that makes no sense is refused, with the reason" {
@@ -394,13 +376,8 @@ test "a site file that makes no sense is refused, with the reason" {
     (`"minimum_flow"`, `"deadband": -1, "minimum_flow"`, "deadband"),
     (`"minimum_flow"`, `"deadband": 0.0001, "minimum_flow"`, "deadband"),
   )
-  scenarios.run(
-    main,
-    autostart: false,
-    files: [("site.json", site_json.replace(good, bad))],
-    () => {
-      outcome = run_command(arguments)
-      expect outcome.exit_code == 2 and outcome.stderr.contains(reason)
-    },
-  )
+  with_new_site(site_json.replace(good, bad), variables: [], () => {
+    outcome = run_command(arguments)
+    expect outcome.exit_code == 2 and outcome.stderr.contains(reason)
+  })
 }

@@ -4,19 +4,14 @@ import sim
 import test_peers
 import time
 import server/scenarios {
-  becomes_true, checkpoint, kill, move_clock, power_loss, send_sigterm, set_disk_fault, start,
-  udp_connect_to, wait, write_bytes, write_file,
+  becomes_true, checkpoint, kill, move_clock, power_loss, program_is_running, send_sigterm,
+  set_disk_fault, start, udp_connect_to, wait, write_bytes,
 }
 import ./example { stuck_site }
-import ./fake_gates { ArrivalMs, DelayMs, FakeGates, Fate, Gates, has_kept_to, run_gates }
-import ./harness { filed_entries, signed, station_key, status_on, with_server }
+import ./fake_gates { ArrivalMs, DelayMs, FakeGates, Fate, Gates, outflows, with_dam }
+import ./harness { filed_entries, restart, signed, station_key, status_on }
 
 with scenarios, Gates = FakeGates.new()
-
-// These are the example site's limits.
-fn is_river_safe() -> Bool { has_kept_to(minimum_flow: 5000, ramp_per_hour: 360_000) }
-
-fn outflows() -> List<Int> { Gates.all_moves().map(move => move.outflow()) }
 
 // Each of two stations measures `level`, and its report arrives once after each delay.
 data Measurement { sequence: Int, second: Int, level: Text, delays: List<Int> = [0] }
@@ -43,7 +38,7 @@ fn play(script: [Measurement]) {
 }
 
 test "late, repeated and out-of-order reports of a flood don't move the gates" {
-  with_server(beside: run_gates, () => always(is_river_safe, () => {
+  with_dam(() => {
     play([
       Measurement { sequence: 1, second: 0, level: "105", delays: [5, 25] },
       Measurement { sequence: 2, second: 2, level: "100", delays: [0, 0, 12] },
@@ -57,11 +52,11 @@ test "late, repeated and out-of-order reports of a flood don't move the gates" {
     play([Measurement { sequence: 4, second: 0, level: "100.05" }])
     wait(40s)
     expect outflows() == [10_000, 11_000, 12_000]
-  }))
+  })
 }
 
 test "a change of date and quick restarts don't hurry the ramp" {
-  with_server(beside: run_gates, () => always(is_river_safe, () => {
+  with_dam(() => {
     play([Measurement { sequence: 1, second: 0, level: "90" }])
     for jump in [2m, -2m, 1m, 1m] {
       wait(12s)
@@ -72,7 +67,7 @@ test "a change of date and quick restarts don't hurry the ramp" {
 
     wait(1m)
     expect outflows() == [10_000, 9000, 8000, 7000, 6000, 5000]
-  }))
+  })
 }
 
 test "slow gates, and confirmations that are lost, late or repeated, don't hurry the ramp" {
@@ -86,12 +81,12 @@ test "slow gates, and confirmations that are lost, late or repeated, don't hurry
     [Fate { confirms_after: [12_000] }, Fate { is_lost: true }, Fate { confirms_after: [4000] }],
     [Fate { is_lost: true }, Fate { is_lost: true }, Fate { moves_for: 900 }],
   )
-  with_server(beside: run_gates, () => always(is_river_safe, () => {
+  with_dam(() => {
     Gates.set_fates(fates)
     play([Measurement { sequence: 1, second: 0, level: "100.1" }])
     wait(2m)
     expect outflows() == [10_000, 11_000, 12_000, 13_000, 14_000]
-  }))
+  })
 }
 
 test "gates that keep to the protocol get to the wanted outflow, however slow they always are" (
@@ -101,27 +96,26 @@ test "gates that keep to the protocol get to the wanted outflow, however slow th
 ) {
   set_time_limit(120s)
   Gates.set_fates([Fate { arrives_after, moves_for, confirms_after: [confirms_after] }])
-  with_server(beside: run_gates, () => always(is_river_safe, () => {
+  with_dam(() => {
     play([Measurement { sequence: 1, second: 0, level: "100.05" }])
     expect becomes_true(6m, () => outflows() == [10_000, 11_000, 12_000])
-  }))
+  })
 }
 
 // Runs the scene from a start that says the spillway is stuck shut. Order 2, for 13, has been sent
 // once before that, and each copy meets `fate`.
 fn with_jammed_rise(fate: Fate, scene: fn()) {
-  with_server(initial_outflow: "12", beside: run_gates, () => always(is_river_safe, () => {
+  with_dam(initial_outflow: "12", () => {
     play([Measurement { sequence: 1, second: 0, level: "109" }])
     wait(2s)
     Gates.set_fates([fate])
     wait(8500ms)
     kill()
     expect Gates.all_sent().size == 2
-    write_file("site.json", stuck_site(spillway: "0"))
     Gates.set_jams([("spillway", 0)])
-    start([])
+    restart(stuck_site(spillway: "0"))
     scene()
-  }))
+  })
 }
 
 test "a jammed order that's slow to arrive is replaced a full interval after the gates get it" {
@@ -167,18 +161,17 @@ test "whichever copies of a jammed order are late or lost, its replacement is sa
 }
 
 test "a replacement with the same total may reach gates that are still moving" {
-  with_server(initial_outflow: "11", beside: run_gates, () => always(is_river_safe, () => {
+  with_dam(initial_outflow: "11", () => {
     play([Measurement { sequence: 1, second: 0, level: "109" }])
     wait(2s)
     Gates.set_fates([Fate { moves_for: 20_000 }])
     wait(8500ms)
     kill()
-    write_file("site.json", stuck_site(outlet: "11"))
     Gates.set_jams([("outlet", 11_000)])
-    start([])
+    restart(stuck_site(outlet: "11"))
     wait(11s)
     expect outflows() == [11_000, 12_000, 12_000]
-  }))
+  })
 }
 
 table Interruption {
@@ -207,7 +200,7 @@ fn suffer(interruption: Interruption) {
     :later_date => move_clock(1h)
   }
 
-  if not scenarios.program_is_running() { start([]) }
+  if not program_is_running() { start([]) }
 }
 
 test "nothing that interrupts a replacement's wait cuts it short" {
@@ -251,7 +244,7 @@ test "a jammed order that's confirmed during the wait isn't replaced" {
 
 test "whatever fails, the river is safe and the trail has all that happened" {
   set_time_limit(120s)
-  with_server(beside: run_gates, () => always(is_river_safe, () => {
+  with_dam(() => {
     since = checkpoint()
     simulate(() => {
       play([
@@ -296,5 +289,5 @@ test "whatever fails, the river is safe and the trail has all that happened" {
     }
 
     expect outflows().last_items(2) is [before, after] and after == before + 1000
-  }))
+  })
 }

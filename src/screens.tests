@@ -1,6 +1,7 @@
 // How the real server answers the operators' commands.
 import server/scenarios {
-  checkpoint, power_loss, send_sigterm, set_disk_fault, start, wait, write_bytes,
+  checkpoint, power_loss, program_is_running, send_sigterm, set_disk_fault, start, wait,
+  write_bytes,
 }
 import ./example { site_listing }
 import ./fake_gates { FakeGates, Gates, run_gates }
@@ -133,7 +134,7 @@ test "unsigned commands are recorded within a limit of their own, and don't crow
         .count(line => line.starts_with(`{"event":"unsigned"`) and line.ends_with(recorded))
       == 60
     expect trail_lines().last() is some(line) and line.ends_with(`"count":10}`)
-    if scenarios.program_is_running() {
+    if program_is_running() {
       since = checkpoint()
       expect command(forged, "later") == "unsigned" and since.was_logged("bad signature")
     }

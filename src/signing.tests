@@ -1,25 +1,20 @@
 // The server only starts if each operator has a key of their own.
-import server/scenarios { checkpoint, start }
+import server/scenarios { checkpoint }
 import ./example { site_listing }
-import ./harness { arguments, gate_key, key_of, station_key }
-import ./main
+import ./harness { gate_key, key_of, start_at, station_key, with_new_site }
 
 with scenarios
 
+const link_keys: List<Text> = ["STATION_KEY={station_key}", "GATE_KEY={gate_key}"]
+
 // Starts the server with these variables, and expects it to run unless there's a `refusal`.
 fn expect_start(operators: [Text], variables: [Text], refusal: Str? = none) {
-  scenarios.run(
-    main.main,
-    autostart: false,
-    settings: ["STATION_KEY={station_key}", "GATE_KEY={gate_key}"],
-    files: [("site.json", site_listing(operators))],
-    () => {
-      since = checkpoint()
-      start(variables + arguments.words().map(word => Text(word)) + ["--initial-outflow", "10"])
-      expect since.exit_codes() == if refusal is none { [] } else { [2] }
-      if refusal is some(reason) { expect since.was_logged(reason) }
-    },
-  )
+  with_new_site(site_listing(operators), variables: link_keys + variables, () => {
+    since = checkpoint()
+    start_at("10")
+    expect since.exit_codes() == if refusal is none { [] } else { [2] }
+    if refusal is some(reason) { expect since.was_logged(reason) }
+  })
 }
 
 test "an operator's key can't be missing, short or the same as any other" {

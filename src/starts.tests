@@ -1,34 +1,18 @@
 // What a start that fails leaves behind, on the example site.
 import sim
 import server/scenarios {
-  checkpoint, close, kill, listen_at, move_clock, power_loss, remove_file, run_command,
-  send_sigterm, start, udp_listen_at, wait, write_file,
+  checkpoint, close, kill, listen_at, move_clock, remove_file, run_command, send_sigterm, start,
+  udp_listen_at, wait, write_file,
 }
 import ./example { flat_site, stuck_site }
 import ./fake_gates { FakeGates, Gates, run_gates }
 import ./harness {
-  arguments, command, environment, filed_entries, lake_at, release_text, status_on, trail_lines,
+  arguments, command, filed_entries, lake_at, release_text, restart, start_at, status_on,
+  stop_somehow, trail_lines, with_new_site,
 }
-import ./main
 import ./units { Flow }
 
 with scenarios, Gates = FakeGates.new()
-
-// Nothing is saved, and the server isn't running.
-fn with_new_dam(scene: fn()) {
-  scenarios.run(
-    main.main,
-    autostart: false,
-    settings: environment,
-    files: [("site.json", flat_site())],
-    beside: run_gates,
-    scene,
-  )
-}
-
-fn start_at(initial_outflow: Str) {
-  start("{arguments} --initial-outflow {initial_outflow}".words().map(word => Text(word)))
-}
 
 fn fail_on_screens_port(initial_outflow: Str) {
   listen_at("squatter", 8090)
@@ -37,7 +21,7 @@ fn fail_on_screens_port(initial_outflow: Str) {
 }
 
 test "a first start that can't listen doesn't fix the initial outflow" {
-  with_new_dam(() => {
+  with_new_site(flat_site(), beside: run_gates, () => {
     fail_on_screens_port("100")
     expect Gates.received_count() == 0
     start_at("10")
@@ -47,7 +31,7 @@ test "a first start that can't listen doesn't fix the initial outflow" {
 }
 
 test "the log says when --initial-outflow is ignored, and gives the saved outflow" {
-  with_new_dam(() => {
+  with_new_site(flat_site(), beside: run_gates, () => {
     first = checkpoint()
     start_at("10")
     lake_at(1, "100")
@@ -69,15 +53,14 @@ test "the log says when --initial-outflow is ignored, and gives the saved outflo
 }
 
 test "a restart that can't listen doesn't end the release of an operator that it leaves out" {
-  with_new_dam(() => {
+  with_new_site(flat_site(), beside: run_gates, () => {
     start_at("10")
     expect command(release_text("ann 1", "15 Storm due")) == "accepted"
     send_sigterm()
     write_file("site.json", flat_site(operators: []))
     fail_on_screens_port("10")
 
-    write_file("site.json", flat_site())
-    start([])
+    restart(flat_site())
     expect status_on("screen").manual?.flow == 15
     send_sigterm()
     expect not filed_entries().any(entry => entry.event.value is :manual_ended(_))
@@ -111,7 +94,7 @@ fn fail_to_start(obstacle: Obstacle) {
 
 test "however a start fails, the gates are later ordered just as if it had never been tried" {
   (obstacle, is_killed) = (each(Obstacle.all), each(true, false))
-  with_new_dam(() => {
+  with_new_site(flat_site(), beside: run_gates, () => {
     fail_to_start(obstacle)
     start_at("10")
     expect command(release_text("ann 1", "13 Storm due")) == "accepted"
@@ -146,7 +129,7 @@ fn filed_outflows() -> List<Flow> {
 }
 
 test "a start that's refused files the last order, which a crash had kept from the trail" {
-  with_new_dam(() => {
+  with_new_site(flat_site(), beside: run_gates, () => {
     kill_at_third_order()
     received = Gates.received_count()
     write_file("site.json", stuck_site(flat_site(), spillway: "7"))
@@ -154,15 +137,14 @@ test "a start that's refused files the last order, which a crash had kept from t
     expect refused.exit_code == 2 and Gates.received_count() == received
     expect filed_outflows() == [20, 21, 22] and not refused.stderr.contains("can't be filed")
 
-    write_file("site.json", flat_site())
-    start([])
+    restart(flat_site())
     wait(1s)
     expect Gates.received_count() == received + 1 and Gates.all_sent().size == 3
   })
 }
 
 test "a start that's refused says so if it can't file the trail" {
-  with_new_dam(() => {
+  with_new_site(flat_site(), beside: run_gates, () => {
     kill_at_third_order()
     path = "data/trail/2027-03-01.jsonl"
     remove_file(path)
@@ -193,17 +175,13 @@ test "however the server stopped, a refusal leaves each saved entry in the trail
   has_release_expired: Bool,
 ) {
   set_time_limit(120s)
-  with_new_dam(() => {
+  with_new_site(flat_site(), beside: run_gates, () => {
     since = checkpoint()
     start_at("20")
     expect command(release_text("ann 1", "30 Storm due")) == "accepted"
     wait(1ms * stops_after)
     lake_at(1, "109", lasts: 0s)
-    match Sim.below(3) {
-      0 => kill()
-      1 => power_loss()
-      else => send_sigterm()
-    }
+    stop_somehow()
 
     // An entry is logged once it's saved.
     saved = since.log_lines().count(line => line.contains(" entry="))

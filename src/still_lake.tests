@@ -1,20 +1,13 @@
 // Follows the example site with a deadband, order by order, as the gates and the screens see it.
-import sim
 import server/scenarios { becomes_true, close, kill, start, wait, write_file }
 import ./example { flat_site, stuck_site }
-import ./fake_gates { FakeGates, Gates, has_kept_to, run_gates }
-import ./harness { command, filed_entries, lake_at, release_text, status_on, time_in, with_server }
+import ./fake_gates { FakeGates, Gates, with_dam }
+import ./harness { command, filed_entries, lake_at, release_text, status_on, time_in }
 import ./status { Status }
 
 with scenarios, Gates = FakeGates.new()
 
 fn banded_site() -> Text { flat_site(deadband: "0.4") }
-
-fn with_dam(site: Str = banded_site(), initial_outflow: Str = "10", scene: fn()) {
-  with_server(site: site, initial_outflow: initial_outflow, beside: run_gates, () => {
-    always(() => has_kept_to(minimum_flow: 5000, ramp_per_hour: 360_000), scene)
-  })
-}
 
 fn screen() -> Status {
   status = status_on("screen")
@@ -42,7 +35,7 @@ fn expect_held_from(wanted: Str) {
 }
 
 test "ripple on a still lake doesn't move the gates" {
-  with_dam(() => {
+  with_dam(banded_site(), () => {
     lake_at(1, "100.010")
     expect_held_from("10.400")
     lake_at(2, "99.990")
@@ -52,7 +45,7 @@ test "ripple on a still lake doesn't move the gates" {
 }
 
 test "a change beyond the deadband is ordered in full, and the band then counts from there" {
-  with_dam(() => {
+  with_dam(banded_site(), () => {
     lake_at(1, "100.011")
     expect story() == ["10.440 above_target"]
     lake_at(2, "100.001")
@@ -63,7 +56,7 @@ test "a change beyond the deadband is ordered in full, and the band then counts 
 }
 
 test "holding saves up no ramp, and a ramp ends within the deadband, even after a restart" {
-  with_dam(() => {
+  with_dam(banded_site(), () => {
     lake_at(1, "100.010", lasts: 1m)
     lake_at(2, "100.060", lasts: 1m)
     expect story() == ["11.000 above_target", "12.000 above_target"]
@@ -80,7 +73,7 @@ test "holding saves up no ramp, and a ramp ends within the deadband, even after 
 }
 
 test "a manual release is followed exactly, and the deadband holds again after it" {
-  with_dam(() => {
+  with_dam(banded_site(), () => {
     lake_at(1, "100.000")
     expect command(release_text("ann 1", "10.1 Fish count")) == "accepted"
     wait(25s)
@@ -95,7 +88,7 @@ test "a manual release is followed exactly, and the deadband holds again after i
 test "the deadband doesn't stop the last bit of a fall to the minimum or a rise to the maximum" {
   (outflow, level, order) =
     each(("5.3", "95", "5.000 below_target"), ("149.7", "109", "150.000 above_target"))
-  with_dam(initial_outflow: outflow, () => {
+  with_dam(banded_site(), initial_outflow: outflow, () => {
     lake_at(1, level)
     expect story() == [order]
   })
@@ -107,7 +100,7 @@ test "the deadband doesn't hold the outflow above a lowered maximum" {
     ("149.8", "109", ["149.800 above_target"]),
     ("149.8", none, ["149.800 no_trusted_level"]),
   )
-  with_dam(initial_outflow: "150", () => {
+  with_dam(banded_site(), initial_outflow: "150", () => {
     if level is some(reported) { lake_at(1, reported) }
     write_file(
       "site.json",
@@ -138,7 +131,7 @@ test "the deadband doesn't stop a fall to the least that a stuck gate allows" {
 
 test "with no deadband, the smallest change is ordered" {
   deadband: Str? = each(none, "0")
-  with_dam(site: flat_site(deadband: deadband), () => {
+  with_dam(flat_site(deadband: deadband), () => {
     lake_at(1, "100.001")
     expect story() == ["10.040 above_target"]
   })

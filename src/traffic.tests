@@ -4,17 +4,18 @@ import json
 import sim
 import time
 import server/scenarios {
-  checkpoint, close, kill, move_clock, power_loss, send_sigterm, start, udp_connect_to, wait,
-  write_bytes, write_file,
+  checkpoint, close, move_clock, send_sigterm, start, udp_connect_to, wait, write_bytes, write_file,
 }
 import ./audit {
   audit, automatic_step, can_meet_limits, passable, step_size, stuck_difference, wanted_at,
 }
 import ./curve { Point }
 import ./example { liters }
-import ./fake_gates { FakeGates, Fate, Gates, has_kept_to, run_gates }
+import ./fake_gates { FakeGates, Fate, Gates, has_kept_to, outflows, run_gates }
 import ./gauges
-import ./harness { command, filed_entries, signed, station_key, time_in, with_server }
+import ./harness {
+  command, filed_entries, restart, signed, station_key, stop_somehow, time_in, with_server,
+}
 import ./release { Gate }
 import ./report { Report }
 import ./site { Site }
@@ -135,21 +136,12 @@ fn Traffic.take_step(edit self, step: Step) {
     :replay => @send(sim.one_of(@sent))
     :change_gates => Gates.set_fates(draw_fates())
     :change_date => move_clock(1s * sim.one_of([25, -25, 120, -120]))
-    :restart => restart()
+    :restart => {
+      stop_somehow()
+      restart()
+    }
   }
 }
-
-fn restart() {
-  match Sim.below(3) {
-    0 => power_loss()
-    1 => kill()
-    else => send_sigterm()
-  }
-
-  start([])
-}
-
-fn outflows() -> List<Int> { Gates.all_moves().map(move => move.outflow()) }
 
 fn last_order_received() -> Int { Gates.all_moves().last()?.number else 0 }
 
@@ -282,8 +274,7 @@ fn change_jams(site: Site, is_jam: Bool) -> Site {
   since = checkpoint()
   start([])
   expect since.exit_codes() == [2]
-  write_file("site.json", json.encode(site))
-  start([])
+  restart(json.encode(site))
   site
 }
 
@@ -311,7 +302,10 @@ test "whichever gates jam, and however often the server restarts, the sound ones
             :measure => traffic.measure(draw_level())
             :lose_confirmations => Gates.set_fates([Fate { confirms_after: [] }])
             :change_gates => Gates.set_fates(draw_fates())
-            :restart => restart()
+            :restart => {
+              stop_somehow()
+              restart()
+            }
           }
 
           if step is :jam | :mend | :restart { sites.push(site) }
@@ -398,10 +392,13 @@ test "whatever the operators send, the river is safe, and the trail shows who as
             :change_gates => Gates.set_fates(draw_fates())
             :change_operators => {
               site.operators = ["ann", "bob"].filter(_ => Sim.below(3) > 0).map(name => Name(name))
-              write_file("site.json", json.encode(site))
+              stop_somehow()
+              restart(json.encode(site))
+            }
+            :restart => {
+              stop_somehow()
               restart()
             }
-            :restart => restart()
             :upset if has_jams => site = change_jams(site, is_jam: true)
             :upset => move_clock(1s * sim.one_of([25, -25, 120, -120]))
           }
