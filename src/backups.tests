@@ -4,7 +4,7 @@ import server/scenarios {
   start, wait, write_file,
 }
 import ./fake_gates { FakeGates, Gates, run_gates }
-import ./harness { report_level, send, trail_lines, with_server }
+import ./harness { lake_at, send, trail_lines, with_server }
 
 with scenarios, Gates = FakeGates.new()
 
@@ -12,7 +12,7 @@ const state_files: List<Text> = ["data/state/state_machine.0", "data/state/state
 
 test "the server doesn't begin again from --initial-outflow beside a trail of later orders" {
   with_server(beside: run_gates, () => {
-    report_level(1, "101")
+    lake_at(1, "101")
     wait(25s)
     send_sigterm()
     filed = trail_lines()
@@ -59,7 +59,7 @@ fn play(episode: Episode, sequence: Int) {
   match episode {
     :quiet | :a_broken_line => {}
     :orders => {
-      report_level(sequence, "101")
+      lake_at(sequence, "101")
       wait(25s)
     }
     :a_day_forward => move_clock(24h)

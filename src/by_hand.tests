@@ -1,23 +1,10 @@
 // Follows manual releases on the example site, order by order, as the gates and the trail see them.
 import server/scenarios { kill, power_loss, start, wait }
 import ./example { site_listing, stuck_site }
-import ./fake_gates { FakeGates, Fate, Gates, outflows, wait_for_order, with_dam }
-import ./harness { command, filed_entries, release_text, report_level, restart, status_on, time_in }
+import ./fake_gates { FakeGates, Fate, Gates, outflows, story, wait_for_order, with_dam }
+import ./harness { command, lake_at, release_text, restart, status_on, time_in }
 
 with scenarios, Gates = FakeGates.new()
-
-// Each order after the first, with who asked for it, and each end of a release.
-fn story() -> List<Text> {
-  wait(2s)
-  filed_entries().filter_map(entry => match entry.event.value {
-    :order(ordered) if ordered.order.number > 1 => {
-      asker = ordered.decision.command.map(asked => " {asked.operator} {asked.number}") else ""
-      "{ordered.order.outflow} {ordered.decision.reason.name}{asker}"
-    }
-    :manual_ended(ended) => Text(ended.cause.name)
-    else => none
-  })
-}
 
 test "a release is ramped to whatever the lake does, until another operator ends it for good" {
   with_dam(site_listing(), () => {
@@ -29,7 +16,7 @@ test "a release is ramped to whatever the lake does, until another operator ends
       and shown.reason == "Storm due"
     wait_for_order(4)
     expect Gates.all_moves()[3].flows == [("outlet", 12_000), ("spillway", 500)]
-    report_level(1, "95")
+    lake_at(1, "95")
     wait(30s)
     expect story() == ["11.000 manual ann 1", "12.000 manual ann 1", "12.500 manual ann 1"]
     expect status_on("screen").summary.contains("The lake calls for 5.000")
@@ -48,7 +35,7 @@ test "a release holds back a flood until its UNTIL, which may pass while the ser
   is_killed = each(false, true)
   with_dam(site_listing(), () => {
     expect command(release_text("ann 1", "10 Rescue downstream", lasts: 25s)) == "accepted"
-    report_level(1, "109")
+    lake_at(1, "109")
     if is_killed { kill() }
     wait(25s)
     expect outflows() == [10_000]

@@ -2,9 +2,9 @@
 import net
 import sim
 import tasks
-import server/scenarios { becomes_true }
+import server/scenarios { becomes_true, wait }
 import ./example { site_json }
-import ./harness { gate_key, signed, with_server }
+import ./harness { filed_entries, filed_orders, gate_key, signed, with_server }
 import ./units { CubicMetersPerSecond }
 
 // Two of these make a round trip of just under the minute that README.md allows.
@@ -117,6 +117,21 @@ pub fn with_dam(site: Str = site_json, initial_outflow: Str = "10", scene: fn())
 pub fn outflows() -> List<Int> { Gates.all_moves().map(move => move.outflow()) }
 
 pub fn wait_for_order(number: Int) { expect becomes_true(1m, () => outflows().size == number) }
+
+// Each order after the first, with its reason and who asked for it, and each end of a release. It
+// waits for the trail to be filed, and expects the gates to have had just those orders.
+pub fn story() -> List<Text> {
+  wait(2s)
+  expect outflows() == filed_orders().map(ordered => Int(ordered.order.outflow.units))
+  filed_entries().filter_map(entry => match entry.event.value {
+    :order(ordered) if ordered.order.number > 1 => {
+      asker = ordered.decision.command.map(asked => " {asked.operator} {asked.number}") else ""
+      "{ordered.order.outflow} {ordered.decision.reason.name}{asker}"
+    }
+    :manual_ended(ended) => Text(ended.cause.name)
+    else => none
+  })
+}
 
 type Stage = arrive(Fate) | confirm
 data Pending { due: MonotonicTime, stage: Stage, order: Text, sender: net.Peer }

@@ -6,7 +6,7 @@ import ./audit { check_handover, check_usual_shares }
 import ./controller { Controller }
 import ./example { flat_site, liters, noon, stuck_site }
 import ./fake_gates { FakeGates, Gates, wait_for_order, with_dam }
-import ./harness { filed_entries, lake_at, restart }
+import ./harness { filed_orders, lake_at, restart }
 import ./release { Gate, Rules, Setting }
 import ./site { Site }
 import ./units { CubicMetersPerSecond }
@@ -31,7 +31,7 @@ test "a mended gate takes the flow back a step at a time, while the total holds"
   twist = each(Twist.all)
   mended = if twist is :deadband { flat_site(deadband: "0.4") } else { flat_site() }
   with_dam(stuck_site(mended, outlet: "0"), initial_outflow: "5", () => {
-    if twist is not :silent_stations { lake_at(1, "95") }
+    if twist is not :silent_stations { lake_at(1, "95", lasts: 35s) }
     restart(mended)
     if twist is :restart {
       wait_for_order(3)
@@ -55,7 +55,7 @@ test "a gate that was only taken for mended can be marked as stuck again" {
   stuck = stuck_site(flat_site(), outlet: "0")
   with_dam(stuck, initial_outflow: "5", () => {
     Gates.set_jams([("outlet", 0)])
-    lake_at(1, "95")
+    lake_at(1, "95", lasts: 35s)
     restart(flat_site())
     wait(1m)
     restart(stuck)
@@ -63,11 +63,8 @@ test "a gate that was only taken for mended can be marked as stuck again" {
     expect orders() == ["outlet=1.000 spillway=4.000"]
     wait(3s)
     expect orders() == ["outlet=1.000 spillway=4.000", "outlet=0.000 spillway=5.000"]
-    expect filed_entries().any(entry => {
-      entry.event.value is :order(ordered)
-        and ordered.order.number == 3
-        and ordered.decision.reason is :gate_stuck
-    })
+    third = filed_orders()[2]
+    expect third.order.number == 3 and third.decision.reason is :gate_stuck
   })
 }
 
@@ -88,7 +85,7 @@ test "gates that are listed in a new order trade the flow a step at a time" {
   outlet = `{"name": "outlet", "capacity": 12}`
   spillway = `{"name": "spillway", "capacity": 200}`
   with_dam(flat_site(), () => {
-    lake_at(1, "100")
+    lake_at(1, "100", lasts: 35s)
     restart(flat_site().replace("{outlet}, {spillway}", "{spillway}, {outlet}"))
     wait(2m)
     expect orders() == List.filled_by(10, i => "spillway={i + 1}.000 outlet={9 - i}.000")
@@ -97,7 +94,7 @@ test "gates that are listed in a new order trade the flow a step at a time" {
 
 test "a lowered capacity is met at once" {
   with_dam(flat_site(), () => {
-    lake_at(1, "100")
+    lake_at(1, "100", lasts: 35s)
     restart(flat_site().replace(`"capacity": 12`, `"capacity": 4`))
     wait(1m)
     expect orders() == ["outlet=4.000 spillway=6.000"]

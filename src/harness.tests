@@ -9,9 +9,10 @@ import server/scenarios {
   wait, write_bytes, write_file,
 }
 import ./example { site_json }
+import ./controller { Reason }
 import ./main
 import ./status { Status }
-import ./trail { Entry }
+import ./trail { Commanded, Entry, Judged, Ordered }
 
 pub const station_key = "the stations' secret key"
 pub const gate_key = "the gates' secret key"
@@ -97,16 +98,14 @@ pub fn send_raw(datagram: Str) -> Text {
 
 pub fn send(message: Str) -> Text { send_raw(signed(message, station_key)) }
 
-pub fn report_level(sequence: Int, level: Str) {
-  now = time.format(Moment.from_ms(checkpoint().at))
-  for station in ["north", "south"] {
-    expect send("REPORT {station} {sequence} {now} {level}").contains("accepted")
-  }
-}
-
-// All three stations report the level, and it stands for `lasts`.
-pub fn lake_at(sequence: Int, level: Str, lasts: Duration = 35s) {
-  for station in ["north", "south", "east"] {
+// The stations report the level, and it stands for `lasts`.
+pub fn lake_at(
+  sequence: Int,
+  level: Str,
+  lasts: Duration = 0s,
+  stations: [Text] = ["north", "south", "east"],
+) {
+  for station in stations {
     expect send("REPORT {station} {sequence} {time_in(0s)} {level}").contains("accepted")
   }
 
@@ -133,7 +132,7 @@ pub fn command(message: Str, connection: Str = "desk") -> Text {
 }
 
 pub fn status_on(connection: Str = "desk") -> Status {
-  json.decode<Status>(write_bytes(connection, "STATUS\n", 20s).bytes())
+  json.decode<Status>(write_bytes(connection, "STATUS\n", 1s).bytes())
 }
 
 pub fn trail_lines(day: Str = "2027-03-01") -> List<Text> {
@@ -155,4 +154,27 @@ pub fn filed_entries() -> List<Entry> {
   }
 
   entries
+}
+
+pub fn filed_orders() -> List<Ordered> {
+  filed_entries().filter_map(entry => match entry.event.value {
+    :order(ordered) => ordered
+    else => none
+  })
+}
+
+pub fn filed_reasons() -> List<Reason> { filed_orders().map(ordered => ordered.decision.reason) }
+
+pub fn filed_reports() -> List<Judged> {
+  filed_entries().filter_map(entry => match entry.event.value {
+    :report(judged) => judged
+    else => none
+  })
+}
+
+pub fn filed_commands() -> List<Commanded> {
+  filed_entries().filter_map(entry => match entry.event.value {
+    :command(commanded) => commanded
+    else => none
+  })
 }

@@ -1,15 +1,13 @@
 // What the real server does on the example site when its site file says that a gate is stuck.
-import json
 import server/scenarios {
   becomes_true, checkpoint, kill, run_command, send_sigterm, set_disk_fault, udp_listen_at, wait,
   write_bytes, write_file,
 }
 import ./example { site_json, stuck_site }
 import ./harness {
-  arguments, filed_entries, gate_key, report_level, restart, signed, start_at, trail_lines,
-  with_new_site, with_server,
+  arguments, filed_entries, filed_reasons, gate_key, lake_at, restart, signed, start_at, status_on,
+  trail_lines, with_new_site, with_server,
 }
-import ./status { Status }
 
 with scenarios
 
@@ -48,7 +46,7 @@ test "the server doesn't start if the gates couldn't pass the minimum" {
 
 test "gates that confirm an old order get a stuck gate's flow in the next, after a full rest" {
   with_server(() => {
-    report_level(1, "109")
+    lake_at(1, "109")
     udp_listen_at("gates", 9000)
     restart(stuck_site(outlet: "9.5"))
     first = "1 outlet=10.000 spillway=0.000"
@@ -59,10 +57,6 @@ test "gates that confirm an old order get a stuck gate's flow in the next, after
     expect checkpoint().at - since.at >= 10_000
     expect since.was_logged(`order=2 outflow=11.000 reason="above_target"`)
   })
-}
-
-fn screen() -> Status {
-  json.decode<Status>(write_bytes("screen", "STATUS\n", 1s).bytes())
 }
 
 // Plays gates that don't confirm `terms`, and returns the first other order within two minutes.
@@ -90,16 +84,9 @@ fn expect_no_order_after(terms: Str) {
   for _ in 0..3 { expect next_order(terms) == terms }
 }
 
-fn filed_reasons() -> List<Text> {
-  filed_entries().filter_map(entry => match entry.event.value {
-    :order(ordered) => Text(ordered.decision.reason.name)
-    else => none
-  })
-}
-
 // Opens the outlet toward a flood, and returns the order at which it jams.
 fn jam_outlet() -> Text {
-  report_level(1, "109")
+  lake_at(1, "109")
   udp_listen_at("gates", 9000)
   jammed = next_order(next_order(next_order()))
   expect jammed == "3 outlet=12.000 spillway=0.000"
@@ -112,16 +99,16 @@ test "in a flood the spillway carries on beside a jammed outlet, until that's ba
     site = stuck_site(outlet: "11")
     expect_replacement(site, jammed, "4 outlet=11.000 spillway=1.000")
     expect next_order("4 outlet=11.000 spillway=1.000") == "5 outlet=11.000 spillway=2.000"
-    expect screen().summary.ends_with("The outlet is stuck at 11.000 m3/s.")
+    expect status_on().summary.ends_with("The outlet is stuck at 11.000 m3/s.")
 
-    report_level(2, "95")
-    expect filed_reasons()[3] == "gate_stuck"
+    lake_at(2, "95")
+    expect filed_reasons()[3] == :gate_stuck
     expect next_order("5 outlet=11.000 spillway=2.000") == "6 outlet=11.000 spillway=1.000"
-    expect filed_reasons()[4] == "above_target"
+    expect filed_reasons()[4] == :above_target
     last = "7 outlet=11.000 spillway=0.000"
     expect next_order("6 outlet=11.000 spillway=1.000") == last
     expect_no_order_after(last)
-    expect screen().decision.wanted == 11
+    expect status_on().decision.wanted == 11
 
     restart(site)
     expect next_order() == last
@@ -144,14 +131,14 @@ test "a start that's refused for its stuck_at changes nothing" {
 
 test "a replacement waits for its confirmation, even after another restart" {
   with_server(initial_outflow: "12", () => {
-    report_level(1, "95")
+    lake_at(1, "95")
     udp_listen_at("gates", 9000)
     jammed = "2 outlet=11.000 spillway=0.000"
     expect next_order(next_order()) == jammed
     replacement = "3 outlet=12.000 spillway=0.000"
     expect_replacement(stuck_site(outlet: "12"), jammed, replacement, pause: 70s)
 
-    report_level(2, "109")
+    lake_at(2, "109")
     for _ in 0..140 { expect next_order() == replacement }
     restart(stuck_site(outlet: "12"))
     for _ in 0..140 { expect next_order() == replacement }
@@ -160,16 +147,16 @@ test "a replacement waits for its confirmation, even after another restart" {
 
 test "a spillway that's stuck shut holds the outflow to the outlet's capacity" {
   with_server(initial_outflow: "12", () => {
-    report_level(1, "109")
+    lake_at(1, "109")
     udp_listen_at("gates", 9000)
     jammed = "2 outlet=12.000 spillway=1.000"
     expect next_order(next_order()) == jammed
     replacement = "3 outlet=12.000 spillway=0.000"
     expect_replacement(stuck_site(spillway: "0"), jammed, replacement, pause: 70s)
-    expect screen().summary.contains("replaces an order which a stuck gate couldn't carry out")
+    expect status_on().summary.contains("replaces an order which a stuck gate couldn't carry out")
     expect_no_order_after(replacement)
-    expect screen().decision.wanted == 12
-    expect screen().summary
+    expect status_on().decision.wanted == 12
+    expect status_on().summary
       .contains("The spillway is stuck at 0.000 m3/s. That's holding the outflow back")
   })
 }
@@ -203,18 +190,18 @@ test "a replacement is only sent once it's saved" {
     replacement = "4 outlet=11.000 spillway=1.000"
     expect becomes_true(1m, () => next_order() == replacement)
     wait(2s)
-    expect filed_reasons() == ["first_start", "above_target", "above_target", "gate_stuck"]
+    expect filed_reasons() == [:first_start, :above_target, :above_target, :gate_stuck]
   })
 }
 
 test "a replacement with the same total comes one interval after the start" {
   with_server(initial_outflow: "11", () => {
-    report_level(1, "109")
+    lake_at(1, "109")
     udp_listen_at("gates", 9000)
     jammed = "2 outlet=12.000 spillway=0.000"
     expect next_order(next_order()) == jammed
     expect_replacement(stuck_site(outlet: "11"), jammed, "3 outlet=11.000 spillway=1.000")
     wait(2s)
-    expect filed_reasons() == ["first_start", "above_target", "gate_stuck"]
+    expect filed_reasons() == [:first_start, :above_target, :gate_stuck]
   })
 }

@@ -7,10 +7,9 @@ import server/scenarios {
 }
 import ./example { site_json }
 import ./harness {
-  arguments, filed_entries, gate_key, report_level, send, send_raw, signed, start_at, station_key,
-  trail_lines, with_new_site, with_server,
+  arguments, filed_entries, filed_reports, gate_key, lake_at, send, send_raw, signed, start_at,
+  station_key, status_on, trail_lines, with_new_site, with_server,
 }
-import ./status { Status }
 import ./trail { Entry }
 
 with scenarios
@@ -90,11 +89,7 @@ test "reports that arrive together each get one entry, and only one of each numb
 
     set_disk_fault(:ok)
     send_sigterm()
-    reports = filed_entries().filter_map(entry => match entry.event.value {
-      :report(judged) => judged
-      else => none
-    })
-
+    reports = filed_reports()
     expect reports.filter_map(judged => judged.report.level).sorted()
       == [100, 101, 102, 103, 104, 105]
     expect reports.size == 6 and Set.of(reports.map(judged => judged.sender)).size == 6
@@ -175,7 +170,7 @@ fn confirmation(terms: Str) -> Text { signed("CONFIRM {terms}", gate_key) }
 
 test "an order is repeated until it's confirmed, and only then comes the next" {
   with_server(() => {
-    report_level(1, "101")
+    lake_at(1, "101", stations: ["north", "south"])
     udp_listen_at("gates", 9000)
     first = "1 outlet=10.000 spillway=0.000"
     expect gates_reply("") == order(first)
@@ -195,7 +190,7 @@ test "an order is repeated until it's confirmed, and only then comes the next" {
 
 test "with a new GATE_KEY, orders are signed with that, and an old confirmation doesn't count" {
   with_server(() => {
-    report_level(1, "101")
+    lake_at(1, "101")
     new_key = "the gates' next secret key"
     start(["GATE_KEY={new_key}"])
     udp_listen_at("gates", 9000)
@@ -212,7 +207,7 @@ test "with a new GATE_KEY, orders are signed with that, and an old confirmation 
 
 test "after a power cut the last order is sent again, and the ramp goes on from it" {
   with_server(() => {
-    report_level(1, "101")
+    lake_at(1, "101")
     udp_listen_at("gates", 9000)
     _ = gates_reply("")
     second = "2 outlet=11.000 spillway=0.000"
@@ -227,7 +222,7 @@ test "after a power cut the last order is sent again, and the ramp goes on from 
 
 test "a new site file, or one that's refused, keeps the saved order and the stations' numbers" {
   with_server(() => {
-    report_level(5, "101")
+    lake_at(5, "101")
     udp_listen_at("gates", 9000)
     _ = gates_reply("")
     second = "2 outlet=11.000 spillway=0.000"
@@ -250,7 +245,7 @@ test "a new site file, or one that's refused, keeps the saved order and the stat
 
 test "while the disk is failing the gates hold, and afterward the ramp goes on" {
   with_server(() => {
-    report_level(1, "101")
+    lake_at(1, "101")
     udp_listen_at("gates", 9000)
     first = "1 outlet=10.000 spillway=0.000"
     expect gates_reply("") == order(first)
@@ -268,25 +263,22 @@ test "while the disk is failing the gates hold, and afterward the ramp goes on" 
   })
 }
 
-fn screen(name: Str) -> Status {
-  json.decode<Status>(write_bytes(name, "STATUS\n", 1s).bytes())
-}
-
 test "the screens show the release, its reason, and whether the gates are answering" {
   with_server(() => {
-    expect screen("a").summary.contains("given at the first start")
-    report_level(1, "101")
+    expect status_on("a").summary.contains("given at the first start")
+    lake_at(1, "101", stations: ["north", "south"])
     udp_listen_at("gates", 9000)
     _ = gates_reply("")
     _ = gates_reply(confirmation("1 outlet=10.000 spillway=0.000"))
 
-    status = screen("a")
+    status = status_on("a")
     expect status.order.outflow == 11 and status.gates == :awaited and status.decision.level == 101
     expect status.decision.readings.map(reading => reading.station) == ["north", "south"]
-    report_level(2, "102")
+    lake_at(2, "102", stations: ["north", "south"])
     wait(6s)
-    expect screen("b").summary.starts_with("The gates aren't answering the order for 11.000 m3/s.")
-    expect screen("b").decision.level == 102
+    expect status_on("b").summary
+      .starts_with("The gates aren't answering the order for 11.000 m3/s.")
+    expect status_on("b").decision.level == 102
 
     reply = write_bytes("a", "OPEN spillway\nSTATUS\n", 1s)
     expect reply.bytes() == "\{\"error\":\"send STATUS\"}\n" and reply.is_closed()
@@ -295,20 +287,20 @@ test "the screens show the release, its reason, and whether the gates are answer
 
 test "while a full disk holds the gates, the screens don't say that the outflow is rising" {
   with_server(() => {
-    report_level(1, "101")
+    lake_at(1, "101")
     udp_listen_at("gates", 9000)
     _ = gates_reply("")
     _ = gates_reply(confirmation("1 outlet=10.000 spillway=0.000"))
     set_disk_fault(:full)
     wait(2m)
-    summary = screen("a").summary
+    summary = status_on("a").summary
     expect not summary.contains("rising") and summary.contains("no decision since 2027-03-01T09:00")
   })
 }
 
 test "a shutdown doesn't wait for a screen, or for the gates" {
   with_server(() => {
-    _ = screen("a")
+    _ = status_on("a")
     since = checkpoint()
     send_sigterm()
     expect since.exit_codes() == [0] and checkpoint().at - since.at < 1000

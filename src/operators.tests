@@ -1,7 +1,7 @@
 // Whatever has gone wrong, the operators aren't told of a level that the lake has long left.
 import server/scenarios { move_clock, power_loss, set_disk_fault, start, wait, write_bytes }
 import ./fake_gates { FakeGates, Fate, Gates, run_gates }
-import ./harness { report_level, with_server }
+import ./harness { lake_at, with_server }
 
 with scenarios, Gates = FakeGates.new()
 
@@ -36,9 +36,9 @@ fn suffer(trouble: Trouble) {
 test "the screens give the lake's level when the controller is deciding, and only then" {
   trouble = each(Trouble.all)
   with_server(beside: run_gates, () => {
-    report_level(1, "101")
+    lake_at(1, "101")
     wait(12s)
-    report_level(2, "102")
+    lake_at(2, "102")
     suffer(trouble)
 
     for _ in 0..(if trouble.can_decide { 10 } else { 2 }) {

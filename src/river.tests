@@ -9,7 +9,9 @@ import server/scenarios {
 }
 import ./example { stuck_site }
 import ./fake_gates { ArrivalMs, DelayMs, FakeGates, Fate, Gates, outflows, with_dam }
-import ./harness { filed_entries, restart, signed, station_key, status_on }
+import ./harness {
+  filed_orders, filed_reasons, filed_reports, restart, signed, station_key, status_on,
+}
 
 with scenarios, Gates = FakeGates.new()
 
@@ -47,7 +49,7 @@ test "late, repeated and out-of-order reports of a flood don't move the gates" {
     ])
     wait(30s)
     expect outflows() == [10_000]
-    expect filed_entries().count(entry => entry.event.value is :report(_)) == 14
+    expect filed_reports().size == 14
 
     play([Measurement { sequence: 4, second: 0, level: "100.05" }])
     wait(40s)
@@ -235,10 +237,7 @@ test "a jammed order that's confirmed during the wait isn't replaced" {
     wait(30s)
     expect outflows() == [12_000, 13_000, 12_000]
     wait(80s)
-    expect filed_entries().filter_map(entry => match entry.event.value {
-      :order(ordered) => ordered.decision.reason
-      else => none
-    }) == [:first_start, :above_target, :above_target]
+    expect filed_reasons() == [:first_start, :above_target, :above_target]
   })
 }
 
@@ -264,21 +263,14 @@ test "whatever fails, the river is safe and the trail has all that happened" {
     start([])
     wait(2s)
 
-    entries = filed_entries()
+    orders = filed_orders().map(ordered => ordered.order)
     for move in Gates.all_moves() {
-      expect entries.any(
-        entry => entry.event.value is :order(ordered)
-          and ordered.order.number == move.number
-          and ordered.order.outflow.units == move.outflow()
-      )
+      expect orders.any(each => each.number == move.number and each.outflow.units == move.outflow())
     }
 
-    accepted = entries.filter_map(entry => match entry.event.value {
-      :report(judged) if judged.verdict is :accepted =>
-        (judged.report.station, judged.report.sequence)
-      else => none
-    })
-
+    accepted = filed_reports()
+      .filter(judged => judged.verdict is :accepted)
+      .map(judged => (judged.report.station, judged.report.sequence))
     expect Set.of(accepted).size == accepted.size
     logged = since.log_lines().filter(line => line.contains("report accepted"))
     expect 2 <= logged.size <= accepted.size

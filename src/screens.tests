@@ -6,19 +6,12 @@ import server/scenarios {
 import ./example { site_listing }
 import ./fake_gates { FakeGates, Gates, run_gates }
 import ./harness {
-  command, filed_entries, gate_key, key_of, release_text, send_raw, signed, signed_line,
+  command, filed_commands, gate_key, key_of, release_text, send_raw, signed, signed_line,
   station_key, status_on, time_in, trail_lines, with_server,
 }
 import ./trail { Commanded }
 
 with scenarios, Gates = FakeGates.new()
-
-fn filed_commands() -> List<Commanded> {
-  filed_entries().filter_map(entry => match entry.event.value {
-    :command(commanded) => commanded
-    else => none
-  })
-}
 
 test "a refused command uses up its number, is in the trail, and moves nothing" {
   with_server(site: site_listing(), beside: run_gates, () => {

@@ -7,8 +7,8 @@ import server/scenarios {
 import ./example { flat_site, stuck_site }
 import ./fake_gates { FakeGates, Gates, run_gates }
 import ./harness {
-  arguments, command, filed_entries, lake_at, release_text, restart, start_at, status_on,
-  stop_somehow, trail_lines, with_new_site,
+  arguments, command, filed_entries, filed_orders, lake_at, release_text, restart, start_at,
+  status_on, stop_somehow, trail_lines, with_new_site,
 }
 import ./units { Flow }
 
@@ -34,7 +34,7 @@ test "the log says when --initial-outflow is ignored, and gives the saved outflo
   with_new_site(flat_site(), beside: run_gates, () => {
     first = checkpoint()
     start_at("10")
-    lake_at(1, "100")
+    lake_at(1, "100", lasts: 35s)
     start(arguments.words().map(word => Text(word)))
     expect not first.was_logged("ignored")
 
@@ -111,6 +111,8 @@ test "however a start fails, the gates are later ordered just as if it had never
   })
 }
 
+fn filed_outflows() -> List<Flow> { filed_orders().map(ordered => ordered.order.outflow) }
+
 // Kills the server before it has filed order 3, which the gates have.
 fn kill_at_third_order() {
   start_at("20")
@@ -119,13 +121,6 @@ fn kill_at_third_order() {
   kill()
   expect Gates.all_moves()[2].flows == [("outlet", 12_000), ("spillway", 10_000)]
   expect filed_outflows() == [20, 21]
-}
-
-fn filed_outflows() -> List<Flow> {
-  filed_entries().filter_map(entry => match entry.event.value {
-    :order(ordered) => ordered.order.outflow
-    else => none
-  })
 }
 
 test "a start that's refused files the last order, which a crash had kept from the trail" {
@@ -180,7 +175,7 @@ test "however the server stopped, a refusal leaves each saved entry in the trail
     start_at("20")
     expect command(release_text("ann 1", "30 Storm due")) == "accepted"
     wait(1ms * stops_after)
-    lake_at(1, "109", lasts: 0s)
+    lake_at(1, "109")
     stop_somehow()
 
     // An entry is logged once it's saved.

@@ -1,34 +1,16 @@
 // Follows the example site with a deadband, order by order, as the gates and the screens see it.
 import server/scenarios { becomes_true, close, kill, start, wait, write_file }
 import ./example { flat_site, stuck_site }
-import ./fake_gates { FakeGates, Gates, with_dam }
-import ./harness { command, filed_entries, lake_at, release_text, status_on, time_in }
-import ./status { Status }
+import ./fake_gates { FakeGates, Gates, story, with_dam }
+import ./harness { command, lake_at, release_text, status_on, time_in }
 
 with scenarios, Gates = FakeGates.new()
 
 fn banded_site() -> Text { flat_site(deadband: "0.4") }
 
-fn screen() -> Status {
-  status = status_on("screen")
-  close("screen")
-  status
-}
-
-// Each order after the first. The gates have had them all.
-fn story() -> List<Text> {
-  orders = filed_entries().filter_map(entry => match entry.event.value {
-    :order(ordered) => ordered
-    else => none
-  })
-
-  expect Gates.all_moves().map(move => move.outflow())
-    == orders.map(each => Int(each.order.outflow.units))
-  orders[1..].map(each => "{each.order.outflow} {each.decision.reason.name}")
-}
-
 fn expect_held_from(wanted: Str) {
-  status = screen()
+  status = status_on("screen")
+  close("screen")  // The server would close it before the next look.
   expect "{status.decision.wanted}" == wanted
   expect status.summary.contains("{wanted} that's wanted is within the deadband")
   expect not status.summary.contains("rising") and not status.summary.contains("falling")
@@ -36,9 +18,9 @@ fn expect_held_from(wanted: Str) {
 
 test "ripple on a still lake doesn't move the gates" {
   with_dam(banded_site(), () => {
-    lake_at(1, "100.010")
+    lake_at(1, "100.010", lasts: 35s)
     expect_held_from("10.400")
-    lake_at(2, "99.990")
+    lake_at(2, "99.990", lasts: 35s)
     expect_held_from("9.600")
     expect story() == []
   })
@@ -46,11 +28,11 @@ test "ripple on a still lake doesn't move the gates" {
 
 test "a change beyond the deadband is ordered in full, and the band then counts from there" {
   with_dam(banded_site(), () => {
-    lake_at(1, "100.011")
+    lake_at(1, "100.011", lasts: 35s)
     expect story() == ["10.440 above_target"]
-    lake_at(2, "100.001")
+    lake_at(2, "100.001", lasts: 35s)
     expect story() == ["10.440 above_target"]
-    lake_at(3, "100.000")
+    lake_at(3, "100.000", lasts: 35s)
     expect story() == ["10.440 above_target", "10.000 on_target"]
   })
 }
@@ -74,14 +56,14 @@ test "holding saves up no ramp, and a ramp ends within the deadband, even after 
 
 test "a manual release is followed exactly, and the deadband holds again after it" {
   with_dam(banded_site(), () => {
-    lake_at(1, "100.000")
+    lake_at(1, "100.000", lasts: 35s)
     expect command(release_text("ann 1", "10.1 Fish count")) == "accepted"
     wait(25s)
-    expect story() == ["10.100 manual"]
+    expect story() == ["10.100 manual ann 1"]
     expect command("AUTO ann 2 {time_in(0s)} Counted") == "accepted"
     wait(35s)
     expect_held_from("10.000")
-    expect story() == ["10.100 manual"]
+    expect story() == ["10.100 manual ann 1", "auto"]
   })
 }
 
@@ -89,7 +71,7 @@ test "the deadband doesn't stop the last bit of a fall to the minimum or a rise 
   (outflow, level, order) =
     each(("5.3", "95", "5.000 below_target"), ("149.7", "109", "150.000 above_target"))
   with_dam(banded_site(), initial_outflow: outflow, () => {
-    lake_at(1, level)
+    lake_at(1, level, lasts: 35s)
     expect story() == [order]
   })
 }
@@ -101,7 +83,7 @@ test "the deadband doesn't hold the outflow above a lowered maximum" {
     ("149.8", none, ["149.800 no_trusted_level"]),
   )
   with_dam(banded_site(), initial_outflow: "150", () => {
-    if level is some(reported) { lake_at(1, reported) }
+    if level is some(reported) { lake_at(1, reported, lasts: 35s) }
     write_file(
       "site.json",
       banded_site().replace(`"maximum_flow": 150`, `"maximum_flow": ` + maximum),
@@ -132,7 +114,7 @@ test "the deadband doesn't stop a fall to the least that a stuck gate allows" {
 test "with no deadband, the smallest change is ordered" {
   deadband: Str? = each(none, "0")
   with_dam(flat_site(deadband: deadband), () => {
-    lake_at(1, "100.001")
+    lake_at(1, "100.001", lasts: 35s)
     expect story() == ["10.040 above_target"]
   })
 }

@@ -14,7 +14,8 @@ import ./example { liters }
 import ./fake_gates { FakeGates, Fate, Gates, has_kept_to, outflows, run_gates }
 import ./gauges
 import ./harness {
-  command, filed_entries, restart, signed, station_key, stop_somehow, time_in, with_server,
+  command, filed_entries, filed_orders, restart, signed, station_key, stop_somehow, time_in,
+  with_server,
 }
 import ./release { Gate }
 import ./report { Report }
@@ -246,13 +247,7 @@ fn gate_json(gate: Gate) -> Text {
 // force, which is the old one if the server was right to refuse the new.
 fn change_jams(site: Site, is_jam: Bool) -> Site {
   send_sigterm()
-  last = filed_entries()
-      .filter_map(entry => match entry.event.value {
-        :order(ordered) => ordered.order
-        else => none
-      })
-      .last()
-    else panic("a start makes an order")
+  last = filed_orders().last()?.order else panic("a start makes an order")
 
   var gates = copy site.release.gates
   which = Sim.below(gates.size)
