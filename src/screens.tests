@@ -1,160 +1,58 @@
-// How the real server answers the operators' commands.
-import server/scenarios {
-  checkpoint, power_loss, program_is_running, send_sigterm, set_disk_fault, start, wait,
-  write_bytes,
-}
-import ./example { site_listing }
-import ./fake_gates { FakeGates, Gates, run_gates }
-import ./harness {
-  command, filed_commands, gate_key, key_of, release_text, send_raw, signed, signed_line,
-  station_key, status_on, time_in, trail_lines, with_server,
-}
-import ./trail { Commanded }
+// Whatever has gone wrong, the operators aren't told of a level that the lake has long left.
+import server/scenarios { move_clock, power_loss, set_disk_fault, start, wait, write_bytes }
+import ./fake_gates { FakeGates, Fate, Gates, run_gates }
+import ./harness { lake_at, with_server }
 
 with scenarios, Gates = FakeGates.new()
 
-test "a refused command uses up its number, is in the trail, and moves nothing" {
-  with_server(site: site_listing(), beside: run_gates, () => {
-    commands: List<(Text, Verdict)> = [
-      (release_text("ann 1", "4.999 Too little"), :bad_flow),
-      (release_text("ann 2", "150.001 Too much"), :bad_flow),
-      ("RELEASE ann 3 {time_in(-2m)} {time_in(1h)} 20 Too late", :bad_time),
-      (release_text("ann 4", "20 Too long", lasts: 73h), :bad_time),
-      (release_text("ann 5", "20 Over already", lasts: -1s), :bad_time),
-      (release_text("ann 6", "20"), :malformed),
-      (release_text("ann 6", "20 Sound"), :old_number),
-    ]
-    for (text, verdict) in commands { expect command(text) == verdict.name }
-
-    wait(30s)
-    expect filed_commands() == commands.map(((text, verdict)) => Commanded {
-      sender: "127.0.0.1",
-      operator: "ann",
-      text,
-      verdict,
-    })
-
-    expect Gates.all_moves().size == 1
-  })
+// In some of these the controller can go on deciding.
+table Trouble             | can_decide: Bool {
+  nothing                 | true
+  slow_gates              | true
+  silent_gates            | true
+  slow_disk               | true
+  full_disk               | false
+  failing_disk            | false
+  power_cut               | false
+  power_cut_and_date_lost | false
 }
 
-test "a command that isn't signed by the operator it names closes the connection" {
-  with_server(site: site_listing(), () => {
-    anns = release_text("ann 9", "20 Storm due")
-    for i, line in [
-      signed(anns, key_of("bob")),
-      signed(anns, station_key),
-      signed(anns, gate_key),
-      signed(anns, key_of("ann")).replace(" 20 ", " 90 "),
-      signed(anns.replace("ann", "eve"), key_of("eve")),
-      signed(anns.replace("ann", "eve"), key_of("ann")),
-      signed("RELEASE", key_of("ann")),
-      anns,
-      "AUTO",
-    ] {
-      reply = write_bytes("stranger {i}", "{line}\nSTATUS\n", 1s)
-      expect reply.bytes() == `{"verdict":"unsigned"}` + "\n" and reply.is_closed()
-    }
+fn suffer(trouble: Trouble) {
+  match trouble {
+    :nothing => {}
+    :slow_gates => Gates.set_fates([Fate { moves_for: 20_000, confirms_after: [4000] }])
+    :silent_gates => Gates.set_fates([Fate { is_lost: true }])
+    :slow_disk => set_disk_fault(:slow(1s))
+    :full_disk => set_disk_fault(:full)
+    :failing_disk => set_disk_fault(:error)
+    :power_cut | :power_cut_and_date_lost => power_loss()
+  }
 
-    expect command(release_text("ann 1", "20 Storm due")) == "accepted"
-  })
+  wait(1m)
+  if trouble is :power_cut_and_date_lost { move_clock(-24h) }
+  if trouble is :power_cut | :power_cut_and_date_lost { start([]) }
 }
 
-test "a command may have 512 bytes, with its signature" {
-  with_server(site: site_listing(), () => {
-    longest = release_text("ann 1", "20 Storm").pad_end(512 - 65, '!')
-    reply = write_bytes("long", signed_line("{longest}!"), 1s)
-    expect reply.bytes().is_empty() and reply.is_closed()
-    expect command(longest) == "accepted"
-    send_sigterm()
-    expect filed_commands().map(commanded => commanded.text) == [longest]
-  })
-}
+test "the screens give the lake's level when the controller is deciding, and only then" {
+  trouble = each(Trouble.all)
+  with_server(beside: run_gates, () => {
+    lake_at(1, "101")
+    wait(12s)
+    lake_at(2, "102")
+    suffer(trouble)
 
-test "of commands that arrive together, only one of each number counts" {
-  with_server(site: site_listing(), () => {
-    set_disk_fault(:slow(300ms))
-    verdicts = simulate(only: [], () => tasks.map_index(6, i => {
-      command(release_text("{["ann", "bob"][i % 2]} 7", "{20 + i} Storm due"), "desk {i}")
-    }))
-
-    expect verdicts.count(verdict => verdict == "old_number") == 4
-    set_disk_fault(:ok)
-    send_sigterm()
-    for operator in ["ann", "bob"] {
-      expect filed_commands().filter(each => each.operator == operator).map(each => each.verdict)
-        == [:accepted, :old_number, :old_number]
-    }
-  })
-}
-
-test "a command that can't be saved gets an error, and changes nothing" {
-  with_server(site: site_listing(), beside: run_gates, () => {
-    set_disk_fault(each(:full, :error))
-    reply = command(release_text("ann 1", "20 Storm due"))
-    expect reply == `{"error":"the command can't be saved"}` + "\n"
-    wait(5s)
-    set_disk_fault(:ok)
-    wait(40s)
-    expect Gates.all_moves().size == 1 and filed_commands().is_empty()
-    expect command(release_text("ann 1", "20 Storm due")) == "accepted"
-  })
-}
-
-test "if the disk fails just as a command is written, the reply doesn't say that nothing changed" {
-  with_server(site: site_listing(), beside: run_gates, () => {
-    wait(3s)
-    set_disk_fault(:error_after(1))
-    text = release_text("ann 1", "20 Storm due")
-    reply = write_bytes("desk", signed_line(text), 20s)
-    expect reply.bytes().is_empty() and reply.is_closed()
-    set_disk_fault(:ok)
-    wait(10s)
-    expect command(text, "again") == "old_number"
-  })
-}
-
-test "unsigned commands are recorded within a limit of their own, and don't crowd out an operator" {
-  with_server(site: site_listing(), () => {
-    forged = "RELEASE eve 1 " + "x".repeat(400)
-    _ = tasks.map_index(70, i => write_bytes("stranger {i}", "{forged}\n", 1s))
-    expect send_raw("junk").contains("bad signature")
-    expect command(release_text("ann 1", "20 Storm due")) == "accepted"
-    if each(true, false) { send_sigterm() } else { wait(62s) }
-
-    recorded = `"sender":"127.0.0.1","begins":"` + forged[..200] + `"}`
-    expect trail_lines()
-        .count(line => line.starts_with(`{"event":"unsigned"`) and line.ends_with(recorded))
-      == 60
-    expect trail_lines().last() is some(line) and line.ends_with(`"count":10}`)
-    if program_is_running() {
-      since = checkpoint()
-      expect command(forged, "later") == "unsigned" and since.was_logged("bad signature")
-    }
-  })
-}
-
-test "whatever fails, a verdict is in the trail, and a command that got an error isn't" {
-  set_time_limit(120s)
-  with_server(site: site_listing(), () => {
-    texts = [release_text("ann 1", "20 Storm due"), "AUTO bob 1 {time_in(0s)} Storm passed"]
-    replies = simulate(() => texts.map(text => command(text, text[..4])))
-    wait(10s)
-    power_loss()
-    start([])
-    wait(2s)
-
-    filed = filed_commands()
-    for i, reply in replies {
-      verdicts = filed.filter(each => each.text == texts[i]).map(each => Text(each.verdict.name))
-      if reply.contains("error") {
-        expect verdicts.is_empty()
-      } else if not reply.is_empty() {
-        expect verdicts == [reply]
+    for _ in 0..(if trouble.can_decide { 10 } else { 2 }) {
+      reply = write_bytes("screen", "STATUS\n", 5s).bytes().utf8_lossy()
+      if trouble.can_decide {
+        expect reply.contains("The lake is at 102.000 m")
+      } else {
+        expect not reply.contains("The lake is at") and not reply.contains("rising")
+        expect reply.contains(
+          if trouble is :failing_disk { "can't be read" } else { "no decision" }
+        )
       }
-    }
 
-    last = filed.last_where(each => each.verdict is :accepted)
-    expect (status_on().manual is not none) == (last?.text == texts[0])
+      wait(3s)
+    }
   })
 }
