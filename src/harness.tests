@@ -112,6 +112,12 @@ pub fn lake_at(
   wait(lasts)
 }
 
+// For a test that plays the gates itself, after `udp_listen_at("gates", 9000)`. It answers the last
+// order, unless `reply` is empty, and returns the next datagram for the gates.
+pub fn gates_reply(reply: Str) -> Text { write_bytes("gates", reply, 12s).bytes().utf8_lossy() }
+
+pub fn confirmation(terms: Str) -> Text { signed("CONFIRM {terms}", gate_key) }
+
 // The server's time after this long, as a command gives it.
 pub fn time_in(wait: Duration) -> Text { time.format(Moment.from_ms(checkpoint().at) + wait) }
 

@@ -1,20 +1,19 @@
 // What the real server does on the example site when its site file says that a gate is stuck.
 import server/scenarios {
   becomes_true, checkpoint, kill, run_command, send_sigterm, set_disk_fault, udp_listen_at, wait,
-  write_bytes, write_file,
+  write_file,
 }
 import ./example { site_json, stuck_site }
 import ./harness {
-  arguments, filed_entries, filed_reasons, gate_key, lake_at, restart, signed, start_at, status_on,
-  trail_lines, with_new_site, with_server,
+  arguments, confirmation, filed_entries, filed_reasons, gates_reply, lake_at, restart, start_at,
+  status_on, trail_lines, with_new_site, with_server,
 }
 
 with scenarios
 
 // Confirms `terms`, unless that's empty, and returns the terms of the next order that's sent.
 fn next_order(terms: Str = "") -> Text {
-  reply = if terms.is_empty() { "" } else { signed("CONFIRM {terms}", gate_key) }
-  datagram = write_bytes("gates", reply, 12s).bytes().utf8_lossy()
+  datagram = gates_reply(if terms.is_empty() { "" } else { confirmation(terms) })
   Text(datagram.cut_last(' ').0.trim_prefix("ORDER "))
 }
 

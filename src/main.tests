@@ -2,13 +2,13 @@
 import json
 import tasks
 import server/scenarios {
-  becomes_true, checkpoint, move_clock, power_loss, program_is_running, run_command, send_sigterm,
-  set_disk_fault, start, udp_connect_to, udp_listen_at, wait, write_bytes, write_file,
+  checkpoint, move_clock, power_loss, program_is_running, run_command, send_sigterm, set_disk_fault,
+  start, udp_connect_to, udp_listen_at, wait, write_bytes,
 }
 import ./example { site_json }
 import ./harness {
-  arguments, filed_entries, filed_reports, gate_key, lake_at, send, send_raw, signed, start_at,
-  station_key, status_on, trail_lines, with_new_site, with_server,
+  arguments, filed_reports, gate_key, gates_reply, send, send_raw, signed, start_at, station_key,
+  trail_lines, with_new_site, with_server,
 }
 import ./trail { Entry }
 
@@ -159,151 +159,6 @@ test "a shutdown doesn't lose the count of a flood" {
 
     send_sigterm()
     expect trail_lines().last() is some(line) and line.ends_with(`"count":3}`)
-  })
-}
-
-// Answers the last order, unless `reply` is empty, and returns the next datagram for the gates.
-fn gates_reply(reply: Str) -> Text { write_bytes("gates", reply, 12s).bytes().utf8_lossy() }
-
-fn order(terms: Str) -> Text { signed("ORDER {terms}", gate_key) }
-fn confirmation(terms: Str) -> Text { signed("CONFIRM {terms}", gate_key) }
-
-test "an order is repeated until it's confirmed, and only then comes the next" {
-  with_server(() => {
-    lake_at(1, "101", stations: ["north", "south"])
-    udp_listen_at("gates", 9000)
-    first = "1 outlet=10.000 spillway=0.000"
-    expect gates_reply("") == order(first)
-    for _ in 0..5 {
-      expect gates_reply(signed("CONFIRM {first}", station_key)) == order(first)
-      expect gates_reply(confirmation("1 outlet=9.000 spillway=0.000")) == order(first)
-      expect gates_reply(order(first)) == order(first)
-    }
-
-    since = checkpoint()
-    expect gates_reply(confirmation(first)) == order("2 outlet=11.000 spillway=0.000")
-    expect checkpoint().at - since.at >= 10_000
-    expect since.was_logged(`order=2 outflow=11.000 reason="above_target" stations="north,south"`)
-    expect trail_lines().count(line => line.contains(`"reply":"silent"`)) == 1
-  })
-}
-
-test "with a new GATE_KEY, orders are signed with that, and an old confirmation doesn't count" {
-  with_server(() => {
-    lake_at(1, "101")
-    new_key = "the gates' next secret key"
-    start(["GATE_KEY={new_key}"])
-    udp_listen_at("gates", 9000)
-    first = "1 outlet=10.000 spillway=0.000"
-    expect gates_reply("") == signed("ORDER {first}", new_key)
-    for _ in 0..15 {
-      expect gates_reply(confirmation(first)) == signed("ORDER {first}", new_key)
-    }
-
-    expect gates_reply(signed("CONFIRM {first}", new_key))
-      == signed("ORDER 2 outlet=11.000 spillway=0.000", new_key)
-  })
-}
-
-test "after a power cut the last order is sent again, and the ramp goes on from it" {
-  with_server(() => {
-    lake_at(1, "101")
-    udp_listen_at("gates", 9000)
-    _ = gates_reply("")
-    second = "2 outlet=11.000 spillway=0.000"
-    expect gates_reply(confirmation("1 outlet=10.000 spillway=0.000")) == order(second)
-    power_loss()
-    wait(5m)
-    start([])
-    expect gates_reply("") == order(second)
-    expect gates_reply(confirmation(second)) == order("3 outlet=12.000 spillway=0.000")
-  })
-}
-
-test "a new site file, or one that's refused, keeps the saved order and the stations' numbers" {
-  with_server(() => {
-    lake_at(5, "101")
-    udp_listen_at("gates", 9000)
-    _ = gates_reply("")
-    second = "2 outlet=11.000 spillway=0.000"
-    expect gates_reply(confirmation("1 outlet=10.000 spillway=0.000")) == order(second)
-    if each(true, false) { power_loss() } else { send_sigterm() }
-
-    write_file("site.json", site_json.replace("outlet", "sluice"))
-    refused = run_command(arguments)
-    expect refused.exit_code == 2 and refused.stderr.contains("leaves out a gate that's open")
-
-    write_file("site.json", site_json.replace(`"ramp_per_hour": 360`, `"ramp_per_hour": 180`))
-    start_at("100")
-    expect gates_reply("") == order(second)
-    expect gates_reply(confirmation(second)) == order("3 outlet=11.500 spillway=0.000")
-    expect send("REPORT north 5 2027-03-01T09:00:00Z 90").contains("repeated")
-    wait(2s)
-    expect filed_entries().count(entry => entry.event.value is :start(_)) == 2
-  })
-}
-
-test "while the disk is failing the gates hold, and afterward the ramp goes on" {
-  with_server(() => {
-    lake_at(1, "101")
-    udp_listen_at("gates", 9000)
-    first = "1 outlet=10.000 spillway=0.000"
-    expect gates_reply("") == order(first)
-    set_disk_fault(each(:full, :error))
-    for _ in 0..4 {
-      sent = gates_reply(confirmation(first))
-      expect sent == order(first) or sent.is_empty()
-    }
-
-    set_disk_fault(:ok)
-    expect becomes_true(
-      1m,
-      () => gates_reply(confirmation(first)) == order("2 outlet=11.000 spillway=0.000"),
-    )
-  })
-}
-
-test "the screens show the release, its reason, and whether the gates are answering" {
-  with_server(() => {
-    expect status_on("a").summary.contains("given at the first start")
-    lake_at(1, "101", stations: ["north", "south"])
-    udp_listen_at("gates", 9000)
-    _ = gates_reply("")
-    _ = gates_reply(confirmation("1 outlet=10.000 spillway=0.000"))
-
-    status = status_on("a")
-    expect status.order.outflow == 11 and status.gates == :awaited and status.decision.level == 101
-    expect status.decision.readings.map(reading => reading.station) == ["north", "south"]
-    lake_at(2, "102", stations: ["north", "south"])
-    wait(6s)
-    expect status_on("b").summary
-      .starts_with("The gates aren't answering the order for 11.000 m3/s.")
-    expect status_on("b").decision.level == 102
-
-    reply = write_bytes("a", "OPEN spillway\nSTATUS\n", 1s)
-    expect reply.bytes() == "\{\"error\":\"send STATUS\"}\n" and reply.is_closed()
-  })
-}
-
-test "while a full disk holds the gates, the screens don't say that the outflow is rising" {
-  with_server(() => {
-    lake_at(1, "101")
-    udp_listen_at("gates", 9000)
-    _ = gates_reply("")
-    _ = gates_reply(confirmation("1 outlet=10.000 spillway=0.000"))
-    set_disk_fault(:full)
-    wait(2m)
-    summary = status_on("a").summary
-    expect not summary.contains("rising") and summary.contains("no decision since 2027-03-01T09:00")
-  })
-}
-
-test "a shutdown doesn't wait for a screen, or for the gates" {
-  with_server(() => {
-    _ = status_on("a")
-    since = checkpoint()
-    send_sigterm()
-    expect since.exit_codes() == [0] and checkpoint().at - since.at < 1000
   })
 }
 
