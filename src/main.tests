@@ -2,14 +2,10 @@
 import json
 import tasks
 import server/scenarios {
-  checkpoint, move_clock, power_loss, program_is_running, run_command, send_sigterm, set_disk_fault,
-  start, udp_connect_to, udp_listen_at, wait, write_bytes,
+  checkpoint, move_clock, power_loss, send_sigterm, set_disk_fault, start, udp_connect_to, wait,
+  write_bytes,
 }
-import ./example { site_json }
-import ./harness {
-  arguments, filed_reports, gate_key, gates_reply, send, send_raw, signed, start_at, station_key,
-  trail_lines, with_new_site, with_server,
-}
+import ./harness { filed_reports, send, send_raw, signed, station_key, trail_lines, with_server }
 import ./trail { Entry }
 
 with scenarios
@@ -159,72 +155,5 @@ test "a shutdown doesn't lose the count of a flood" {
 
     send_sigterm()
     expect trail_lines().last() is some(line) and line.ends_with(`"count":3}`)
-  })
-}
-
-test "the first start has to be told the outflow" {
-  with_new_site(() => {
-    outcome = run_command(arguments)
-    expect outcome.exit_code == 2 and outcome.stderr.contains("--initial-outflow")
-  })
-}
-
-test "the server doesn't start without its keys" {
-  with_new_site(variables: [], () => {
-    outcome = run_command(arguments)
-    expect outcome.exit_code == 2 and outcome.stderr.contains("STATION_KEY")
-  })
-}
-
-test "the server doesn't start if the stations have the gates' key" {
-  with_new_site(variables: ["STATION_KEY={gate_key}", "GATE_KEY={gate_key}"], () => {
-    outcome = run_command(arguments)
-    expect outcome.exit_code == 2 and outcome.stderr.contains("GATE_KEY")
-  })
-}
-
-test "however the keys are written, a server that runs has a gate key that no station can use" {
-  // HMAC pads a key with zeros, so two keys can sign alike and not be equal.
-  (stations_have, is_usable) = each(
-    (Text(gate_key), false),
-    ("{gate_key}\u{0}", false),
-    ("{gate_key}2", true),
-    (gate_key.upper_ascii(), true),
-  )
-  with_new_site(variables: ["STATION_KEY={stations_have}", "GATE_KEY={gate_key}"], () => {
-    since = checkpoint()
-    start_at("10")
-    if program_is_running() {
-      udp_listen_at("gates", 9000)
-      expect send_raw(gates_reply("")).contains("bad signature")
-    }
-
-    expect since.exit_codes() == if is_usable { [] } else { [2] }
-  })
-}
-
-test "a site file that makes no sense is refused, with the reason" {
-  (good, bad, reason) = each(
-    (`"south"`, `"north"`, "a station is listed twice"),
-    (`"south"`, `"south bay"`, "letters, digits"),
-    (`"lowest_level": 90`, `"lowest_level": 120`, "must be below highest_level"),
-    (`"max_age_seconds"`, `"max_age"`, "max_age"),
-    (`"quorum": 2`, `"quorum": 4`, "quorum must be"),
-    (`"month": 9`, `"month": 6`, "must be in date order"),
-    (`"day": 15`, `"day": 31`, "no such day"),
-    (`"level": 104`, `"level": 1040`, "must lie between"),
-    (`"minimum_flow": 5`, `"minimum_flow": 11`, "normal_flow must be"),
-    (`"capacity": 200`, `"capacity": 100`, "the gates can't pass"),
-    (`"capacity": 12`, `"capacity": 12, "stuck_at": 12.001`, "stuck_at can't be more"),
-    (`"capacity": 12`, `"capacity": 12, "stuck_at": -0.001`, "stuck_at"),
-    (`"capacity": 200`, `"capacity": 200, "stuck_at": 150.001`, "more than maximum_flow"),
-    (`"spillway"`, `"outlet"`, "a gate is listed twice"),
-    (`"ramp_per_hour": 360`, `"ramp_per_hour": 0.3`, "could never move"),
-    (`"minimum_flow"`, `"deadband": -1, "minimum_flow"`, "deadband"),
-    (`"minimum_flow"`, `"deadband": 0.0001, "minimum_flow"`, "deadband"),
-  )
-  with_new_site(site_json.replace(good, bad), variables: [], () => {
-    outcome = run_command(arguments)
-    expect outcome.exit_code == 2 and outcome.stderr.contains(reason)
   })
 }

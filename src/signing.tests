@@ -1,9 +1,45 @@
-// The server only starts if each operator has a key of their own.
-import server/scenarios { checkpoint }
+// The server only starts if the stations, the gates and each operator have keys of their own.
+import server/scenarios { checkpoint, program_is_running, run_command, udp_listen_at }
 import ./example { site_listing }
-import ./harness { gate_key, key_of, start_at, station_key, with_new_site }
+import ./harness {
+  arguments, gate_key, gates_reply, key_of, send_raw, start_at, station_key, with_new_site,
+}
 
 with scenarios
+
+test "the server doesn't start without its keys" {
+  with_new_site(variables: [], () => {
+    outcome = run_command(arguments)
+    expect outcome.exit_code == 2 and outcome.stderr.contains("STATION_KEY")
+  })
+}
+
+test "the server doesn't start if the stations have the gates' key" {
+  with_new_site(variables: ["STATION_KEY={gate_key}", "GATE_KEY={gate_key}"], () => {
+    outcome = run_command(arguments)
+    expect outcome.exit_code == 2 and outcome.stderr.contains("GATE_KEY")
+  })
+}
+
+test "however the keys are written, a server that runs has a gate key that no station can use" {
+  // HMAC pads a key with zeros, so two keys can sign alike and not be equal.
+  (stations_have, is_usable) = each(
+    (Text(gate_key), false),
+    ("{gate_key}\u{0}", false),
+    ("{gate_key}2", true),
+    (gate_key.upper_ascii(), true),
+  )
+  with_new_site(variables: ["STATION_KEY={stations_have}", "GATE_KEY={gate_key}"], () => {
+    since = checkpoint()
+    start_at("10")
+    if program_is_running() {
+      udp_listen_at("gates", 9000)
+      expect send_raw(gates_reply("")).contains("bad signature")
+    }
+
+    expect since.exit_codes() == if is_usable { [] } else { [2] }
+  })
+}
 
 const link_keys: List<Text> = ["STATION_KEY={station_key}", "GATE_KEY={gate_key}"]
 

@@ -1,4 +1,4 @@
-// What a start that fails leaves behind, on the example site.
+// First starts, and what a start that fails leaves behind, on the example site.
 import sim
 import server/scenarios {
   checkpoint, close, kill, listen_at, move_clock, remove_file, run_command, send_sigterm, start,
@@ -18,6 +18,13 @@ fn fail_on_screens_port(initial_outflow: Str) {
   listen_at("squatter", 8090)
   expect run_command("{arguments} --initial-outflow {initial_outflow}").exit_code == 1
   close("squatter")
+}
+
+test "the first start has to be told the outflow" {
+  with_new_site(() => {
+    outcome = run_command(arguments)
+    expect outcome.exit_code == 2 and outcome.stderr.contains("--initial-outflow")
+  })
 }
 
 test "a first start that can't listen doesn't fix the initial outflow" {
