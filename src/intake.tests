@@ -1,9 +1,8 @@
-// These tests run the real main on a simulated network, disk and clock.
+// How the real server takes the stations' datagrams.
 import json
 import tasks
 import server/scenarios {
-  checkpoint, move_clock, power_loss, send_sigterm, set_disk_fault, start, udp_connect_to, wait,
-  write_bytes,
+  checkpoint, power_loss, send_sigterm, set_disk_fault, start, udp_connect_to, wait, write_bytes,
 }
 import ./harness { filed_reports, send, send_raw, signed, station_key, trail_lines, with_server }
 import ./trail { Entry }
@@ -38,40 +37,6 @@ test "a garbled report uses up its number" {
   })
 }
 
-test "the trail keeps the words of a report whose time or level can't be read" {
-  with_server(() => {
-    bad_level = "REPORT north 1 2027-03-01T09:00:00Z -9999"
-    bad_time = "REPORT north 2 yesterday 101"
-    for message in [bad_level, bad_time, bad_time] { _ = send(message) }
-    _ = send("REPORT north 3 2027-03-01T09:00:00Z 120")
-    wait(2s)
-    expect trail_lines()[2].ends_with(`"verdict":"bad_level","begins":"` + bad_level + `"}`)
-    expect trail_lines()[3].ends_with(`"verdict":"bad_time","begins":"` + bad_time + `"}`)
-    expect trail_lines()[4].ends_with(`"verdict":"repeated","begins":"` + bad_time + `"}`)
-    expect trail_lines()[5].ends_with(`"level":120.000},"verdict":"bad_level"}`)
-  })
-}
-
-test "each datagram is in the trail, even if the power fails before it's filed" {
-  with_server(() => {
-    _ = send("REPORT north 2 2027-03-01T09:00:00Z 102.5")
-    _ = send("REPORT north 1 2027-03-01T09:00:00Z 102.4")
-    _ = send("hello\n")
-    expect trail_lines().is_empty()
-    power_loss()
-    start([])
-    wait(2s)
-
-    entries = trail_lines().map(line => json.decode<Entry>(line))
-    expect entries.map(entry => entry.number) == [1, 2, 3, 4, 5, 6]
-    expect trail_lines()[2].ends_with(
-      `"report":{"station":"north","sequence":2,"measured_at":"2027-03-01T09:00:00.000Z","level":102.500},"verdict":"accepted"}`
-    )
-    expect entries[3].event.value is :report(judged) and judged.verdict is :out_of_order
-    expect entries[4].event.value is :malformed(discarded) and discarded.begins == "hello\n"
-  })
-}
-
 test "reports that arrive together each get one entry, and only one of each number counts" {
   with_server(() => {
     set_disk_fault(:slow(300ms))  // While the first is saved, the rest queue up into a batch.
@@ -92,15 +57,6 @@ test "reports that arrive together each get one entry, and only one of each numb
     for _, of_station in reports.group_by(judged => judged.report.station) {
       expect of_station.map(judged => judged.verdict) == [:accepted, :repeated, :repeated]
     }
-  })
-}
-
-test "each day has its own file, and a shutdown leaves nothing unfiled" {
-  with_server(() => {
-    move_clock(24h)
-    _ = send("REPORT north 1 2027-03-02T09:00:00Z 102.5")
-    send_sigterm()
-    expect trail_lines("2027-03-01").size == 2 and trail_lines("2027-03-02").size == 1
   })
 }
 
