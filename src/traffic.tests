@@ -7,7 +7,8 @@ import server/scenarios {
   checkpoint, close, move_clock, send_sigterm, start, udp_connect_to, wait, write_bytes, write_file,
 }
 import ./audit {
-  audit, automatic_step, can_meet_limits, passable, step_size, stuck_difference, wanted_at,
+  Findings, audit, automatic_step, can_meet_limits, passable, step_size, stuck_difference,
+  wanted_at,
 }
 import ./curve { Point }
 import ./example { liters }
@@ -121,29 +122,6 @@ fn Traffic.send_odd_report(edit self) {
   })
 }
 
-table Step {
-  measure
-  odd_reports
-  replay
-  change_gates
-  change_date
-  restart
-}
-
-fn Traffic.take_step(edit self, step: Step) {
-  match step {
-    :measure => @measure(draw_level())
-    :odd_reports => for _ in 0..4 { @send_odd_report() }
-    :replay => @send(sim.one_of(@sent))
-    :change_gates => Gates.set_fates(draw_fates())
-    :change_date => move_clock(1s * sim.one_of([25, -25, 120, -120]))
-    :restart => {
-      stop_somehow()
-      restart()
-    }
-  }
-}
-
 fn last_order_received() -> Int { Gates.all_moves().last()?.number else 0 }
 
 // Waits as long as it may take to replace a jammed order, which is longer if the total changes.
@@ -180,46 +158,82 @@ fn Traffic.check_recovery(edit self, site: Site) {
   expect seen == expected
 }
 
+// `sites` has the site file of each start so far.
+type Run { sites: List<Site>, traffic: Traffic = Traffic {} }
+
+fn Run.site(self) -> Site { @sites[@sites.size - 1] }
+
+fn Run.restart(edit self, site: Site) {
+  stop_somehow()
+  restart(json.encode(site))
+  @sites.push(site)
+}
+
+fn change_date() { move_clock(1s * sim.one_of([25, -25, 120, -120])) }
+
+// Plays the scene from a first start at a drawn outflow, checks that the server recovers, and
+// returns what the audit of its trail found.
+fn audit_run(site: Site, scene: fn(edit Run)) -> Findings {
+  (minimum, maximum) = (site.release.minimum_flow.units, site.release.maximum_flow.units)
+  first_outflow = between(minimum, maximum)
+  var run = Run { sites: [site] }, found = Findings {}
+  with_server(json.encode(site), "{liters(first_outflow)}", beside: run_gates, () => {
+    always(
+      () => has_kept_to(minimum, site.release.ramp_per_hour.units),
+      () => {
+        udp_connect_to("stations", 8091)
+        scene(edit run)
+        run.traffic.check_recovery(run.site())
+        send_sigterm()
+        found = audit(run.sites, filed_entries())
+      },
+    )
+  })
+
+  // Each report is in the trail once, and so is each order that the gates were given.
+  expect found.reports.map(judged => judged.report) == run.traffic.sent
+  expect found.orders[0].order.outflow.units == first_outflow
+  expect 0 <= found.orders.size - last_order_received() <= 1
+  for move in Gates.all_moves() {
+    settings = found.orders[move.number - 1].order.settings
+    expect move.flows == settings.map(each => (Text(each.gate), Int(each.flow.units)))
+  }
+
+  found
+}
+
+table Step {
+  measure
+  odd_reports
+  replay
+  change_gates
+  change_date
+  restart
+}
+
 test "any site, traffic, gates and restarts keep the river safe and the trail true" (
   steps: [Step; 12],
 ) {
   set_time_limit(120s)
-  site = draw_site()
-  (minimum, maximum) = (site.release.minimum_flow.units, site.release.maximum_flow.units)
-  first_outflow = between(minimum, maximum)
-  ramp = site.release.ramp_per_hour.units
   Gates.set_fates(draw_fates())
-  with_server(
-    site: json.encode(site),
-    initial_outflow: "{liters(first_outflow)}",
-    beside: run_gates,
-    () => always(
-      () => has_kept_to(minimum, ramp),
-      () => {
-        var traffic = Traffic {}
-        udp_connect_to("stations", 8091)
-        traffic.measure(draw_level())
-        for step in steps {
-          traffic.take_step(step)
-          wait(1ms * sim.one_of([4000, 0, 900, 11_000]))
-        }
+  _ = audit_run(draw_site(), run => {
+    run.traffic.measure(draw_level())
+    for step in steps {
+      match step {
+        :measure => run.traffic.measure(draw_level())
+        :odd_reports => for _ in 0..4 { run.traffic.send_odd_report() }
+        :replay => run.traffic.send(sim.one_of(run.traffic.sent))
+        :change_gates => Gates.set_fates(draw_fates())
+        :change_date => change_date()
+        :restart => run.restart(run.site())
+      }
 
-        traffic.check_recovery(site)
-        send_sigterm()
+      wait(1ms * sim.one_of([4000, 0, 900, 11_000]))
+    }
+  })
 
-        // Each report is in the trail once, and so is each order that the gates were given.
-        found = audit([site], filed_entries())
-        expect found.reports.map(judged => judged.report) == traffic.sent
-        moves = Gates.all_moves()
-        expect moves[0].outflow() == first_outflow
-        expect moves.size <= found.orders.size <= moves.size + 1
-        for i, move in moves {
-          expect move.flows
-            == found.orders[i].order.settings.map(each => (Text(each.gate), Int(each.flow.units)))
-        }
-      },
-    ),
-  )
+  // With no jam, the gates miss no order.
+  expect last_order_received() > 0 and Gates.all_moves().size == last_order_received()
 }
 
 table JamStep {
@@ -277,42 +291,19 @@ test "whichever gates jam, and however often the server restarts, the sound ones
   steps: [JamStep; 8],
 ) {
   set_time_limit(120s)
-  var site = draw_site()
-  (minimum, maximum) = (site.release.minimum_flow.units, site.release.maximum_flow.units)
-  ramp = site.release.ramp_per_hour.units
-  with_server(
-    site: json.encode(site),
-    initial_outflow: "{liters(between(minimum, maximum))}",
-    beside: run_gates,
-    () => always(
-      () => has_kept_to(minimum, ramp),
-      () => {
-        var traffic = Traffic {}, sites: List<Site> = [site]
-        udp_connect_to("stations", 8091)
-        traffic.measure(draw_level())
-        for step in steps[..] + [JamStep.jam] {
-          wait(1ms * sim.one_of([4000, 100, 900, 11_000]))
-          match step {
-            :jam | :mend => site = change_jams(site, is_jam: step is :jam)
-            :measure => traffic.measure(draw_level())
-            :lose_confirmations => Gates.set_fates([Fate { confirms_after: [] }])
-            :change_gates => Gates.set_fates(draw_fates())
-            :restart => {
-              stop_somehow()
-              restart()
-            }
-          }
-
-          if step is :jam | :mend | :restart { sites.push(site) }
-        }
-
-        traffic.check_recovery(site)
-        send_sigterm()
-        found = audit(sites, filed_entries())
-        expect 0 <= found.orders.size - last_order_received() <= 1
-      },
-    ),
-  )
+  _ = audit_run(draw_site(), run => {
+    run.traffic.measure(draw_level())
+    for step in steps[..] + [JamStep.jam] {
+      wait(1ms * sim.one_of([4000, 100, 900, 11_000]))
+      match step {
+        :jam | :mend => run.sites.push(change_jams(run.site(), is_jam: step is :jam))
+        :measure => run.traffic.measure(draw_level())
+        :lose_confirmations => Gates.set_fates([Fate { confirms_after: [] }])
+        :change_gates => Gates.set_fates(draw_fates())
+        :restart => run.restart(run.site())
+      }
+    }
+  })
 }
 
 table ManualStep {
@@ -363,52 +354,29 @@ test "whatever the operators send, the river is safe, and the trail shows who as
   has_jams: Bool,
 ) {
   set_time_limit(120s)
-  var site = Site { ..draw_site(), operators: ["ann", "bob"] }
-  (minimum, maximum) = (site.release.minimum_flow.units, site.release.maximum_flow.units)
-  ramp = site.release.ramp_per_hour.units
-  with_server(
-    site: json.encode(site),
-    initial_outflow: "{liters(between(minimum, maximum))}",
-    beside: run_gates,
-    () => always(
-      () => has_kept_to(minimum, ramp),
-      () => {
-        var traffic = Traffic {}, desk = Desk {}, sites: List<Site> = [site]
-        udp_connect_to("stations", 8091)
-        desk.release(site)
-        for step in steps {
-          wait(1ms * sim.one_of([4000, 100, 900, 11_000]))
-          match step {
-            :release => desk.release(site)
-            :odd_commands => for _ in 0..4 { desk.send_odd_command(site) }
-            :auto => desk.send(site, "AUTO {desk.next_signer()} {time_in(0s)} Passed")
-            :replay => desk.send(site, sim.one_of(desk.sent))
-            :measure => traffic.measure(draw_level())
-            :change_gates => Gates.set_fates(draw_fates())
-            :change_operators => {
-              site.operators = ["ann", "bob"].filter(_ => Sim.below(3) > 0).map(name => Name(name))
-              stop_somehow()
-              restart(json.encode(site))
-            }
-            :restart => {
-              stop_somehow()
-              restart()
-            }
-            :upset if has_jams => site = change_jams(site, is_jam: true)
-            :upset => move_clock(1s * sim.one_of([25, -25, 120, -120]))
-          }
-
-          if step is :change_operators | :restart or (step is :upset and has_jams) {
-            sites.push(site)
-          }
+  var desk = Desk {}
+  found = audit_run(Site { ..draw_site(), operators: ["ann", "bob"] }, run => {
+    desk.release(run.site())
+    for step in steps {
+      wait(1ms * sim.one_of([4000, 100, 900, 11_000]))
+      site = run.site()
+      match step {
+        :release => desk.release(site)
+        :odd_commands => for _ in 0..4 { desk.send_odd_command(site) }
+        :auto => desk.send(site, "AUTO {desk.next_signer()} {time_in(0s)} Passed")
+        :replay => desk.send(site, sim.one_of(desk.sent))
+        :measure => run.traffic.measure(draw_level())
+        :change_gates => Gates.set_fates(draw_fates())
+        :change_operators => {
+          operators = ["ann", "bob"].filter(_ => Sim.below(3) > 0).map(name => Name(name))
+          run.restart(Site { ..site, operators })
         }
+        :restart => run.restart(site)
+        :upset if has_jams => run.sites.push(change_jams(site, is_jam: true))
+        :upset => change_date()
+      }
+    }
+  })
 
-        traffic.check_recovery(site)
-        send_sigterm()
-        found = audit(sites, filed_entries())
-        expect found.commands.map(each => (each.text, Text(each.verdict.name))) == desk.answered
-        expect 0 <= found.orders.size - last_order_received() <= 1
-      },
-    ),
-  )
+  expect found.commands.map(each => (each.text, Text(each.verdict.name))) == desk.answered
 }
