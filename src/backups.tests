@@ -1,10 +1,11 @@
 // What the server does when its saved state has been lost, or put back from a backup.
 import server/scenarios {
-  checkpoint, move_clock, program_is_running, read_file, read_file_bytes, remove_file, send_sigterm,
-  start, wait, write_file,
+  checkpoint, move_clock, program_is_running, read_file, read_file_bytes, remove_file, run_command,
+  send_sigterm, start, wait, write_file,
 }
+import ./example { flat_site }
 import ./fake_gates { FakeGates, Gates, run_gates }
-import ./harness { lake_at, send, trail_lines, with_server }
+import ./harness { arguments, environment, lake_at, send, trail_lines, with_new_site, with_server }
 
 with scenarios, Gates = FakeGates.new()
 
@@ -23,6 +24,15 @@ test "the server doesn't begin again from --initial-outflow beside a trail of la
     wait(2s)
     expect trail_lines() == filed
     expect since.exit_codes() == [4] and since.was_logged("older than the trail")
+  })
+}
+
+test "with DATA_THERE, a missing data folder isn't taken for a first start" {
+  with_new_site(flat_site(), variables: environment + ["DATA_THERE=1"], beside: run_gates, () => {
+    outcome = run_command(each(Text(arguments), "{arguments} --initial-outflow 10"))
+    expect outcome.exit_code == 2 and outcome.stderr.contains("DATA_THERE")
+    wait(2s)
+    expect Gates.received_count() == 0
   })
 }
 

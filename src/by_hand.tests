@@ -1,6 +1,6 @@
 // Follows manual releases on the example site, order by order, as the gates and the trail see them.
 import server/scenarios { kill, power_loss, start, wait }
-import ./example { site_listing, stuck_site }
+import ./example { flat_site, site_listing, stuck_site }
 import ./fake_gates { FakeGates, Fate, Gates, outflows, story, wait_for_order, with_dam }
 import ./harness { command, lake_at, release_text, restart, status_on, time_in }
 
@@ -42,6 +42,15 @@ test "a release holds back a flood until its UNTIL, which may pass while the ser
     if is_killed { start([]) }
     wait_for_order(2)
     expect story() == ["expired", "11.000 above_target"]
+  })
+}
+
+test "a release that ends before the next decision is accepted, and moves nothing" {
+  with_dam(flat_site(), () => {
+    lake_at(1, "100")
+    expect command(release_text("ann 1", "40 Flush", lasts: 3s)) == "accepted"
+    wait(35s)
+    expect story() == ["expired"]
   })
 }
 

@@ -1,16 +1,18 @@
 // How the real server answers the operators' commands.
+import json
 import tasks
 import server/scenarios {
   checkpoint, power_loss, program_is_running, send_sigterm, set_disk_fault, start, wait,
   write_bytes,
 }
-import ./example { site_listing }
-import ./fake_gates { FakeGates, Gates, run_gates }
+import ./example { flat_site, site_listing }
+import ./fake_gates { FakeGates, Gates, run_gates, with_dam }
 import ./harness {
-  command, filed_commands, gate_key, key_of, release_text, send_raw, signed, signed_line,
+  command, filed_commands, gate_key, key_of, release_text, restart, send_raw, signed, signed_line,
   station_key, status_on, time_in, trail_lines, with_server,
 }
 import ./manual { Verdict }
+import ./status { Status }
 import ./trail { Commanded }
 
 with scenarios, Gates = FakeGates.new()
@@ -37,6 +39,15 @@ test "a refused command uses up its number, is in the trail, and moves nothing" 
     })
 
     expect Gates.all_moves().size == 1
+  })
+}
+
+test "a number stays used up while its operator is left out, even the highest there is" {
+  with_dam(flat_site(), () => {
+    expect command(release_text("ann 18446744073709551615", "999 Too much")) == "bad_flow"
+    restart(flat_site(operators: []))
+    restart(flat_site())
+    expect command(release_text("ann 2", "20 Storm due"), "listed") == "old_number"
   })
 }
 
@@ -70,6 +81,18 @@ test "a command may have 512 bytes, with its signature" {
     expect command(longest) == "accepted"
     send_sigterm()
     expect filed_commands().map(commanded => commanded.text) == [longest]
+  })
+}
+
+test "a line may end with a carriage return too, and a minute's silence closes the connection" {
+  with_dam(flat_site(), () => {
+    longest = signed(release_text("ann 1", "20 Storm").pad_end(512 - 65, '!'), key_of("ann"))
+    expect longest.size == 512
+    expect write_bytes("desk", "{longest}\r\n", 1s).bytes() == `{"verdict":"accepted"}` + "\n"
+    status = json.decode<Status>(write_bytes("desk", "STATUS\r\n", 1s).bytes())
+    expect status.manual?.flow == 20
+    expect not write_bytes("desk", "", 59s).is_closed()
+    expect write_bytes("desk", "", 2s).is_closed()
   })
 }
 

@@ -5,8 +5,8 @@ import server/scenarios { wait }
 import ./audit { check_handover, check_usual_shares }
 import ./controller { Controller }
 import ./example { flat_site, liters, noon, stuck_site }
-import ./fake_gates { FakeGates, Gates, wait_for_order, with_dam }
-import ./harness { filed_orders, lake_at, restart }
+import ./fake_gates { FakeGates, Gates, story, wait_for_order, with_dam }
+import ./harness { command, filed_orders, lake_at, release_text, restart }
 import ./release { Gate, Rules, Setting }
 import ./site { Site }
 import ./units { CubicMetersPerSecond }
@@ -48,6 +48,16 @@ test "a mended gate takes the flow back a step at a time, while the total holds"
     ]
     sent = Gates.all_sent()
     expect every i in 1..sent.size { sent[i].began - sent[i - 1].began >= 10s }
+  })
+}
+
+test "a mended gate takes the flow back during a manual release, and each order names the command" {
+  with_dam(stuck_site(flat_site(), outlet: "0"), initial_outflow: "5", () => {
+    expect command(release_text("ann 1", "5 Rescue downstream")) == "accepted"
+    restart(flat_site())
+    lake_at(1, "109", lasts: 90s)
+    expect orders() == List.filled_by(5, i => "outlet={i + 1}.000 spillway={4 - i}.000")
+    expect story() == List.filled(5, Text("5.000 manual ann 1"))
   })
 }
 

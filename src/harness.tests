@@ -17,7 +17,7 @@ import ./trail { Commanded, Entry, Judged, Ordered }
 pub const station_key = "the stations' secret key"
 pub const gate_key = "the gates' secret key"
 
-const environment: List<Text> = [
+pub const environment: List<Text> = [
   "STATION_KEY={station_key}",
   "GATE_KEY={gate_key}",
   "OPERATOR_KEY_ann={key_of("ann")}",
@@ -141,15 +141,17 @@ pub fn status_on(connection: Str = "desk") -> Status {
   json.decode<Status>(write_bytes(connection, "STATUS\n", 1s).bytes())
 }
 
-pub fn trail_lines(day: Str = "2027-03-01") -> List<Text> {
+const first_day = "2027-03-01"  // Every scene begins on it, at 09:00.
+
+pub fn trail_lines(day: Str = first_day) -> List<Text> {
   (read_file("data/trail/{day}.jsonl") else "").lines().map(line => Text(line))
 }
 
 // A power cut may damage any line that wasn't synced, and all of those are then filed again. So
 // this sorts the whole lines, and expects no gap, and no number with two meanings.
-pub fn filed_entries() -> List<Entry> {
+pub fn filed_entries(days: [Text] = [first_day]) -> List<Entry> {
   var entries = List<Entry>()
-  whole = trail_lines().filter_map(line => json.try_decode<Entry>(line))
+  whole = days.flat_map(day => trail_lines(day)).filter_map(line => json.try_decode<Entry>(line))
   for entry in whole.sorted_by(entry => entry.number) {
     if entry.number <= entries.size {
       expect entry == entries[entry.number - 1]
@@ -162,8 +164,8 @@ pub fn filed_entries() -> List<Entry> {
   entries
 }
 
-pub fn filed_orders() -> List<Ordered> {
-  filed_entries().filter_map(entry => match entry.event.value {
+pub fn filed_orders(days: [Text] = [first_day]) -> List<Ordered> {
+  filed_entries(days).filter_map(entry => match entry.event.value {
     :order(ordered) => ordered
     else => none
   })

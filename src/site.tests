@@ -1,6 +1,6 @@
 // The site files that the server refuses.
 import server/scenarios { run_command }
-import ./example { site_json }
+import ./example { flat_site, site_json }
 import ./harness { arguments, with_new_site }
 
 with scenarios
@@ -28,5 +28,13 @@ test "a site file that makes no sense is refused, with the reason" {
   with_new_site(site_json.replace(good, bad), variables: [], () => {
     outcome = run_command(arguments)
     expect outcome.exit_code == 2 and outcome.stderr.contains(reason)
+  })
+}
+
+test "a site file with 101 gates is refused" {
+  more = List.filled_by(99, i => `{"name": "gate` + "{i}" + `", "capacity": 1}, `).join("")
+  with_new_site(flat_site().replace(`"gates": [`, `"gates": [` + more), () => {
+    outcome = run_command("{arguments} --initial-outflow 10")
+    expect outcome.exit_code == 2 and outcome.stderr.contains("there must be 1 to 100 gates")
   })
 }

@@ -5,7 +5,7 @@ import server/scenarios {
   udp_listen_at, wait, write_file,
 }
 import ./example { flat_site, stuck_site }
-import ./fake_gates { FakeGates, Gates, run_gates }
+import ./fake_gates { FakeGates, Gates, run_gates, with_dam }
 import ./harness {
   arguments, command, filed_entries, filed_orders, lake_at, release_text, restart, start_at,
   status_on, stop_somehow, trail_lines, with_new_site,
@@ -56,6 +56,20 @@ test "the log says when --initial-outflow is ignored, and gives the saved outflo
           and line.contains("given={given}.000 saved_outflow=10.000")
       })
     }
+  })
+}
+
+test "a restart that's refused also logs that --initial-outflow is ignored" {
+  with_dam(flat_site(), () => {
+    send_sigterm()
+    write_file("site.json", stuck_site(flat_site(), spillway: "7"))
+    refused = run_command("{arguments} --initial-outflow 50")
+    expect refused.exit_code == 2
+    expect refused.stderr.contains("stuck_at is further from the last order")
+    expect refused.stderr.lines().any(line => {
+      line.contains("--initial-outflow is ignored")
+        and line.contains("given=50.000 saved_outflow=10.000")
+    })
   })
 }
 
