@@ -322,15 +322,15 @@ pub fn Controller.decide(edit self, now: Moment, rested: Duration) -> Bool {
 }
 
 // Replaces an order that a stuck gate keeps from being confirmed, and returns whether it did.
-// `waited` counts as the gates' rest. If the total stays the same, it's how long that order has
-// been sent for since the start. Otherwise it's the time since its last copy could have arrived.
-pub fn Controller.replace_order(edit self, now: Moment, waited: Duration) -> Bool {
+// `rested` is what counts as the gates' rest. If the total stays the same, it's how long that order
+// has been sent for. Otherwise it's the time since its last copy could have arrived.
+pub fn Controller.replace_order(edit self, now: Moment, rested: Duration) -> Bool {
   spec rules = old @site.release
   spec before = old @order
 
   claim result
     == (old @reply is not :confirmed
-      and waited >= rules.interval()
+      and rested >= rules.interval()
       and rules.moves_stuck_gate(before.settings))
   claim if not result { identical(self, old self) }
   claim if result {
@@ -344,14 +344,14 @@ pub fn Controller.replace_order(edit self, now: Moment, waited: Duration) -> Boo
   }
 
   // **No surge,** and **the river never runs short.**
-  claim rules.allows_change(before.outflow, @order.outflow, waited)
+  claim rules.allows_change(before.outflow, @order.outflow, rested)
   claim rules.allows_change(before.outflow, @order.outflow, rules.interval())
   claim @order.outflow >= min(before.outflow, rules.minimum_flow)
 
   // A replacement can't be replaced in turn, unless a new site file has other stuck flows.
   claim if result { not rules.moves_stuck_gate(@order.settings) }
 
-  if @reply is :confirmed or waited < @site.release.interval() { return false }
+  if @reply is :confirmed or rested < @site.release.interval() { return false }
   if not @site.release.moves_stuck_gate(@order.settings) { return false }
 
   @decision = Decision { ..@assess(now), reason: :gate_stuck }

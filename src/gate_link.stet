@@ -25,13 +25,28 @@ pub type GateLink { pub address: settings.Peer, pub key: Key }
 pub fn GateLink.run(self, rules: Rules) {
   var sending_since = Clock.monotonic()
   while not tasks.is_canceled() {
-    @take_turn(rules, waited: Clock.monotonic() - sending_since) catch e {
+    @take_turn(rules, running_for: Clock.monotonic() - sending_since) catch e {
       if tasks.is_canceled() { return }
       logging.error("the gates are holding after a failure", [("reason", "{e}")])
       _ = tasks.sleep(retry_delay)
       sending_since = Clock.monotonic()  // The order may not have gone out, or its reply been lost.
     }
   }
+}
+
+// What the link does with the saved order in one turn. A confirmation of any copy ends the turn
+// with a rest and a decision.
+type Turn = send(copies: Int) | replace_at_once | replace_after_silence(last_copies: Int)
+
+// Only an order from before the start can ask a stuck gate to move. It's sent for one interval,
+// which may take several turns, and then replaced, after a silence if that changes the total.
+fn plan_turn(rules: Rules, order: Order, running_for: Duration) -> Turn {
+  if not rules.moves_stuck_gate(order.settings) { return :send(attempts_per_socket) }
+
+  copies_left = max(rules.interval() - running_for, 0s).micros().ceil_div(retry_delay.micros())
+  if copies_left > attempts_per_socket { return :send(attempts_per_socket) }
+  if not rules.can_pass(order.outflow) { return :replace_after_silence(copies_left) }
+  if copies_left > 0 { :send(copies_left) } else { :replace_at_once }
 }
 
 // Whether two readings of the steady clock are at least this far apart.
@@ -43,8 +58,8 @@ spec fn has_timed(time: Duration) -> Bool {
 
 // The order is sent even if it was confirmed before, since the gates may have lost power too. Their
 // rest is timed on the steady clock, so neither a restart nor a change of date can shorten it.
-// `waited` is how long the link has been running without a failure.
-fn GateLink.take_turn(self, rules: Rules, waited: Duration) {
+// `running_for` is how long the link has been running without a failure.
+fn GateLink.take_turn(self, rules: Rules, running_for: Duration) {
   // Only the saved order is sent, and it's only marked as confirmed if the gates said so.
   claim before GateLink.deliver(_, _, sent) {
     last engine.latest_order returned saved and saved == sent
@@ -69,7 +84,7 @@ fn GateLink.take_turn(self, rules: Rules, waited: Duration) {
     if action is :replace_order(told) {
       last engine.latest_order returned jammed
         and if rules.can_pass(jammed.outflow) {
-          told <= waited
+          told <= running_for
         } else {
           has_timed(told + 60s) and after Udp.write(_, _) returned _ { has_timed(told + 60s) }
         }
@@ -77,29 +92,42 @@ fn GateLink.take_turn(self, rules: Rules, waited: Duration) {
   }
 
   order = engine.latest_order()
-  var attempts = attempts_per_socket, ends_in_wait = false
-
-  // Only an order from before the start can ask a stuck gate to move. It's given one interval.
-  if rules.moves_stuck_gate(order.settings) {
-    left = rules.interval() - waited
-    keeps_total = rules.can_pass(order.outflow)
-    if left <= 0s and keeps_total { return replace_order(order, waited) }
-    attempts = min(attempts, left.micros().ceil_div(retry_delay.micros()))
-    ends_in_wait = not keeps_total and left <= retry_delay * attempts_per_socket
+  match plan_turn(rules, order, running_for) {
+    :send(copies) => {
+      socket = @connect(order) else return
+      if @send_copies(socket, order, copies) { rest_and_decide(order, rules.interval()) }
+    }
+    // With the same total, no late copy can cause a surge, so all of the sending counts as rest.
+    :replace_at_once => replace_order(order, rested: running_for)
+    :replace_after_silence(last_copies) => {
+      socket = @connect(order) else return
+      if @send_copies(socket, order, last_copies) {
+        rest_and_decide(order, rules.interval())
+      } else {
+        @wait_and_replace(socket, order, rules.interval())
+      }
+    }
   }
+}
 
-  // A new socket can't hear the last turn's spare confirmations.
-  :ok(socket) = Udp.connect(@address.host, @address.port) else {
-    _ = tasks.sleep(retry_delay)
-    return note_silence(order)
-  }
+// Each turn has a new socket, which can't hear the last turn's spare confirmations. If there's none
+// to be had, the gates count as silent.
+fn GateLink.connect(self, order: Order) -> net.Socket? {
+  if Udp.connect(@address.host, @address.port) is :ok(socket) { return socket }
 
-  for attempt in 1..=attempts {
-    if @deliver(socket, order) { return rest_and_decide(order, rules.interval()) }
+  _ = tasks.sleep(retry_delay)
+  note_silence(order)
+  none
+}
+
+// Stops as soon as the gates confirm the order, and returns whether they did.
+fn GateLink.send_copies(self, socket: net.Socket, order: Order, copies: Int) -> Bool {
+  for attempt in 1..=copies {
+    if @deliver(socket, order) { return true }
     if attempt % attempts_per_round == 0 { note_silence(order) }
   }
 
-  if ends_in_wait { @wait_and_replace(socket, order, rules.interval()) }
+  false
 }
 
 // The last copy may be the only one that gets through, so the gates' rest only begins once that
@@ -116,9 +144,9 @@ fn GateLink.wait_and_replace(self, socket: net.Socket, jammed: Order, interval: 
   }
 }
 
-fn replace_order(jammed: Order, waited: Duration) {
+fn replace_order(jammed: Order, rested: Duration) {
   engine.execute(:note_reply(jammed.number, :silent))  // It may be confirmed from before the start.
-  engine.execute(:replace_order(waited))
+  engine.execute(:replace_order(rested))
 }
 
 fn note_silence(order: Order) {

@@ -3,11 +3,13 @@ import server/scenarios {
   becomes_true, checkpoint, power_loss, run_command, send_sigterm, set_disk_fault, start,
   udp_listen_at, wait, write_file,
 }
-import ./example { site_json }
+import ./controller { Controller }
+import ./example { example_site, noon, site_json, site_stuck_at }
 import ./harness {
   arguments, confirmation, filed_entries, gate_key, gates_reply, lake_at, send, signed, start_at,
   station_key, trail_lines, with_server,
 }
+import ./units { Flow }
 
 with scenarios
 
@@ -106,4 +108,20 @@ test "while the disk is failing the gates hold, and afterward the ramp goes on" 
       () => gates_reply(confirmation(first)) == order("2 outlet=11.000 spillway=0.000"),
     )
   })
+}
+
+test "a jammed order is sent for one interval, a socket's worth at a time, and then replaced" {
+  order = Controller.new(example_site(), 11, noon).order
+  (outlet, spillway, running_for, turn): (Flow?, Flow?, Duration, Turn) = each(
+    (none, none, 1h, :send(60)),
+    (11, none, 1h, :send(60)),
+    (10.5, none, 0s, :send(60)),
+    (10.5, none, 74s + 999ms, :send(1)),
+    (10.5, none, 75s, :replace_at_once),
+    (10.5, 0, 15s - 1us, :send(60)),
+    (10.5, 0, 15s, :replace_after_silence(60)),
+    (10.5, 0, 1h, :replace_after_silence(0)),
+  )
+  rules = Rules { ..site_stuck_at(outlet, spillway).release, interval_seconds: 75 }
+  expect plan_turn(rules, order, running_for) == turn
 }

@@ -43,7 +43,7 @@ pub type Action =
   | decide(rested: time.Milliseconds)
   | record(Event)  // Only adds to the trail.
   | mark_filed(through: Int)
-  | replace_order(waited: time.Milliseconds)
+  | replace_order(rested: time.Milliseconds)
   | obey(sender: Text, heard: Instruction)
   | expire(Release)  // Its UNTIL has been seen to pass, whatever the date is now.
   | check_disk       // Does nothing, but has to be saved.
@@ -76,8 +76,8 @@ spec fn is_safe_change(before: Controller, action: Action, after: Controller) ->
   // A new order follows a confirmation, or replaces one that a stuck gate can't carry out.
   is_order_due = match action {
     :decide(rested) => before.reply is :confirmed and rules.allows_change(from, to, rested)
-    :replace_order(waited) => before.reply is not :confirmed
-      and waited >= rules.interval()
+    :replace_order(rested) => before.reply is not :confirmed
+      and rested >= rules.interval()
       and rules.moves_stuck_gate(before.order.settings)
       and to == rules.nearest_passable(from)
     else => false
@@ -252,10 +252,10 @@ pub fn State.execute(edit self, command: Command) -> List<Entry> {
   }
 
   // One jammed gate doesn't freeze the rest.
-  claim if command.action is :replace_order(waited)
+  claim if command.action is :replace_order(rested)
       and old @controller is some(before)
       and before.reply is not :confirmed
-      and waited >= before.site.release.interval() {
+      and rested >= before.site.release.interval() {
     @controller is some(after) and not after.site.release.moves_stuck_gate(after.order.settings)
   }
 
@@ -329,8 +329,8 @@ fn State.apply(edit self, action: Action, now: Moment) -> List<Event> {
       if is_news { [:gates(Replied { order_number, reply })] } else { [] }
     }
     :decide(rested) => if @running().decide(now, rested) { [@order_event(rested)] } else { [] }
-    :replace_order(waited) => {
-      if @running().replace_order(now, waited) { [@order_event(none)] } else { [] }
+    :replace_order(rested) => {
+      if @running().replace_order(now, rested) { [@order_event(none)] } else { [] }
     }
     :obey(sender, heard) => @obey(sender, heard, now)
     :expire(release) => {
