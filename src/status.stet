@@ -26,41 +26,9 @@ pub fn Status.of(controller: Controller, now: Moment) -> Status {
   age = now - controller.decision.at
   is_out_of_date =
     age > controller.site.release.interval() + max_decision_delay or age < -max_decision_delay
-  rules = controller.site.release
   manual = controller.manual.in_force(now)
-  var summary = if is_out_of_date {
-    "The last order was for {controller.order.outflow} m3/s."
-      + " There has been no decision since {time.format(controller.decision.at)}."
-  } else {
-    release_sentence(controller, manual)
-  }
-
-  if not is_out_of_date and (manual is none or controller.decision.reason is :gate_stuck) {
-    summary += " {reason_sentence(controller.decision)}"
-  }
-
-  if manual is some(asked) {
-    summary += " {manual_sentence(rules, asked)}"
-    if not is_out_of_date and called_for(controller) is some(flow) {
-      summary += " The lake calls for {flow} m3/s."
-    }
-  }
-
-  for gate in rules.gates {
-    if gate.stuck_at is some(flow) { summary += " The {gate.name} is stuck at {flow} m3/s." }
-  }
-
-  if manual is some(asked) {
-    flow = rules.within_limits(asked.flow)
-    if hindrance(rules, flow) is some(words) { summary += " {words} {flow} m3/s." }
-  } else if not is_out_of_date
-      and called_for(controller) is some(flow)
-      and hindrance(rules, flow) is some(words) {
-    summary += " {words} the {flow} m3/s that the lake calls for."
-  }
-
   Status {
-    summary,
+    summary: summary_of(controller, is_out_of_date, manual),
     order: controller.order,
     gates: controller.reply,
     decision: controller.decision,
@@ -69,25 +37,64 @@ pub fn Status.of(controller: Controller, now: Moment) -> Status {
   }
 }
 
-fn release_sentence(controller: Controller, manual: Release?) -> Text {
+// Each case lists the sentences that come together. One that has nothing to say is none.
+fn summary_of(controller: Controller, is_out_of_date: Bool, manual: Release?) -> Text {
+  rules = controller.site.release
+  sentences: List<Text?> = match (is_out_of_date, manual) {
+    (false, none) => [
+      automatic_release_sentence(controller),
+      reason_sentence(controller.decision),
+      stuck_sentences(rules),
+      lake_hindrance_sentence(controller),
+    ]
+    (false, some(asked)) => [
+      release_sentence(controller, wanted: rules.nearest_allowed(asked.flow)),
+      replacement_sentence(controller.decision),
+      manual_sentence(rules, asked),
+      called_for(controller).map(flow => "The lake calls for {flow} m3/s."),
+      stuck_sentences(rules),
+      manual_hindrance_sentence(rules, asked),
+    ]
+    (true, none) => [overdue_sentence(controller), stuck_sentences(rules)]
+    (true, some(asked)) => [
+      overdue_sentence(controller),
+      manual_sentence(rules, asked),
+      stuck_sentences(rules),
+      manual_hindrance_sentence(rules, asked),
+    ]
+  }
+
+  sentences.filter_map(sentence => sentence).join(" ")
+}
+
+fn overdue_sentence(controller: Controller) -> Text {
+  "The last order was for {controller.order.outflow} m3/s."
+    + " There has been no decision since {time.format(controller.decision.at)}."
+}
+
+fn automatic_release_sentence(controller: Controller) -> Text {
+  rules = controller.site.release
   outflow = controller.order.outflow
 
-  // The decision may be from before a manual release began or ended, or before the start that said
-  // a gate is stuck.
-  wanted = if manual is some(asked) {
-    controller.site.release.nearest_allowed(asked.flow)
-  } else if controller.decision.command is not none {
-    outflow
+  // The decision may be from before a manual release ended, or before the start that said a gate is
+  // stuck.
+  wanted = if controller.decision.command is none {
+    rules.nearest_passable(controller.decision.wanted)
   } else {
-    controller.site.release.nearest_passable(controller.decision.wanted)
+    outflow
   }
 
+  if controller.reply is not :silent and rules.deadband_holds(outflow, wanted) {
+    return "Releasing {outflow} m3/s, since the {wanted} that's wanted is within the deadband."
+  }
+
+  release_sentence(controller, wanted)
+}
+
+fn release_sentence(controller: Controller, wanted: Flow) -> Text {
+  outflow = controller.order.outflow
   if controller.reply is :silent {
     return "The gates aren't answering the order for {outflow} m3/s."
-  }
-
-  if manual is none and controller.site.release.deadband_holds(outflow, wanted) {
-    return "Releasing {outflow} m3/s, since the {wanted} that's wanted is within the deadband."
   }
 
   detail = if outflow < wanted {
@@ -122,12 +129,34 @@ fn called_for(controller: Controller) -> Flow? {
   controller.site.release.wanted_flow(try controller.decision.level, controller.decision.target)
 }
 
-// Begins a sentence, if the stuck gates keep the outflow from `flow`.
-fn hindrance(rules: Rules, flow: Flow) -> Text? {
-  if rules.can_pass(flow) { return none }
+fn stuck_sentences(rules: Rules) -> Text? {
+  sentences = rules.gates.filter_map(gate => {
+    gate.stuck_at.map(flow => "The {gate.name} is stuck at {flow} m3/s.")
+  })
 
-  effect = if rules.nearest_passable(flow) < flow { "back from" } else { "above" }
-  "That's holding the outflow {effect}"
+  if sentences.is_empty() { none } else { sentences.join(" ") }
+}
+
+fn lake_hindrance_sentence(controller: Controller) -> Text? {
+  flow = try called_for(controller)
+  side = try held_side(controller.site.release, flow)
+  "That's holding the outflow {side} the {flow} m3/s that the lake calls for."
+}
+
+fn manual_hindrance_sentence(rules: Rules, asked: Release) -> Text? {
+  flow = rules.within_limits(asked.flow)
+  "That's holding the outflow {try held_side(rules, flow)} {flow} m3/s."
+}
+
+// The side of `flow` on which the stuck gates hold the outflow, unless they can pass it.
+fn held_side(rules: Rules, flow: Flow) -> Str? {
+  if rules.can_pass(flow) { return none }
+  if rules.nearest_passable(flow) < flow { "back from" } else { "above" }
+}
+
+// During a manual release, a replacement is the only reason that's worth giving.
+fn replacement_sentence(decision: Decision) -> Text? {
+  if decision.reason is :gate_stuck { reason_sentence(decision) } else { none }
 }
 
 fn reason_sentence(decision: Decision) -> Text {

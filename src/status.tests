@@ -149,3 +149,21 @@ test "the summary doesn't say that the deadband holds back a manual release" {
   expect Status.of(released(banded(example_site()), none, flow: 11.1), noon).summary
     .starts_with("Releasing 11.000 m3/s, rising to 11.100 at the ramp limit.")
 }
+
+test "when the decision is overdue, nothing is said of the lake, but the rest is" {
+  overdue = "m3/s. There has been no decision since 2027-01-15T08:00:00.000Z."
+  stuck = "The spillway is stuck at 0.000 m3/s."
+  expect Status.of(decided(site_stuck_at(none, 0), 11, 109), noon + 1m).summary
+    == "The last order was for 12.000 {overdue} {stuck}"
+  expect Status.of(released(site_stuck_at(none, 0), 109), noon + 1m).summary
+    == "The last order was for 12.000 {overdue} {by_hand} {stuck}"
+      + " That's holding the outflow back from 40.000 m3/s."
+}
+
+test "silent gates come before the deadband in the summary" {
+  var controller = decided(banded(example_site()), 10, 100.01)
+  _ = controller.note_reply(1, :silent)
+  expect Status.of(controller, noon).summary
+    == "The gates aren't answering the order for 10.000 m3/s."
+      + " The lake is at 100.010 m, above its target of 100.000 m."
+}
