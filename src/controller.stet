@@ -216,92 +216,79 @@ spec fn is_within_deadband(rules: release.Rules, outflow: Flow, decision: Decisi
 pub fn Controller.decide(edit self, now: Moment, rested: Duration) -> Bool {
   spec rules = old @site.release
   spec before = old @order
+  spec had_full_rest = old @reply is :confirmed and rested >= rules.interval()
 
-  // **No surge.** However long the gates have rested, an order is at most one interval's step.
-  claim rules.allows_change(before.outflow, @order.outflow, rested)
-  claim rules.allows_change(before.outflow, @order.outflow, rules.interval())
-  claim if result { old @reply is :confirmed and @reply is :awaited } else { @order == before }
-
-  // **Flow passes from gate to gate gradually,** in case the one that gains it is jammed.
-  claim if result { rules.is_gradual(before.settings, @order.settings) }
-
-  // **The river never runs short.** If a raised minimum has left it short, it rises.
-  claim @order.outflow >= min(before.outflow, rules.minimum_flow)
-  claim if before.outflow < rules.minimum_flow
-      and old @reply is :confirmed
-      and rested >= rules.interval() {
-    @order.outflow > before.outflow
-  }
-
-  // **Regulators can tell who asked.** A manual release counts until its UNTIL, and no longer.
-  claim @decision.command
-    == if @manual.release is some(asked) and now < asked.until { asked } else { none }
-  claim if @decision.command is some(asked) {
-    @decision.wanted
-      == rules.nearest_passable(asked.flow.clamp(rules.minimum_flow, rules.maximum_flow))
-  }
-
-  // The level comes from the fresh readings alone. With no level and no command, the outflow holds.
+  // **The level comes from the fresh readings alone,** and from none that the site file now in
+  // force calls a gauge's fault.
+  claim @decision.readings == @gauges.fresh_readings(@site.gauges, now)
   claim @decision.level
     == gauges.trusted_level(@site.gauges, @gauges.fresh_readings(@site.gauges, now))
-  claim if @decision.level is none
-      and @decision.command is none
-      and old @is_within_limits()
-      and rules.can_pass(before.outflow) {
-    @order.outflow == before.outflow
-  }
-
-  // No level steers the dam if the site file that's now in force calls it a gauge's fault.
   claim every reading in @decision.readings {
     @site.gauges.lowest_level <= reading.level <= @site.gauges.highest_level
   }
 
-  // The decision is for today's target, and gives its true reason and the readings behind it.
+  // **Regulators can trace everything.** The decision has today's target and its true reason. It
+  // names a manual release until its UNTIL, and no longer.
   claim @decision.at == now and @decision.has_true_reason()
   claim @decision.target == curve.target(@site.rule_curve, time.date(now))
-  claim @decision.readings == @gauges.fresh_readings(@site.gauges, now)
-  claim if @decision.level is some(level) and @decision.command is none {
+  claim @decision.command
+    == if @manual.release is some(asked) and now < asked.until { asked } else { none }
+
+  // **What's wanted is the operator's flow, or else the lake's, or else the present one,** as
+  // nearly as the limits and the gates allow. No stuck gate takes it outside the limits.
+  claim if @decision.command is some(asked) {
+    @decision.wanted
+      == rules.nearest_passable(asked.flow.clamp(rules.minimum_flow, rules.maximum_flow))
+  } else if @decision.level is some(level) {
     @decision.wanted == rules.nearest_passable(rules.wanted_flow(level, @decision.target))
-  }
-
-  // No stuck gate makes it aim for less than the minimum, or more than the maximum.
-  claim rules.minimum_flow <= @decision.wanted <= rules.maximum_flow
-
-  // With no level, it still aims to bring back an outflow that's outside a new site file's limits.
-  claim if @decision.level is none and @decision.command is none {
+  } else {
     @decision.wanted
       == rules.nearest_passable(before.outflow.clamp(rules.minimum_flow, rules.maximum_flow))
   }
 
-  // The outflow moves toward what's wanted and never past it. After a full rest it gets there, or
-  // goes as far as the ramp allows, unless the deadband holds it.
+  claim rules.minimum_flow <= @decision.wanted <= rules.maximum_flow
+
+  // **The outflow moves toward what's wanted, and never past it.** After a full rest it gets there,
+  // or goes as far as the ramp allows, unless the deadband holds it.
   claim min(before.outflow, @decision.wanted)
     <= @order.outflow
     <= max(before.outflow, @decision.wanted)
   claim if is_within_deadband(rules, before.outflow, @decision) {
     @order.outflow == before.outflow
-  } else if old @reply is :confirmed and rested >= rules.interval() {
+  } else if had_full_rest {
     @order.outflow == @decision.wanted or rules.is_full_step(before.outflow, @order.outflow)
   }
 
   // **A change within the deadband is all that the band ever holds back.** It doesn't keep the
   // gates from a new site file's capacities and stuck flows, or from following an operator.
-  claim if old @reply is :confirmed and rested >= rules.interval() {
+  claim if had_full_rest {
     rules.fits_gates(@order.settings)
       and (rules.is_full_step(before.outflow, @order.outflow)
         or (@decision.wanted - @order.outflow).abs()
           <= if @decision.command is none { rules.deadband } else { 0 })
   }
 
-  // Nothing but the ramp keeps the outflow outside the limits.
-  claim if old @reply is :confirmed and rested >= rules.interval() {
+  // **No surge.** However long the gates have rested, an order is at most one interval's step.
+  claim rules.allows_change(before.outflow, @order.outflow, rested)
+  claim rules.allows_change(before.outflow, @order.outflow, rules.interval())
+
+  // **The river never runs short.** If a new site file has left the outflow outside its limits,
+  // nothing but the ramp keeps it there.
+  claim @order.outflow >= min(before.outflow, rules.minimum_flow)
+  claim if had_full_rest {
     @is_within_limits() or rules.is_full_step(before.outflow, @order.outflow)
   }
 
-  // The gates go by an order's number, so a new one has the next, and they can carry it out.
-  claim if result {
-    @order.number == before.number + 1 and @order.at == now and rules.fits_gates(@order.settings)
-  }
+  // **Nothing new is ordered until the last order is confirmed.** The gates go by an order's
+  // number, so a new one has the next.
+  claim if result { old @reply is :confirmed and @reply is :awaited } else { @order == before }
+  claim if result { @order.number == before.number + 1 and @order.at == now }
+
+  // **No new order asks a stuck gate to move,** or any gate for more than its capacity.
+  claim if result { rules.fits_gates(@order.settings) }
+
+  // **Flow passes from gate to gate gradually,** in case the one that gains it is jammed.
+  claim if result { rules.is_gradual(before.settings, @order.settings) }
 
   @decision = @assess(now)
   if @reply is not :confirmed { return false }
