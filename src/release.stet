@@ -1,5 +1,5 @@
 // The site file's rules for the release, and what its gates can pass. Each part has one job.
-part release/wanted, release/ramp, release/sharing
+part release/wanted, release/ramp, release/sharing, release/gradual
 
 import bytes { Bytes }
 import json { Json }

@@ -28,25 +28,6 @@ fn flow_of(gate: Gate, settings: [Setting]) -> Flow {
   settings.first_where(setting => setting.gate == gate.name)?.flow else 0
 }
 
-// How far the gate has to move from those settings, because it's stuck or its capacity is lower.
-spec fn forced_move(gate: Gate, settings: [Setting]) -> CubicMetersPerSecond {
-  flow = flow_of(gate, settings)
-  if gate.stuck_at is some(stuck_at) {
-    (flow - stuck_at).abs()
-  } else {
-    max(flow - gate.capacity, 0)
-  }
-}
-
-// Whether no gate moves by more than a step, plus all that the gates are forced to move.
-pub spec fn Rules.is_gradual(self, from: [Setting], to: [Setting]) -> Bool {
-  forced = @gates.sum(gate => forced_move(gate, from))
-  to.size == @gates.size and every i, gate in @gates {
-    ((to[i].flow - flow_of(gate, from)).abs() - forced).units * 3600
-      <= @ramp_per_hour.units * @interval_seconds
-  }
-}
-
 // How far the settings are from the stuck gates' flows, in all.
 pub fn Rules.stuck_difference(self, settings: [Setting]) -> CubicMetersPerSecond {
   @gates.sum(gate => {
@@ -119,38 +100,22 @@ fn Gate.moved(self, settings: [Setting], change: CubicMetersPerSecond) -> Flow {
   (flow_of(self, settings) + change).clamp(@least_flow(), @most_flow())
 }
 
-// Looking each gate up by name finds all of the flow, in whatever order the gates are listed.
-proof fn flows_add_up(gates: [Gate], settings: [Setting]) {
-  require gates.all_distinct(gate => gate.name) and names_each_gate_once(settings)
-  require settings.size <= 1 << 48
-  require every setting in settings {
-    setting.flow == 0 or gates.any(gate => gate.name == setting.gate)
+// Keeps each gate within a step of `last`. If a lowered capacity or a stuck gate rules that out,
+// every gate goes a whole step before any goes further.
+fn Rules.shares_after(self, last: [Setting], outflow: Flow) -> List<Share> {
+  step = @step()
+  must_fall_further = outflow < @gates.sum(gate => gate.moved(last, -step))
+  must_rise_further = outflow > @gates.sum(gate => gate.moved(last, step))
+  if must_fall_further {
+    @gates.map(gate => gate.share(gate.least_flow(), gate.moved(last, -step)))
+  } else if must_rise_further {
+    @gates.map(gate => gate.share(gate.moved(last, step), gate.most_flow()))
+  } else {
+    @gates.map(gate => gate.share(gate.moved(last, -step), gate.moved(last, step)))
   }
-
-  claim gates.sum(gate => flow_of(gate, settings).units)
-    == settings.sum(setting => setting.flow.units)
-
-  if settings.size > 0 { flows_add_up(gates, settings[1..]) }
 }
 
-// Leaving one gate aside, the others can keep up their total, or keep it down, to within what the
-// gates are forced to move. So that one never has to make up more than that and a step.
-proof fn room_for_a_step(gates: [Gate], last: [Setting], step: CubicMetersPerSecond, at: Int) {
-  require 0 <= at < gates.size and 0 <= step <= 24_000_000 and last.size <= 1 << 48
-
-  spec total = gates.sum(gate => flow_of(gate, last).units)
-  spec forced = gates.sum(gate => forced_move(gate, last).units)
-  spec one = gates[at]
-  claim forced >= forced_move(one, last).units
-  claim gates.sum(gate => gate.moved(last, step).units) - one.moved(last, step).units
-    >= total - flow_of(one, last).units - forced
-  claim gates.sum(gate => gate.moved(last, -step).units) - one.moved(last, -step).units
-    <= total - flow_of(one, last).units + forced
-}
-
-// Shares an outflow as nearly as usual, while keeping each gate within a step of `last`. If a
-// lowered capacity or a stuck gate rules that out, every gate goes a whole step before any goes
-// further.
+// Shares an outflow as nearly as usual, while passing flow from gate to gate gradually.
 pub fn Rules.settings_after(self, last: [Setting], outflow: Flow) -> List<Setting> {
   require @can_pass(outflow)
   claim result.sum(setting => setting.flow) == outflow
@@ -160,39 +125,7 @@ pub fn Rules.settings_after(self, last: [Setting], outflow: Flow) -> List<Settin
     @is_gradual(last, result)
   }
 
-  step = @step()
-  must_fall_further = outflow < @gates.sum(gate => gate.moved(last, -step))
-  must_rise_further = outflow > @gates.sum(gate => gate.moved(last, step))
-  shares = if must_fall_further {
-    @gates.map(gate => gate.share(gate.least_flow(), gate.moved(last, -step)))
-  } else if must_rise_further {
-    @gates.map(gate => gate.share(gate.moved(last, step), gate.most_flow()))
-  } else {
-    @gates.map(gate => gate.share(gate.moved(last, -step), gate.moved(last, step)))
-  }
-
-  // The gates' last flows add up to the last total, which is within a step of this one.
-  prove @gates.map(gate => gate.name).all_distinct(name => name)
-  proof if is_sound { flows_add_up(@gates, last) }
-
-  spec total = @gates.sum(gate => flow_of(gate, last))
-  spec forced = @gates.sum(gate => forced_move(gate, last))
-  prove if must_fall_further {
-    shares.sum(share => share.most) == @gates.sum(gate => gate.moved(last, -step))
-  }
-
-  prove if must_rise_further and not must_fall_further {
-    shares.sum(share => share.least) == @gates.sum(gate => gate.moved(last, step))
-  }
-
-  settings = fill(shares, outflow)
-  prove every i in 0..@gates.size {
-    if (outflow - total).abs() <= step {
-      (settings[i].flow - flow_of(@gates[i], last)).abs() <= step + forced
-    }
-  } by {
-    room_for_a_step(@gates, last, step, i)
-  }
-
+  settings = fill(@shares_after(last, outflow), outflow)
+  proof if is_sound { sharing_is_gradual(self, last, outflow, settings) }
   settings
 }
