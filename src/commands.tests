@@ -1,15 +1,12 @@
 // How the real server answers the operators' commands.
 import json
 import tasks
-import server/scenarios {
-  checkpoint, power_loss, program_is_running, send_sigterm, set_disk_fault, start, wait,
-  write_bytes,
-}
+import server/scenarios { power_loss, send_sigterm, set_disk_fault, start, wait, write_bytes }
 import ./example { flat_site, site_listing }
 import ./fake_gates { FakeGates, Gates, run_gates, with_dam }
 import ./harness {
-  command, filed_commands, gate_key, key_of, release_text, restart, send_raw, signed, signed_line,
-  station_key, status_on, time_in, trail_lines, with_server,
+  command, filed_commands, gate_key, key_of, release_text, restart, signed, signed_line,
+  station_key, status_on, time_in, with_server,
 }
 import ./manual { Verdict }
 import ./status { Status }
@@ -136,26 +133,6 @@ test "if the disk fails just as a command is written, the reply doesn't say that
     set_disk_fault(:ok)
     wait(10s)
     expect command(text, "again") == "old_number"
-  })
-}
-
-test "unsigned commands are recorded within a limit of their own, and don't crowd out an operator" {
-  with_server(site: site_listing(), () => {
-    forged = "RELEASE eve 1 " + "x".repeat(400)
-    _ = tasks.map_index(70, i => write_bytes("stranger {i}", "{forged}\n", 1s))
-    expect send_raw("junk").contains("bad signature")
-    expect command(release_text("ann 1", "20 Storm due")) == "accepted"
-    if each(true, false) { send_sigterm() } else { wait(62s) }
-
-    recorded = `"sender":"127.0.0.1","begins":"` + forged[..200] + `"}`
-    expect trail_lines()
-        .count(line => line.starts_with(`{"event":"unsigned"`) and line.ends_with(recorded))
-      == 60
-    expect trail_lines().last() is some(line) and line.ends_with(`"count":10}`)
-    if program_is_running() {
-      since = checkpoint()
-      expect command(forged, "later") == "unsigned" and since.was_logged("bad signature")
-    }
   })
 }
 

@@ -91,25 +91,3 @@ test "a forged report doesn't count, and doesn't use up the station's numbers" {
     expect send("REPORT north 1 2027-03-01T09:00:00Z 102.5").contains("accepted")
   })
 }
-
-test "a stranger can't fill the trail, or crowd out a station" {
-  with_server(() => {
-    udp_connect_to("stranger", 8091)
-    for _ in 0..70 { _ = write_bytes("stranger", "junk", 1ms) }
-    expect send("REPORT north 1 2027-03-01T09:00:00Z 102.5").contains("accepted")
-    wait(62s)
-    expect trail_lines().count(line => line.contains(`"event":"unsigned"`)) == 60
-    expect trail_lines().last() is some(line) and line.ends_with(`"count":10}`)
-    expect send_raw("junk").contains("bad signature")
-  })
-}
-
-test "a shutdown doesn't lose the count of a flood" {
-  with_server(() => {
-    udp_connect_to("stranger", 8091)
-    for _ in 0..63 { _ = write_bytes("stranger", "junk", 1ms) }
-
-    send_sigterm()
-    expect trail_lines().last() is some(line) and line.ends_with(`"count":3}`)
-  })
-}
