@@ -69,8 +69,9 @@ pub fn obey(sender: Str, heard: Instruction) -> manual.Verdict {
 // Ends the release, unless it has ended or been replaced already.
 pub fn expire(release: Release) { execute(:expire(release)) }
 
-// Runs the actions with one wait for the disk. One that can't be saved is logged and dropped, as if
-// its datagram had been lost on the way.
+// Runs the actions with one wait for the disk. They're for the stations' datagrams, unsigned
+// commands and the counts of floods. No reply depends on those, so one that can't be saved is
+// logged and dropped.
 pub fn execute_all(actions: [Action]) {
   at = Clock.now()
   for i, reply in state_machine.call_all(Engine, actions.map(action => :execute(Command {

@@ -8,7 +8,8 @@ import ./engine
 import ./report
 import ./signing
 import ./state { Action }
-import ./trail { Discarded, Flood, max_unsigned_per_minute }
+import ./trail { Discarded }
+import ./unsigned { Tally, Unsigned }
 
 const max_datagram_size = 65_535
 const max_batch_size = 1000
@@ -24,22 +25,17 @@ pub fn run(socket: net.Socket, key: Key) {
     }
   }
 
-  while not tasks.is_canceled() {
-    minute_end = Clock.monotonic() + 1m
-    var unsigned_count = 0
-    while Clock.monotonic() < minute_end and not tasks.is_canceled() {
-      batch = next_batch(socket, minute_end - Clock.monotonic())
-      as_cleanup(() => record_batch(batch, key, edit unsigned_count))
-    }
-
-    count = unsigned_count - max_unsigned_per_minute
-    if count > 0 {
-      as_cleanup(() => engine.execute_all([:record(:flood(Flood { count }))]))
-    }
+  with Unsigned = Tally.new() {
+    unsigned.record_floods_during(
+      () => while not tasks.is_canceled() {
+        batch = next_batch(socket)
+        as_cleanup(() => record_batch(batch, key))
+      }
+    )
   }
 }
 
-fn record_batch(batch: [Datagram], key: Key, edit unsigned_count: Int) {
+fn record_batch(batch: [Datagram], key: Key) {
   // **A stranger can't steer the dam.** Only what was signed is judged as a report.
   claim before engine.execute_all(actions) {
     every action in actions {
@@ -63,11 +59,8 @@ fn record_batch(batch: [Datagram], key: Key, edit unsigned_count: Int) {
 
     if message is some(signed) {
       actions.push(action_for(datagram.sender, signed))
-    } else {
-      unsigned_count += 1
-      if unsigned_count <= max_unsigned_per_minute {
-        actions.push(:record(:unsigned(Discarded.of(datagram.sender, datagram.bytes))))
-      }
+    } else if Unsigned.admit() {
+      actions.push(:record(:unsigned(Discarded.of(datagram.sender, datagram.bytes))))
     }
   }
 
@@ -75,9 +68,9 @@ fn record_batch(batch: [Datagram], key: Key, edit unsigned_count: Int) {
 }
 
 // Waits for a datagram, and adds those that are queued behind it, so that they share a disk sync.
-fn next_batch(socket: net.Socket, timeout: Duration) -> List<Datagram> {
+fn next_batch(socket: net.Socket) -> List<Datagram> {
   var bytes = List<u8>(), batch = List<Datagram>()
-  match tasks.limit_waits(timeout, () => Udp.receive(socket, edit bytes, max_datagram_size)) {
+  match Udp.receive(socket, edit bytes, max_datagram_size) {
     :ok(_, sender) => batch.push(Datagram.new(sender, bytes))
     :timed_out | :canceled | :refused => return batch
     :closed | :malformed => fail error.other("the stations' socket failed")

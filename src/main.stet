@@ -18,6 +18,7 @@ import ./signing { OperatorKeys }
 import ./site { Site }
 import ./state
 import ./units { Flow }
+import ./unsigned
 
 // These are the only ways to send to the gates or to change the state, and each has its own claims.
 // So nothing but the gate link's turn can confirm an order or ask for a decision.
@@ -31,7 +32,7 @@ claim never uses engine.execute except [
   archive.file_oldest,
 ]
 
-claim never uses engine.execute_all except [intake.run, screens.record]
+claim never uses engine.execute_all except [intake.run, unsigned.record]
 claim never uses engine.obey except [screens.answer_command]
 
 // **A start that can't listen changes nothing.** Every address is taken in one place, which `serve`

@@ -9,7 +9,8 @@ import ./engine
 import ./instruction { Instruction }
 import ./manual { Verdict }
 import ./signing { OperatorKeys }
-import ./trail { Discarded, Event, Flood, max_unsigned_per_minute }
+import ./trail { Discarded }
+import ./unsigned { Tally, Unsigned }
 
 const max_line_size = 512
 
@@ -19,22 +20,10 @@ const options = listener.Options {
   limits: tasks.Limits { cpu: :per_slice(10s), memory: 16 << 20 },
 }
 
-// The unsigned commands of this minute, on all connections.
-shared port Unsigned = Tally { add, reset }
-
-type Tally { count: Int = 0 }
-
-fn Tally.add(edit self) -> Int {
-  @count += 1
-  @count
-}
-
-fn Tally.reset(edit self) -> Int { replace(edit @count, 0) }
-
 // Runs until SIGTERM.
 pub fn run(socket: net.Conn, keys: OperatorKeys) {
-  with Unsigned = Tally {} {
-    tasks.cancel_when(
+  with Unsigned = Tally.new() {
+    unsigned.record_floods_during(
       () => listener.serve_on(
         socket,
         options,
@@ -42,25 +31,9 @@ pub fn run(socket: net.Conn, keys: OperatorKeys) {
         connection => handle_connection(edit connection, keys),
         send_goodbye,
         background: () => Console.line("ready"),  // By then, SIGTERM is a clean stop.
-      ),
-      record_floods,
+      )
     )
   }
-}
-
-// Runs until it's canceled, and then still records the last minute's count.
-fn record_floods() {
-  while not tasks.is_canceled() {
-    _ = tasks.sleep(1m)
-    count = Unsigned.reset() - max_unsigned_per_minute
-    if count > 0 { as_cleanup(() => record(:flood(Flood { count }))) }
-  }
-}
-
-fn record(event: Event) {
-  proved require event is :unsigned(_) | :flood(_)
-
-  engine.execute_all([:record(event)])
 }
 
 fn handle_connection(edit connection: listener.Connection, keys: OperatorKeys) {
@@ -113,7 +86,7 @@ fn answer_command(sender: Str, line: [u8], keys: OperatorKeys) -> Verdict {
   }
 
   if signed is some(heard) { return engine.obey(sender, heard) }
-  if Unsigned.add() <= max_unsigned_per_minute { record(:unsigned(Discarded.of(sender, line))) }
+  if Unsigned.admit() { unsigned.record(:unsigned(Discarded.of(sender, line))) }
   :unsigned
 }
 

@@ -11,10 +11,6 @@ import ./report { Report }
 import ./site { Site }
 import ./units { Name }
 
-// It's for each port. Further ones are only counted, or a stranger could fill the disk, which stops
-// the gates.
-pub const max_unsigned_per_minute = 60
-
 pub data Started { site: Site }
 pub data Replied { order_number: Int, reply: GateReply }
 
