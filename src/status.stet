@@ -40,31 +40,41 @@ pub fn Status.of(controller: Controller, now: Moment) -> Status {
 // Each case lists the sentences that come together. One that has nothing to say is none.
 fn summary_of(controller: Controller, is_out_of_date: Bool, manual: Release?) -> Text {
   rules = controller.site.release
-  sentences: List<Text?> = match (is_out_of_date, manual) {
-    (false, none) => [
+  match (is_out_of_date, manual) {
+    (false, none) => joined([
       automatic_release_sentence(controller),
       reason_sentence(controller.decision),
       stuck_sentences(rules),
       lake_hindrance_sentence(controller),
-    ]
-    (false, some(asked)) => [
+    ])
+    (false, some(asked)) => joined([
       release_sentence(controller, wanted: rules.nearest_allowed(asked.flow)),
       replacement_sentence(controller.decision),
       manual_sentence(rules, asked),
       called_for(controller).map(flow => "The lake calls for {flow} m3/s."),
       stuck_sentences(rules),
       manual_hindrance_sentence(rules, asked),
-    ]
-    (true, none) => [overdue_sentence(controller), stuck_sentences(rules)]
-    (true, some(asked)) => [
+    ])
+    (true, none) => joined([overdue_sentence(controller), stuck_sentences(rules)])
+    (true, some(asked)) => joined([
       overdue_sentence(controller),
       manual_sentence(rules, asked),
       stuck_sentences(rules),
       manual_hindrance_sentence(rules, asked),
-    ]
+    ])
+  }
+}
+
+fn joined(sentences: [Text?]) -> Text {
+  var text = ""
+  text.reserve(sentences.sum(sentence => (sentence?.size else 0) + 1))
+  for sentence in sentences {
+    words = sentence else continue
+    if not text.is_empty() { text.push(' ') }
+    text.add(words)
   }
 
-  sentences.filter_map(sentence => sentence).join(" ")
+  text
 }
 
 fn overdue_sentence(controller: Controller) -> Text {
@@ -130,11 +140,14 @@ fn called_for(controller: Controller) -> Flow? {
 }
 
 fn stuck_sentences(rules: Rules) -> Text? {
-  sentences = rules.gates.filter_map(gate => {
-    gate.stuck_at.map(flow => "The {gate.name} is stuck at {flow} m3/s.")
-  })
+  var sentences = ""
+  for gate in rules.gates {
+    flow = gate.stuck_at else continue
+    if not sentences.is_empty() { sentences.push(' ') }
+    sentences.add("The {gate.name} is stuck at {flow} m3/s.")
+  }
 
-  if sentences.is_empty() { none } else { sentences.join(" ") }
+  if sentences.is_empty() { none } else { sentences }
 }
 
 fn lake_hindrance_sentence(controller: Controller) -> Text? {
