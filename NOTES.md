@@ -25,7 +25,7 @@ These are the ones that neither SPEC.md nor README.md gives.
 - A level that's missing, is followed by more words or is finer than a millimeter is a `bad_level`. It isn't rounded.
 - A report that's rejected still uses up its sequence number, even from a station that isn't listed. One whose number has passed changes nothing, even if it has a later time.
 - A report that's dated in the future doesn't use up its time. One with the same time as its station's newest can be accepted.
-- A station whose counter was reset needs a new name.
+- A station's number may jump by any amount. One whose counter was reset, or that has sent a huge number, needs a new name.
 - The stations share one key, so whoever takes it from one station can speak for all of them.
 - With an even number of readings, the median is the lower of the middle two.
 - Days, for the rule curve and the trail's files, are in UTC. The curve counts them as in a leap year, so a date has the same target every year.
@@ -50,7 +50,7 @@ These are the ones that neither SPEC.md nor README.md gives.
 - A screen is disconnected after a minute's silence, or any line but `STATUS` or a signed command. A line is only a command if its first word is `RELEASE` or `AUTO`.
 - A command's 512 bytes include its signature, but not the line's ending. A longer line closes the connection, with no reply and no entry.
 - A command is `malformed` if it isn't UTF-8, or its flow is finer than 0.001. A negative flow is a `bad_flow`. One whose number can't be read is `malformed`, and uses up no number.
-- UNTIL goes by the server's date. If that's set back while a release is in force, or is lost in a power cut that outlasts UNTIL, the release lasts that much longer, and `AUTO` ends it.
+- UNTIL goes by the server's date. If that's set back while a release is in force, or is lost in a power cut that outlasts UNTIL, the release lasts that much longer, and `AUTO` only ends it if that's dated by the server's wrong time, which the reply doesn't give.
 - A release has ended at the very moment of its UNTIL. If it has expired at a start that also leaves out its operator, the cause is `expired`.
 
 ### The trail
@@ -65,7 +65,8 @@ These are the ones that neither SPEC.md nor README.md gives.
 - A trail file that can't be read is logged at a start, and doesn't stop it. Only files that end in `.jsonl` are compared with the state.
 
 ### A full or failing disk
-- The gates hold, reports and commands are only logged and don't use up their numbers, and the server can't be started.
+- The gates hold, and the server can't be started.
+- Reports and commands are only logged, and don't use up their numbers. So a repeat of such a report can be accepted later, despite rule 3.
 - A start that fails because the disk does may have been saved all the same.
 - If the disk fails just as a command is written, the connection is closed with no reply. A disk that was already full or failing gives an `error`.
 - If the disk is full or failing at UNTIL, the release's end is saved once it recovers, even if the date has been set back meanwhile. A restart before then forgets that UNTIL was reached.

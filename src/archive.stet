@@ -1,5 +1,5 @@
-// Copies the trail into a file of JSON lines for each day. It only ever adds to a file, so after a
-// crash an entry may be there twice, under one number.
+// Copies the trail into a file of JSON lines for each day. It only ever adds to a file, so if
+// filing is cut short or fails, an entry may be there more than once, under one number.
 import io
 import json { Json }
 import logging

@@ -131,7 +131,7 @@ fn GateLink.send_copies(self, socket: net.Socket, order: Order, copies: Int) -> 
 }
 
 // The last copy may be the only one that gets through, so the gates' rest only begins once that
-// can't still be on its way. Nothing is sent meanwhile, but a confirmation still counts.
+// can't still be on its way. Nothing is sent meanwhile, but a confirmation on this socket counts.
 fn GateLink.wait_and_replace(self, socket: net.Socket, jammed: Order, interval: Duration) {
   stopped_at = Clock.monotonic()
   while not tasks.is_canceled() {
